@@ -1,0 +1,22 @@
+# Notes
+
+## Open questions about the spec
+- **How important is a split?** The spec gives an importance to each pane, and then folds "the least important split". Here a split is as important as its most important pane, so a split never folds before one inside it that would help. It can't be given an importance of its own.
+- **Which splits are "eligible"?** Here, those whose folding saves room in the direction that's short: rows for width, and columns for height. A row also folds for height if that saves a line of tabs.
+- **Does a minimum size include the border?** Here it doesn't: it's the room inside.
+
+## Rules that must always hold
+1. Panes and borders cover the preview exactly, with no gap or overlap.
+2. No pane is drawn below its minimum size.
+3. When space runs short, the least important eligible split folds first, and nothing folds for no gain.
+4. I can reach every pane, however much has folded. The preview gives up only if a pane wouldn't fit on that screen even by itself.
+5. The report lists exactly the widths where the preview changes.
+6. What I save opens again as it was, and no edit or file of mine is lost without my say.
+
+## Other rules
+- Of two equally important splits, the inner one folds first, or else the one lower in the outline.
+- Width is settled before height, so the height never changes which rows fold for width.
+- Neighbors share one border, which is one cell thick.
+- Tabs are drawn on a pane's top border. Above a row or a column they take a line of their own. Tabs that are directly inside tabs join the same line.
+- The tab in front is the one with the selection, or else the most important, or else the first.
+- Each part of a split gets its minimum and then its share of what's spare, to within a cell. If all the shares are 0, they count as equal.
