@@ -1,0 +1,37 @@
+// How much room a node needs.
+//
+// Neighbors share a border, so each node counts only the one above it and the one to its left. The
+// screen adds the last row and the last column.
+import ./tree { Axis, Id, Node }
+
+// The splits that are shown as tabs.
+pub type Folds = Set<Id>
+
+// Returns the axis along which a node divides its room, or none if it shows one thing at a time.
+pub fn open_axis(node: Node, folds: Folds) -> Axis? {
+  :group(kind, _) = node.content else return none
+  if folds.has(node.id) { none } else { kind.axis }
+}
+
+// Returns the fewest cells that a node needs along an axis. Tabs go on a pane's top border for
+// nothing, but an open split that `is_tab` needs a line for them.
+pub fn needed(node: Node, axis: Axis, folds: Folds, is_tab: Bool) -> Size {
+  children = match node.content {
+    :pane(pane) => return pane.min(axis) + 1
+    :group(_, children) => children
+  }
+
+  along = open_axis(node, folds)
+  var cells: Size = 0
+  for child in children {
+    part = needed(child, axis, folds, along is none)
+    cells = if along == axis { cells + part } else { max(cells, part) }
+  }
+
+  if is_tab and along is not none and axis is :height { cells + 1 } else { cells }
+}
+
+// Returns the smallest screen, along an axis, that can show the outline with these folds.
+pub fn screen_needed(root: Node, axis: Axis, folds: Folds) -> Int {
+  needed(root, axis, folds, false) + 1
+}

@@ -1,0 +1,51 @@
+// The outline of a dashboard: named panes, nested in rows, columns and tab groups.
+
+// Every number that the user gives fits in 16 bits, as a terminal's size does.
+pub const max_number = 65_535
+
+pub type Length = Int where 1 <= it <= max_number
+pub type Weight = Int where 0 <= it <= max_number
+
+// No two nodes of an outline have the same id.
+pub type Id = Int
+
+pub data Node { id: Id, name: Text, share: Weight = 1, content: Content }
+
+pub type Content = pane(Pane) | group(kind: Kind, children: Children)
+pub type Children = List<Node> where it.size > 0
+
+// The minimum size is the room inside the borders.
+pub data Pane { min_width: Length, min_height: Length, importance: Weight }
+
+pub type Axis = width | height
+
+// Rows and columns are the splits, which divide their room along an axis.
+pub table Kind | axis: Axis? {
+  row          | :width
+  column       | :height
+  tabs         | none
+}
+
+pub fn Pane.min(self, axis: Axis) -> Length {
+  match axis {
+    :width => @min_width
+    :height => @min_height
+  }
+}
+
+// A group is as important as its most important pane.
+pub fn Node.importance(self) -> Weight {
+  match @content {
+    :pane(pane) => pane.importance
+    :group(_, children) => {
+      var highest: Weight = 0
+      for child in children { highest = max(highest, child.importance()) }
+      highest
+    }
+  }
+}
+
+// Returns whether this node, or any inside it, has the id.
+pub fn Node.holds(self, id: Id) -> Bool {
+  @id == id or (@content is :group(_, children) and children.any(child => child.holds(id)))
+}
