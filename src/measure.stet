@@ -2,7 +2,7 @@
 //
 // Neighbors share a border, so each node counts only the one above it and the one to its left. The
 // screen adds the last row and the last column.
-import ./tree { Axis, Id, Node }
+import ./tree { Axis, Id, Length, Node }
 
 // The splits that are shown as tabs.
 pub type Folds = Set<Id>
@@ -34,4 +34,26 @@ pub fn needed(node: Node, axis: Axis, folds: Folds, is_tab: Bool) -> Size {
 // Returns the smallest screen, along an axis, that can show the outline with these folds.
 pub fn screen_needed(root: Node, axis: Axis, folds: Folds) -> Int {
   needed(root, axis, folds, false) + 1
+}
+
+pub data Screen { width: Int, height: Int }
+
+pub Screen is Shown {
+  fn text(self) -> Text { "{@width}×{@height}" }
+}
+
+// Returns the smallest screen on which each pane fits by itself.
+pub fn smallest_screen(root: Node) -> Screen {
+  Screen { width: largest_pane(root, :width) + 2, height: largest_pane(root, :height) + 2 }
+}
+
+fn largest_pane(node: Node, axis: Axis) -> Length {
+  match node.content {
+    :pane(pane) => pane.min(axis)
+    :group(_, children) => {
+      var largest: Length = 1
+      for child in children { largest = max(largest, largest_pane(child, axis)) }
+      largest
+    }
+  }
 }

@@ -26,3 +26,39 @@ pub fn group(kind: Kind, name: Str, take children: List<Node>) -> Node {
 pub fn row(name: Str, take children: List<Node>) -> Node { group(:row, name, children) }
 pub fn column(name: Str, take children: List<Node>) -> Node { group(:column, name, children) }
 pub fn tabs(name: Str, take children: List<Node>) -> Node { group(:tabs, name, children) }
+
+// Returns a node and all that's inside it, in the outline's order.
+pub fn all_nodes(node: Node) -> List<Node> {
+  :group(_, children) = node.content else return [node]
+  var nodes: List<Node> = [node]
+  for child in children { nodes.append(all_nodes(child)) }
+  nodes
+}
+
+// The numbers are small, so that ties are common.
+pub type Small = Int where 1 <= it <= 4
+
+// A step adds a pane to a stack, and may then put the top few nodes into a group.
+pub data Step {
+  width: Small,
+  height: Small,
+  importance: Small,
+  share: Small,
+  group: (Kind, Small)?,
+}
+
+pub data Recipe { first: Step, steps: Steps, root: Kind }
+pub type Steps = List<Step> where it.size <= 10
+
+pub fn Recipe.build(self) -> Node {
+  var stack = List<Node>()
+  for at, step in [@first] + @steps {
+    stack.push(pane("p{at}", step.width * 2, step.height, step.importance, step.share - 1))
+    if step.group is some((kind, count)) {
+      children = stack.split_off(max(stack.size - count, 0))
+      stack.push(Node { ..group(kind, "G{at}", children), share: step.share - 1 })
+    }
+  }
+
+  group(@root, "root", stack)
+}

@@ -1,0 +1,141 @@
+import ./outlines { Recipe, all_nodes, column, pane, row, tabs }
+
+// Returns the names of the folded splits, in the outline's order.
+fn folded(root: Node, width: Int, height: Int) -> Text {
+  folds = folds_for(root, Screen { width, height }) else return "too small"
+  all_nodes(root).filter(node => folds.has(node.id)).map(node => node.name).join(" ")
+}
+
+// Two panes that each take 10 by 5 with their borders.
+fn pair(name: Str, importance: Weight) -> List<Node> {
+  [pane("{name}1", 9, 4, importance), pane("{name}2", 9, 4, importance)]
+}
+
+test "rows fold one by one, the least important first" {
+  root = row("R", [row("A", pair("a", 2)), row("B", pair("b", 5)), row("C", pair("c", 1))])
+  expect folded(root, 61, 6) == ""
+  expect folded(root, 60, 6) == "C" and folded(root, 51, 6) == "C"
+  expect folded(root, 50, 6) == "A C"
+  expect folded(root, 40, 6) == "A B C"
+  expect folded(root, 30, 6) == "R A B C" and folded(root, 11, 6) == "R A B C"
+  expect folded(root, 10, 6) == "too small" and folded(root, 61, 5) == "too small"
+}
+
+test "a less important split stays folded though the next would be enough alone" {
+  wide = row("B", [pane("b1", 39, 4, 5), pane("b2", 39, 4, 5)])
+  expect folded(row("R", [row("A", pair("a", 1)), wide]), 85, 6) == "A B"
+}
+
+test "of equals, the inner split folds first, and then the lower one" {
+  root = row("R", [row("A", pair("a", 1)), row("B", pair("b", 1))])
+  expect folded(root, 40, 6) == "B"
+}
+
+test "a column isn't eligible when width is short, nor a row when height is" {
+  expect folded(row("R", [column("A", pair("a", 1)), row("B", pair("b", 9))]), 30, 20) == "B"
+  expect folded(column("C", [row("A", pair("a", 1)), column("B", pair("b", 9))]), 30, 15) == "B"
+}
+
+test "a row above a wider pane isn't eligible" {
+  left = column("C", [row("A", pair("a", 1)), pane("w", 29, 4)])
+  expect folded(row("R", [left, row("B", pair("b", 9))]), 50, 20) == "B"
+}
+
+test "rows of equal width fold together or not at all" {
+  left = column("C", [row("A", pair("a", 1)), row("D", pair("d", 7))])
+  root = row("R", [left, row("B", pair("b", 5))])
+  expect folded(root, 40, 20) == "B"
+  expect folded(root, 30, 20) == "A D B"
+}
+
+test "the rows of a folded column stay open if there's a line for the tabs" {
+  root = column("C", [row("A", pair("a", 1)), row("B", pair("b", 1))])
+  expect folded(root, 30, 7) == "C"
+  expect folded(root, 30, 6) == "C A B"
+}
+
+test "a split behind a tab folds too, so that switching tabs moves nothing else" {
+  expect folded(tabs("T", [pane("x", 1, 1, 9), row("A", pair("a", 1))]), 20, 20) == "A"
+}
+
+test "once a row has its line of tabs, the column beside it may open too" {
+  root = column("C", [column("A", [pane("a", 2, 1)]), row("B", [pane("b", 2, 1)])])
+  expect folded(root, 9, 4) == "C"
+}
+
+test "a row that folded for width opens if a fold for height has made room" {
+  outer = row("B", [row("A", [pane("a", 4, 1), pane("b", 2, 1)]), pane("c", 2, 2)])
+  expect folded(tabs("T", [outer, row("D", [pane("d", 2, 1), pane("e", 4, 1)])]), 9, 4) == "B"
+}
+
+// What follows checks the rules on generated outlines, with a measure of its own.
+
+fn is_open_split(node: Node, folds: Folds) -> Bool {
+  node.content is :group(:row | :column, _) and not folds.has(node.id)
+}
+
+// Returns the width and height inside a node's outer borders.
+fn inside(node: Node, folds: Folds) -> (Int, Int) {
+  (kind, children) = match node.content {
+    :pane(content) => return (content.min_width, content.min_height)
+    :group(kind, children) => (kind, children)
+  }
+
+  is_open = is_open_split(node, folds)
+  widths = children.map(child => inside(child, folds).0)
+  heights = children.map(child => {
+    inside(child, folds).1 + if not is_open and is_open_split(child, folds) { 1 } else { 0 }
+  })
+
+  dividers = children.size - 1
+  (
+    if is_open and kind is :row { widths.sum() + dividers } else { widths.max() else 0 },
+    if is_open and kind is :column { heights.sum() + dividers } else { heights.max() else 0 },
+  )
+}
+
+fn fits(root: Node, folds: Folds, screen: Screen) -> Bool {
+  (width, height) = inside(root, folds)
+  width + 2 <= screen.width and height + 2 <= screen.height
+}
+
+fn top_importance(node: Node) -> Int {
+  all_nodes(node).map(each => if each.content is :pane(p) { p.importance } else { 0 }).max() else 0
+}
+
+fn check_folds(root: Node, screen: Screen) {
+  nodes = all_nodes(root)
+  splits = nodes.filter(node => is_open_split(node, Set()))
+  folds = folds_for(root, screen) else {
+    expect nodes.any(node => node.content is :pane(_) and not fits(node, Set(), screen))
+    return
+  }
+
+  expect fits(root, folds, screen)
+  expect folds.all(id => splits.any(split => split.id == id))
+  (width, height) = inside(root, folds)
+  for split in splits.filter(each => folds.has(each.id)) {
+    // Folding all that's less important wouldn't have been enough.
+    lesser = splits.filter(other => top_importance(other) < top_importance(split))
+    expect not fits(root, Set.of(lesser.map(other => other.id)), screen)
+
+    // The fold gains something.
+    (open_width, open_height) = inside(root, folds.difference(Set.of([split.id])))
+    expect open_width > width or open_height > height
+
+    // If it folded for width, no less important row that could save width was left open.
+    for_width = folds_for_width(root, screen.width)
+    if for_width.has(split.id) {
+      with_lesser = for_width.union(Set.of(lesser.map(other => other.id)))
+      expect inside(root, with_lesser).0 == inside(root, for_width).0
+    }
+  }
+}
+
+test "folds follow the rules on every screen" (recipe: Recipe) {
+  root = recipe.build()
+  (width, height) = inside(root, Set())
+  for columns in 3..=width + 3 by 2 {
+    for rows in 2..=height + 3 { check_folds(root, Screen { width: columns, height: rows }) }
+  }
+}
