@@ -1,10 +1,10 @@
 // Outlines for the other tests.
 import ./tree { Kind, Length, Node, Pane, Weight }
 
-// These take a letter or a word for a name, and make the id from it.
+// A node gets its id from its name.
 pub fn id(name: Str) -> Int {
   var number = 0
-  for byte in name.bytes { number = number * 256 + byte }
+  for byte in name.bytes { number = number *% 257 +% Int(byte) }
   number
 }
 
