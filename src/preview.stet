@@ -1,6 +1,8 @@
 // Paints a layout: its borders, its titles and tabs, and each pane's size.
 import extra/tui { Frame, Run, Style }
 import ./borders { Borders, Edges }
+import ./camera { Camera }
+import ./measure { Screen }
 import ./tiling { Layout, Tab, Tile }
 import ./tree { Node, Pane }
 
@@ -8,22 +10,12 @@ pub const selection_color: tui.Color = :cyan
 pub const fold_color: tui.Color = :yellow
 
 // Paints the layout, and lights the borders of what's selected.
-pub fn paint(edit frame: Frame, layout: Layout, selected: Node) {
-  boxes = layout.tiles.map(tile => edges_of(tile))
+pub fn paint(edit frame: Frame, layout: Layout, camera: Camera, selected: Node) {
+  boxes = camera.boxes(layout, Screen { width: frame.columns, height: frame.rows })
   var lines = Borders(frame)
   for at, tile in layout.tiles { lines.add(boxes[at], selected.holds(tile.id)) }
   lines.draw(edit frame, Style { color: selection_color, bold: true })
   for at, tile in layout.tiles { label(edit frame, tile, boxes[at], selected.holds(tile.id)) }
-}
-
-fn edges_of(tile: Tile) -> Edges {
-  rect = tile.rect
-  Edges {
-    left: rect.left,
-    top: rect.top,
-    right: rect.left + rect.width,
-    bottom: rect.top + rect.height,
-  }
 }
 
 // Labels the part of a tile that's inside the frame.

@@ -1,10 +1,9 @@
-import ./measure { Screen }
 import ./outlines { Recipe, all_nodes, column, id, pane, row, tabs }
 
 fn picture(root: Node, width: Int, height: Int, selected: Str = "") -> Text {
   layout = tiling.arrange(root, Screen { width, height }, id(selected)) else panic("it fits")
   var frame = Frame.new((width, height))
-  paint(edit frame, layout, root)
+  paint(edit frame, layout, :scaled, root)
   frame.text().trim_end()
 }
 
@@ -35,6 +34,22 @@ test "a folded split shows its tabs" {
     """
 }
 
+test "a screen that's larger than the frame is scaled or cropped, and shows its true sizes" {
+  root = small_dashboard()
+  layout = tiling.arrange(root, Screen { width: 41, height: 9 }, root.id) else panic("it fits")
+  var scaled = Frame.new((21, 5)), cropped = Frame.new((21, 4))
+  paint(edit scaled, layout, :scaled, root)
+  expect scaled.text().trim_end() == """
+    ┌ a ──────┬ c ──────┐
+    │  19×3   │  19×7   │
+    ├ b ──────┤ min 9×2 │
+    │  19×3   │         │
+    └─────────┴─────────┘
+    """
+  paint(edit cropped, layout, :actual(10, 4), root)
+  expect cropped.text().lines()[0] == " b ───────┤"
+}
+
 test "tabs that don't fit are counted, and the one in front always shows" {
   root = tabs("T", [pane("one", 1, 1), pane("two", 1, 1), pane("six", 1, 1), pane("ten", 1, 1)])
   expect picture(root, 22, 3).starts_with("┌[one] two  six  ten ┐")
@@ -54,7 +69,7 @@ test "each painted cell is a border or is inside one pane" (recipe: Recipe, widt
   layout = tiling.arrange(root, screen, root.id) else panic("every pane fits")
 
   var frame = Frame.new((screen.width, screen.height))
-  paint(edit frame, layout, root)
+  paint(edit frame, layout, :scaled, root)
   for y, line in frame.text().lines() {
     cells = line.char_list()
     expect cells.size == screen.width
