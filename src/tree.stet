@@ -49,3 +49,25 @@ pub fn Node.importance(self) -> Weight {
 pub fn Node.holds(self, id: Id) -> Bool {
   @id == id or (@content is :group(_, children) and children.any(child => child.holds(id)))
 }
+
+// One line of the outline.
+pub data Row { depth: Size, node: read Node }
+
+// Lists this node and all that's inside it, from top to bottom.
+pub fn Node.rows(self, depth: Size = 0) -> List<Row> {
+  var rows: List<Row> = [Row { depth, node: self }]
+  if @content is :group(_, children) {
+    for child in children { rows.append(child.rows(depth + 1)) }
+  }
+
+  rows
+}
+
+// Numbers the nodes from top to bottom, starting at `next`.
+pub fn Node.renumber(edit self, edit next: Id) {
+  @id = next
+  next += 1
+  if edit @content is :group(_, children) {
+    for edit child in children { child.renumber(edit next) }
+  }
+}

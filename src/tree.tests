@@ -10,3 +10,10 @@ test "a node holds itself and all that's inside it" {
   expect nested().holds(id(each("R", "a", "C", "c")))
   expect not nested().holds(id("z"))
 }
+
+test "rows go from top to bottom, and so does the numbering" {
+  var root = nested(), next = 10
+  root.renumber(edit next)
+  expect root.rows().map(line => "{line.node.id} {line.node.name} {line.depth}")
+    == ["10 R 0", "11 a 1", "12 C 1", "13 b 2", "14 c 2"]
+}

@@ -1,0 +1,51 @@
+// What each key does. The help is made from the same table.
+import extra/term_ui as ui
+import extra/tui { Key }
+import ./app { App, Preset }
+
+// A key with no `label` is described by the row above it.
+pub table Action | key: Key   | label: Str | help: Str {
+  down           | :char('j') | "↓ ↑ j k"  | "select a line"
+  up             | :char('k') | ""         | ""
+  next_pane      | :char('n') | "n p"      | "show the next or previous pane"
+  previous_pane  | :char('p') | ""         | ""
+  narrower       | :left      | "← →"      | "screen width by 1"
+  wider          | :right     | ""         | ""
+  much_narrower  | :char(',') | ", ."      | "screen width by 10"
+  much_wider     | :char('.') | ""         | ""
+  shorter        | :char('-') | "- +"      | "screen height by 1"
+  taller         | :char('+') | ""         | ""
+  small          | :char('1') | "1 2 3 4"  | "small, laptop, desktop, wall"
+  laptop         | :char('2') | ""         | ""
+  desktop        | :char('3') | ""         | ""
+  wall           | :char('4') | ""         | ""
+  zoom           | :char('z') | "z"        | "actual size (Shift-arrows pan)"
+  quit           | :char('q') | "q"        | "quit"
+}
+
+pub fn handle(edit app: App) {
+  for action in Action.all {
+    if ui.is_pressed(action.key) { act(edit app, action) }
+  }
+}
+
+fn act(edit app: App, action: Action) {
+  match action {
+    :down => app.select_row(app.selected_row() + 1)
+    :up => app.select_row(app.selected_row() - 1)
+    :next_pane => app.select_next_pane(1)
+    :previous_pane => app.select_next_pane(-1)
+    :narrower => app.resize_by(-1, 0)
+    :wider => app.resize_by(1, 0)
+    :much_narrower => app.resize_by(-10, 0)
+    :much_wider => app.resize_by(10, 0)
+    :shorter => app.resize_by(0, -1)
+    :taller => app.resize_by(0, 1)
+    :small => app.screen = Preset.small.screen
+    :laptop => app.screen = Preset.laptop.screen
+    :desktop => app.screen = Preset.desktop.screen
+    :wall => app.screen = Preset.wall.screen
+    :zoom => app.toggle_zoom()
+    :quit => ui.quit()
+  }
+}

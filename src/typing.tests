@@ -1,0 +1,28 @@
+// Runs the view with no terminal, for the other tests.
+import extra/term_ui as ui
+import ./app { App }
+import ./sample
+import ./view
+
+pub const down = "\x1b[B"
+pub const left = "\x1b[D"
+pub const right = "\x1b[C"
+
+pub data Editor { app: App, session: ui.Session }
+
+pub fn Editor.new(columns: Int = 100, rows: Int = 30) -> Editor {
+  var editor = Editor { app: App.new(sample.dashboard()), session: ui.Session.new((columns, rows)) }
+  _ = editor.press("")
+  editor
+}
+
+// Types the keys, and returns what the screen then shows.
+pub fn Editor.press(edit self, keys: Str) -> Text {
+  @session.send_keys(keys, uses_alt: false)
+  @session.render((edit provider) => with ui.View = edit provider { view.show(edit @app) }).text()
+}
+
+pub fn screen_after(keys: Str) -> Text {
+  var editor = Editor()
+  editor.press(keys)
+}
