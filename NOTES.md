@@ -2,7 +2,7 @@
 
 ## Open questions about the spec
 - **How important is a split?** The spec gives an importance to each pane, and then folds "the least important split". Here a split is as important as its most important pane, so a split never folds before one inside it that would help. It can't be given an importance of its own.
-- **Which splits are "eligible"?** Here, those whose folding saves room in the direction that's short: rows for width, and columns for height. A row also folds for height if that saves a line of tabs.
+- **Which splits are "eligible"?** Here, those that are cramped, and whose folding saves room in the direction that's short: rows for width, and columns for height. A row also folds for height if that saves a line of tabs. A split is cramped if it doesn't fit in what its neighbors leave it.
 - **Does a minimum size include the border?** Here it doesn't: it's the room inside.
 
 ## Rules that must always hold
@@ -15,7 +15,8 @@
 
 ## Other rules
 - Of two equally important splits, the inner one folds first, or else the one lower in the outline.
-- Width is settled before height, so the height never changes which rows fold for width.
+- Width is settled before height.
+- A less important split that folded first stays folded, while that saves any room, even if the next fold would have been enough alone.
 - Neighbors share one border, which is one cell thick.
 - Tabs are drawn on a pane's top border. Above a row or a column they take a line of their own. Tabs that are directly inside tabs join the same line.
 - The tab in front is the one with the selection, or else the most important, or else the first.

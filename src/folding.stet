@@ -1,8 +1,10 @@
 // Chooses the splits that fold into tabs on a screen.
-import ./measure { Folds, Screen, screen_needed, smallest_screen }
+import ./measure { Folds, Screen, needed, open_axis, screen_needed, smallest_screen }
 import ./tree { Axis, Id, Node, Weight }
 
-data Split { id: Id, axis: Axis, importance: Weight }
+// `span` is the screen that the split needs, along the axis being folded, together with the
+// neighbors that it competes with. The split is cramped if the screen is smaller than that.
+data Split { id: Id, axis: Axis, importance: Weight, span: Int }
 
 // Returns the folds with which the outline fits the screen, or none if a pane is too large for it.
 pub fn folds_for(root: Node, screen: Screen) -> Folds? {
@@ -10,29 +12,57 @@ pub fn folds_for(root: Node, screen: Screen) -> Folds? {
   if screen.width < smallest.width or screen.height < smallest.height { return none }
 
   // Width goes first, since folding a row can cost a line, while no fold ever costs width.
-  order = folding_order(root)
-  var folds = folds_for_width(root, screen.width)
-  reached = Screen { width: screen_needed(root, :width, folds), height: screen.height }
-  fold_until_it_fits(root, order, :height, screen.height, edit folds)
-  open_ineligible(root, order, reached, edit folds)
+  var folds = Set<Id>(), folded = List<Split>()
+  fold_until_it_fits(root, :width, screen.width, edit folds, edit folded)
+  width = screen_needed(root, :width, folds)
+  open_needless(root, folded, Screen { width, height: Int.max_value() }, edit folds)
+
+  fold_until_it_fits(root, :height, screen.height, edit folds, edit folded)
+  open_needless(root, folded, Screen { width, height: screen.height }, edit folds)
   folds
 }
 
-// Returns the rows that fold at this width, whatever the height.
-pub fn folds_for_width(root: Node, width: Int) -> Folds {
-  rows = folding_order(root).filter(split => split.axis is :width)
-  var folds = Set<Id>()
-  fold_until_it_fits(root, rows, :width, width, edit folds)
-  reached = Screen { width: screen_needed(root, :width, folds), height: Int.max_value() }
-  open_ineligible(root, rows, reached, edit folds)
-  folds
-}
-
-fn fold_until_it_fits(root: Node, order: [Split], axis: Axis, room: Int, edit folds: Folds) {
-  for split in order {
-    if screen_needed(root, axis, folds) <= room { return }
-    folds.add(split.id)
+// Adds each split that it folds to both `folds` and `folded`, which keeps the order.
+fn fold_until_it_fits(
+  root: Node,
+  axis: Axis,
+  size: Int,
+  edit folds: Folds,
+  edit folded: List<Split>,
+) {
+  loop {
+    splits = candidates(root, axis, folds, false, 1).sorted_by(split => split.importance)
+    cramped = splits.first_where(split => split.span > size) else return
+    folds.add(cramped.id)
+    folded.push(cramped)
   }
+}
+
+// Lists the splits in a node that take room along the axis by being open. Inner and lower ones come
+// first, which breaks ties. `beside` is the room that's taken outside the node.
+fn candidates(node: Node, axis: Axis, folds: Folds, is_tab: Bool, beside: Int) -> List<Split> {
+  :group(_, children) = node.content else return []
+  span = beside + needed(node, axis, folds, is_tab)
+  along = open_axis(node, folds)
+  has_tab_line = is_tab and along is not none and axis is :height
+  var splits = List<Split>()
+  for child in reverse children {
+    beside_child = if along == axis {
+      span - needed(child, axis, folds, false)
+    } else if has_tab_line {
+      beside + 1
+    } else {
+      beside
+    }
+
+    splits.append(candidates(child, axis, folds, along is none, beside_child))
+  }
+
+  if along is some(own_axis) and (own_axis == axis or has_tab_line) {
+    splits.push(Split { id: node.id, axis: own_axis, importance: node.importance(), span })
+  }
+
+  splits
 }
 
 // Opens the splits whose folds gain nothing, as when a row sits above a wider pane. That can't be
@@ -40,11 +70,11 @@ fn fold_until_it_fits(root: Node, order: [Split], axis: Axis, room: Int, edit fo
 //
 // `limit` has the width that folding reached, and not the screen's. Otherwise a less important row
 // would open in the room that a more important one had made.
-fn open_ineligible(root: Node, order: [Split], limit: Screen, edit folds: Folds) {
+fn open_needless(root: Node, folded: [Split], limit: Screen, edit folds: Folds) {
   // Opening one split can add a line of tabs that makes another fold pointless, so this repeats.
   loop {
     count = folds.size
-    for split in reverse order {
+    for split in reverse folded {
       if folds.has(split.id) { try_to_open(root, split, limit, edit folds) }
     }
 
@@ -65,20 +95,4 @@ fn try_to_open(root: Node, split: Split, limit: Screen, edit folds: Folds) {
       or screen_needed(root, :height, folds) > max_height {
     folds.add(split.id)
   }
-}
-
-// The sort is stable, so among equals an inner split comes first, and then the lower one.
-fn folding_order(root: Node) -> List<Split> {
-  splits_from_last(root).sorted_by(split => split.importance)
-}
-
-fn splits_from_last(node: Node) -> List<Split> {
-  :group(kind, children) = node.content else return []
-  var splits = List<Split>()
-  for child in reverse children { splits.append(splits_from_last(child)) }
-  if kind.axis is some(axis) {
-    splits.push(Split { id: node.id, axis, importance: node.importance() })
-  }
-
-  splits
 }

@@ -36,6 +36,13 @@ test "a column isn't eligible when width is short, nor a row when height is" {
   expect folded(column("C", [row("A", pair("a", 1)), column("B", pair("b", 9))]), 30, 15) == "B"
 }
 
+test "a split that has room enough stays open when a more important one beside it folds" {
+  tall = column("B", [pane("b1", 9, 6, 9), pane("b2", 9, 6, 9)])
+  expect folded(row("R", [column("A", pair("a", 1)), tall]), 30, 12) == "B"
+  wide = row("B", [pane("b1", 14, 4, 9), pane("b2", 14, 4, 9)])
+  expect folded(column("C", [row("A", pair("a", 1)), wide]), 25, 20) == "B"
+}
+
 test "a row above a wider pane isn't eligible" {
   left = column("C", [row("A", pair("a", 1)), pane("w", 29, 4)])
   expect folded(row("R", [left, row("B", pair("b", 9))]), 50, 20) == "B"
@@ -103,6 +110,25 @@ fn top_importance(node: Node) -> Int {
   all_nodes(node).map(each => if each.content is :pane(p) { p.importance } else { 0 }).max() else 0
 }
 
+// Returns a node without the parts that don't compete with `split` for room along the axis.
+fn rivals_of(split: Id, node: Node, axis: Axis, folds: Folds) -> Node {
+  :group(kind, children) = node.content else return node
+  if node.id == split or not node.holds(split) { return node }
+  is_shared = kind.axis == axis and not folds.has(node.id)
+  kept = children.filter(child => is_shared or child.holds(split))
+  Node { ..node, content: :group(kind, kept.map(child => rivals_of(split, child, axis, folds))) }
+}
+
+// Returns whether a split is short of width even if all others that could go before it have folded.
+fn is_too_wide_at_its_turn(root: Node, split: Node, width: Int) -> Bool {
+  earlier = all_nodes(root).filter(other => {
+    top_importance(other) <= top_importance(split) and not other.holds(split.id)
+  })
+
+  folds = Set.of(earlier.map(other => other.id))
+  inside(rivals_of(split.id, root, :width, folds), folds).0 + 2 > width
+}
+
 fn check_folds(root: Node, screen: Screen) {
   nodes = all_nodes(root)
   splits = nodes.filter(node => is_open_split(node, Set()))
@@ -114,19 +140,24 @@ fn check_folds(root: Node, screen: Screen) {
   expect fits(root, folds, screen)
   expect folds.all(id => splits.any(split => split.id == id))
   (width, height) = inside(root, folds)
+  for_width = folds_for(root, Screen { ..screen, height: 999 }) else panic("it's only taller")
   for split in splits.filter(each => folds.has(each.id)) {
     // Folding all that's less important wouldn't have been enough.
     lesser = splits.filter(other => top_importance(other) < top_importance(split))
     expect not fits(root, Set.of(lesser.map(other => other.id)), screen)
 
+    // It was cramped, and not just near a split that was.
+    expect inside(rivals_of(split.id, root, :width, Set()), Set()).0 + 2 > screen.width
+      or inside(rivals_of(split.id, root, :height, for_width), for_width).1 + 2 > screen.height
+
     // The fold gains something.
     (open_width, open_height) = inside(root, folds.difference(Set.of([split.id])))
     expect open_width > width or open_height > height
 
-    // If it folded for width, no less important row that could save width was left open.
-    for_width = folds_for_width(root, screen.width)
+    // If it folded for width, no less important row that's cramped and could save width is open.
     if for_width.has(split.id) {
-      with_lesser = for_width.union(Set.of(lesser.map(other => other.id)))
+      cramped = lesser.filter(other => is_too_wide_at_its_turn(root, other, screen.width))
+      with_lesser = for_width.union(Set.of(cramped.map(other => other.id)))
       expect inside(root, with_lesser).0 == inside(root, for_width).0
     }
   }
