@@ -20,10 +20,10 @@ pub data Pane { min_width: Length, min_height: Length, importance: Weight }
 pub type Axis = width | height
 
 // Rows and columns are the splits, which divide their room along an axis.
-pub table Kind | axis: Axis? {
-  row          | :width
-  column       | :height
-  tabs         | none
+pub table Kind | title: Str | axis: Axis? {
+  row          | "Row"      | :width
+  column       | "Column"   | :height
+  tabs         | "Tabs"     | none
 }
 
 pub fn Pane.min(self, axis: Axis) -> Length {

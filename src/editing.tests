@@ -1,0 +1,78 @@
+import ./outlines { Recipe, all_nodes, column, id, pane, row }
+
+fn shape(node: Node, selected: Id) -> Text {
+  mark = if node.id == selected { "*" } else { "" }
+  match node.content {
+    :pane(_) => mark + node.name
+    :group(kind, children) =>
+      "{mark}{kind}({children.map(child => shape(child, selected)).join(", ")})"
+  }
+}
+
+fn start() -> Node {
+  row("R", [pane("a", 1, 1), column("C", [pane("b", 1, 1), pane("c", 1, 1)]), pane("d", 1, 1)])
+}
+
+fn after(selected: Str, changes: [Edit], take root: Node = start()) -> Text {
+  var current = (root, id(selected))
+  for change in changes { current = apply(current.0, current.1, change) }
+  shape(current.0, current.1)
+}
+
+test "a pane is added after a pane, or inside a group" {
+  expect after("a", [:add_pane, :add_pane]) == "row(a, Pane 1, *Pane 2, column(b, c), d)"
+  expect after("C", [:add_pane]) == "row(a, column(b, c, *Pane 1), d)"
+  expect after("a", [:add_pane], pane("a", 1, 1)) == "row(a, *Pane 1)"
+}
+
+test "a group is made, changed and dissolved" {
+  expect after("b", [:wrap(:tabs)]) == "row(a, column(*tabs(b), c), d)"
+  expect after("C", [:next_kind, :next_kind]) == "row(a, *row(b, c), d)"
+  expect after("C", [:dissolve]) == "row(a, *b, c, d)"
+  expect after("R", [:wrap(:tabs), :dissolve]) == "*row(a, column(b, c), d)"
+  expect after("R", [:dissolve]) fails Refusal.several_roots
+  expect after("a", [each(Edit.dissolve, Edit.next_kind)]) fails Refusal.not_a_group
+}
+
+test "removing the last thing in a group removes the group, but one pane has to stay" {
+  expect after("b", [:remove]) == "row(a, column(*c), d)"
+  expect after("b", [:remove, :remove]) == "row(a, *d)"
+  expect after("C", [:remove, :remove, :remove]) fails Refusal.last_pane
+}
+
+test "a node moves among its neighbors, into a group and out of one" {
+  expect after("a", [:move_down]) == "row(column(b, c), *a, d)"
+  expect after("a", [:move_in]) == "row(column(*a, b, c), d)"
+  expect after("d", [:move_in, :move_up]) == "row(a, column(b, *d, c))"
+  expect after("b", [:move_out]) == "row(a, column(c), *b, d)"
+  expect after("b", [:remove, :move_out]) == "row(a, *c, d)"
+  expect after("a", [each(Edit.move_up, Edit.move_out)]) fails Refusal.at_the_end
+  expect after("b", [:move_in]) fails Refusal.no_group_beside
+}
+
+test "nesting stops where a file couldn't hold it" {
+  wraps = List.filled(max_nesting, Edit.wrap(:row))
+  expect after("a", wraps, pane("a", 1, 1)).starts_with("*row(row(")
+  expect after("a", wraps + [Edit.wrap(:row)], pane("a", 1, 1)) fails Refusal.too_deep
+}
+
+fn panes(root: Node) -> List<Node> { all_nodes(root).filter(node => node.content is :pane(_)) }
+
+test "an edit loses only the panes that it's told to remove" (
+  recipe: Recipe,
+  steps: List<(u8, Edit)>,
+) {
+  var root = recipe.build()
+  for (choice, change) in steps.first_items(30) {
+    nodes = all_nodes(root)
+    chosen = nodes[choice % nodes.size]
+    (edited, selected) = apply(root, chosen.id, change) catch _ { continue }
+    kept = panes(root).filter(node => change is not :remove or not chosen.holds(node.id))
+    expect kept.all(node => panes(edited).has(node))
+    expect panes(edited).size == kept.size + if change is :add_pane { 1 } else { 0 }
+
+    ids = all_nodes(edited).map(node => node.id)
+    expect ids.has(selected) and Set.of(ids).size == ids.size
+    root = edited
+  }
+}
