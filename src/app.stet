@@ -1,4 +1,5 @@
 // The state of the editor, and what the user can do to it. Nothing here uses a port.
+import ./editing { Edit }
 import ./measure { Screen }
 import ./tiling { Layout }
 import ./tree { Id, Node, max_number }
@@ -13,11 +14,21 @@ pub table Preset | screen: Screen {
 // At actual size, the preview follows the selection until it's panned.
 pub type Zoom = scaled | following | panned(left: Int, top: Int)
 
+pub type Notice = news(Text) | problem(Text)
+pub type Dialog = help
+
+// An outline to go back to, and what was selected in it.
+pub data Version { root: Node, selected: Id }
+
 pub data App {
   root: Node,
   selected: Id,
   screen: Screen = Preset.laptop.screen,
   zoom: Zoom = :scaled,
+  notice: Notice? = none,
+  dialog: Dialog? = none,
+  past: List<Frozen<Version>> = [],
+  undone: List<Frozen<Version>> = [],
 }
 
 pub fn App.new(take root: Node) -> App { App { selected: root.id, root } }
@@ -31,8 +42,10 @@ pub fn App.selected_row(self) -> Size {
 pub fn App.selection(self) -> read Node { @root.rows()[@selected_row()].node }
 
 pub fn App.select(edit self, id: Id) {
-  if id != @selected and @zoom is :panned(_, _) { @zoom = :following }
+  if id == @selected { return }
   @selected = id
+  @notice = none
+  if @zoom is :panned(_, _) { @zoom = :following }
 }
 
 // Does nothing beyond the first or last row.
@@ -61,3 +74,40 @@ pub fn App.resize_by(edit self, columns: Int, rows: Int) {
 pub fn App.toggle_zoom(edit self) {
   @zoom = if @zoom is :scaled { :following } else { :scaled }
 }
+
+pub fn App.apply(edit self, change: Edit) {
+  (root, selected) = editing.apply(@root, @selected, change) catch refusal {
+    return @refuse(refusal.message)
+  }
+
+  @record(Version { root, selected })
+}
+
+// Every change to the outline comes through here, so that it can be undone.
+fn App.record(edit self, take next: Version) {
+  if next.root == @root { return }
+  previous = @switch_to(next)
+  @past.push(previous)
+  @undone.clear()
+}
+
+pub fn App.undo(edit self) {
+  version = @past.pop() else return @refuse("There's nothing to undo.")
+  current = @switch_to(version.value)
+  @undone.push(current)
+}
+
+pub fn App.redo(edit self) {
+  version = @undone.pop() else return @refuse("There's nothing to redo.")
+  current = @switch_to(version.value)
+  @past.push(current)
+}
+
+// Returns the version that it replaces.
+fn App.switch_to(edit self, take next: Version) -> Frozen<Version> {
+  previous = Version { root: replace(edit @root, take next.root), selected: @selected }
+  @select(next.selected)
+  Frozen.of(previous)
+}
+
+pub fn App.refuse(edit self, reason: Str) { @notice = :problem(reason) }

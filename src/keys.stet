@@ -7,7 +7,7 @@ import ./app { App, Preset }
 pub table Action | key: Key   | label: Str | help: Str {
   down           | :char('j') | "↓ ↑ j k"  | "select a line"
   up             | :char('k') | ""         | ""
-  next_pane      | :char('n') | "n p"      | "show the next or previous pane"
+  next_pane      | :char('n') | "n p"      | "next or previous pane"
   previous_pane  | :char('p') | ""         | ""
   narrower       | :left      | "← →"      | "screen width by 1"
   wider          | :right     | ""         | ""
@@ -19,7 +19,21 @@ pub table Action | key: Key   | label: Str | help: Str {
   laptop         | :char('2') | ""         | ""
   desktop        | :char('3') | ""         | ""
   wall           | :char('4') | ""         | ""
-  zoom           | :char('z') | "z"        | "actual size (Shift-arrows pan)"
+  zoom           | :char('z') | "z"        | "zoom; then Shift-arrows pan"
+  add_pane       | :char('a') | "a"        | "add a pane"
+  wrap_in_row    | :char('r') | "r c t"    | "wrap in row, column or tabs"
+  wrap_in_column | :char('c') | ""         | ""
+  wrap_in_tabs   | :char('t') | ""         | ""
+  next_kind      | :char(' ') | "Space"    | "change a group's kind"
+  dissolve       | :char('d') | "d"        | "dissolve a group"
+  remove         | :char('x') | "x"        | "remove"
+  move_down      | :char('J') | "J K"      | "move down or up"
+  move_up        | :char('K') | ""         | ""
+  move_out       | :char('<') | "< >"      | "move out of or into a group"
+  move_in        | :char('>') | ""         | ""
+  undo           | :char('u') | "u U"      | "undo or redo"
+  redo           | :char('U') | ""         | ""
+  show_help      | :char('?') | "?"        | "show these keys"
   quit           | :char('q') | "q"        | "quit"
 }
 
@@ -30,6 +44,7 @@ pub fn handle(edit app: App) {
 }
 
 fn act(edit app: App, action: Action) {
+  app.notice = none
   match action {
     :down => app.select_row(app.selected_row() + 1)
     :up => app.select_row(app.selected_row() - 1)
@@ -46,6 +61,20 @@ fn act(edit app: App, action: Action) {
     :desktop => app.screen = Preset.desktop.screen
     :wall => app.screen = Preset.wall.screen
     :zoom => app.toggle_zoom()
+    :add_pane => app.apply(:add_pane)
+    :wrap_in_row => app.apply(:wrap(:row))
+    :wrap_in_column => app.apply(:wrap(:column))
+    :wrap_in_tabs => app.apply(:wrap(:tabs))
+    :next_kind => app.apply(:next_kind)
+    :dissolve => app.apply(:dissolve)
+    :remove => app.apply(:remove)
+    :move_down => app.apply(:move_down)
+    :move_up => app.apply(:move_up)
+    :move_out => app.apply(:move_out)
+    :move_in => app.apply(:move_in)
+    :undo => app.undo()
+    :redo => app.redo()
+    :show_help => app.dialog = :help
     :quit => ui.quit()
   }
 }

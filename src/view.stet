@@ -3,6 +3,7 @@ import extra/term_ui as ui
 import extra/tui { Style }
 import ./app { App }
 import ./camera { Camera }
+import ./dialogs
 import ./keys
 import ./measure { Folds, Screen }
 import ./preview
@@ -31,8 +32,17 @@ pub fn show(edit app: App) {
     })
   }))
 
-  ui.label("←→ width  -+ height  1-4 sizes  n next pane  z zoom  q quit", style: muted)
+  status_line(app)
   keys.handle(edit app)
+  dialogs.show(edit app)
+}
+
+fn status_line(app: App) {
+  match app.notice {
+    some(:news(text)) => ui.label(text, style: Style { color: :green })
+    some(:problem(text)) => ui.text(text, style: Style { color: :red, bold: true })
+    none => ui.label("? keys  ←→ width  -+ height  a add  r c t wrap  u undo  q quit", style: muted)
+  }
 }
 
 fn outline(edit app: App, folds: Folds) {
