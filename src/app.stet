@@ -1,4 +1,5 @@
 // The state of the editor, and what the user can do to it. Nothing here uses a port.
+import ./details { Form, Number }
 import ./editing { Edit }
 import ./measure { Screen }
 import ./tiling { Layout }
@@ -15,7 +16,7 @@ pub table Preset | screen: Screen {
 pub type Zoom = scaled | following | panned(left: Int, top: Int)
 
 pub type Notice = news(Text) | problem(Text)
-pub type Dialog = help
+pub type Dialog = help | details(Form) | size(typed: Text)
 
 // An outline to go back to, and what was selected in it.
 pub data Version { root: Node, selected: Id }
@@ -81,6 +82,31 @@ pub fn App.apply(edit self, change: Edit) {
   }
 
   @record(Version { root, selected })
+}
+
+pub fn App.adjust(edit self, number: Number, step: Int) {
+  node = details.adjusted(@selection(), number, step) catch e { return @refuse(e.message) }
+  @put(node)
+}
+
+// The dialog stays open if what was typed is refused.
+pub fn App.submit_details(edit self, form: Form) {
+  node = form.applied_to(@selection()) catch e { return @refuse(e.message) }
+  @put(node)
+  @close_dialog()
+}
+
+pub fn App.submit_size(edit self, typed: Str) {
+  @screen = details.parse_screen(typed, @screen) catch e { return @refuse(e.message) }
+  @close_dialog()
+}
+
+pub fn App.close_dialog(edit self) { (@dialog, @notice) = (none, none) }
+
+fn App.put(edit self, node: Node) {
+  var root = copy @root
+  editing.put(edit root, node)
+  @record(Version { root, selected: @selected })
 }
 
 // Every change to the outline comes through here, so that it can be undone.

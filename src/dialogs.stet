@@ -2,13 +2,49 @@
 import extra/term_ui as ui
 import extra/tui { Style }
 import ./app { App }
+import ./details { Form }
 import ./keys { Action }
 
 pub fn show(edit app: App) {
   dialog = app.dialog else return
   match dialog {
     :help => help(edit app)
+    :details(form) => ask_details(edit app, form)
+    :size(typed) => ask_size(edit app, typed)
   }
+}
+
+fn ask_details(edit app: App, take form: Form) {
+  ui.dialog("details", "Edit (Enter accepts, Esc cancels)", () => {
+    var is_submitted = field("Name", edit form.name)
+    for edit entry in form.entries {
+      if field(entry.number.title, edit entry.text) { is_submitted = true }
+    }
+
+    app.dialog = :details(form)
+    if is_submitted { app.submit_details(form) }
+    if ui.is_pressed(:escape) { app.close_dialog() }
+  })
+}
+
+fn ask_size(edit app: App, take typed: Text) {
+  ui.dialog("size", "Screen size (Enter accepts, Esc cancels)", () => {
+    is_submitted = ui.text_input("size", edit typed, placeholder: "{app.screen}")
+    app.dialog = :size(typed)
+    if is_submitted { app.submit_size(typed) }
+    if ui.is_pressed(:escape) { app.close_dialog() }
+  })
+}
+
+// Returns true at Enter.
+fn field(title: Str, edit text: Text) -> Bool {
+  var is_submitted = false
+  ui.row(() => {
+    ui.label(title, style: Style { bold: true }, width: :fixed(12))
+    is_submitted = ui.text_input(title, edit text)
+  })
+
+  is_submitted
 }
 
 fn help(edit app: App) {
@@ -20,7 +56,7 @@ fn help(edit app: App) {
       }
     })
 
-    if is_dismissed() or ui.is_pressed(:char('?')) { app.dialog = none }
+    if is_dismissed() or ui.is_pressed(:char('?')) { app.close_dialog() }
   })
 }
 

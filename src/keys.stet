@@ -2,6 +2,7 @@
 import extra/term_ui as ui
 import extra/tui { Key }
 import ./app { App, Preset }
+import ./details { Form }
 
 // A key with no `label` is described by the row above it.
 pub table Action | key: Key   | label: Str | help: Str {
@@ -19,7 +20,17 @@ pub table Action | key: Key   | label: Str | help: Str {
   laptop         | :char('2') | ""         | ""
   desktop        | :char('3') | ""         | ""
   wall           | :char('4') | ""         | ""
+  type_size      | :char('g') | "g"        | "type a screen size"
   zoom           | :char('z') | "z"        | "zoom; then Shift-arrows pan"
+  details        | :enter     | "Enter"    | "type a name and numbers"
+  less_width     | :char('w') | "w W"      | "less or more min width"
+  more_width     | :char('W') | ""         | ""
+  less_height    | :char('h') | "h H"      | "less or more min height"
+  more_height    | :char('H') | ""         | ""
+  less_share     | :char('f') | "f F"      | "less or more share"
+  more_share     | :char('F') | ""         | ""
+  less_important | :char('i') | "i I"      | "less or more important"
+  more_important | :char('I') | ""         | ""
   add_pane       | :char('a') | "a"        | "add a pane"
   wrap_in_row    | :char('r') | "r c t"    | "wrap in row, column or tabs"
   wrap_in_column | :char('c') | ""         | ""
@@ -60,7 +71,17 @@ fn act(edit app: App, action: Action) {
     :laptop => app.screen = Preset.laptop.screen
     :desktop => app.screen = Preset.desktop.screen
     :wall => app.screen = Preset.wall.screen
+    :type_size => app.dialog = :size("")
     :zoom => app.toggle_zoom()
+    :details => app.dialog = :details(Form(app.selection()))
+    :less_width => app.adjust(:min_width, -1)
+    :more_width => app.adjust(:min_width, 1)
+    :less_height => app.adjust(:min_height, -1)
+    :more_height => app.adjust(:min_height, 1)
+    :less_share => app.adjust(:share, -1)
+    :more_share => app.adjust(:share, 1)
+    :less_important => app.adjust(:importance, -1)
+    :more_important => app.adjust(:importance, 1)
     :add_pane => app.apply(:add_pane)
     :wrap_in_row => app.apply(:wrap(:row))
     :wrap_in_column => app.apply(:wrap(:column))

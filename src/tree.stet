@@ -9,7 +9,13 @@ pub type Weight = Int where 0 <= it <= max_number
 // No two nodes of an outline have the same id.
 pub type Id = Int
 
-pub data Node { id: Id, name: Text, share: Weight = 1, content: Content }
+pub type Name = Text where is_name(it), "can't be blank or have control characters"
+
+fn is_name(text: Str) -> Bool {
+  not text.is_blank() and text.chars.all(char => not char.is_unsafe_to_print())
+}
+
+pub data Node { id: Id, name: Name, share: Weight = 1, content: Content }
 
 pub type Content = pane(Pane) | group(kind: Kind, children: Children)
 pub type Children = List<Node> where it.size > 0
