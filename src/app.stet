@@ -2,6 +2,7 @@
 import ./details { Form, Number }
 import ./editing { Edit }
 import ./measure { Screen }
+import ./report
 import ./tiling { Layout }
 import ./tree { Id, Node, max_number }
 
@@ -16,7 +17,7 @@ pub table Preset | screen: Screen {
 pub type Zoom = scaled | following | panned(left: Int, top: Int)
 
 pub type Notice = news(Text) | problem(Text)
-pub type Dialog = help | details(Form) | size(typed: Text)
+pub type Dialog = help | details(Form) | size(typed: Text) | report(Text)
 
 // An outline to go back to, and what was selected in it.
 pub data Version { root: Node, selected: Id }
@@ -71,6 +72,23 @@ pub fn App.resize_by(edit self, columns: Int, rows: Int) {
     height: (@screen.height + rows).clamp(1, max_number),
   }
 }
+
+// Narrows the screen just enough to change the layout.
+pub fn App.narrow_to_change(edit self) {
+  band = report.bands(@root, @screen.height).first_where(each => each.from <= @screen.width)
+    else return @refuse("Nothing changes on a narrower screen.")
+  @screen.width = band.from - 1
+}
+
+// Widens the screen just enough to change the layout.
+pub fn App.widen_to_change(edit self) {
+  band = report.bands(@root, @screen.height)
+      .last_where(each => @screen.width < each.from <= max_number)
+    else return @refuse("Nothing changes on a wider screen.")
+  @screen.width = band.from
+}
+
+pub fn App.report(self) -> Text { report.text(@root, @screen.height) }
 
 pub fn App.toggle_zoom(edit self) {
   @zoom = if @zoom is :scaled { :following } else { :scaled }

@@ -11,6 +11,7 @@ pub fn show(edit app: App) {
     :help => help(edit app)
     :details(form) => ask_details(edit app, form)
     :size(typed) => ask_size(edit app, typed)
+    :report(text) => show_report(edit app, text)
   }
 }
 
@@ -45,6 +46,13 @@ fn field(title: Str, edit text: Text) -> Bool {
   })
 
   is_submitted
+}
+
+fn show_report(edit app: App, text: Str) {
+  ui.dialog("report", "Report (Esc closes)", width: :fixed(80), () => {
+    ui.text(text.trim_end())
+    if is_dismissed() or ui.is_pressed(:char('b')) { app.close_dialog() }
+  })
 }
 
 fn help(edit app: App) {

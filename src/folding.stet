@@ -13,26 +13,37 @@ pub fn folds_for(root: Node, screen: Screen) -> Folds? {
 
   // Width goes first, since folding a row can cost a line, while no fold ever costs width.
   var folds = Set<Id>(), folded = List<Split>()
-  fold_until_it_fits(root, :width, screen.width, edit folds, edit folded)
+  _ = fold_until_it_fits(root, :width, screen.width, edit folds, edit folded)
   width = screen_needed(root, :width, folds)
   open_needless(root, folded, Screen { width, height: Int.max_value() }, edit folds)
 
-  fold_until_it_fits(root, :height, screen.height, edit folds, edit folded)
+  _ = fold_until_it_fits(root, :height, screen.height, edit folds, edit folded)
   open_needless(root, folded, Screen { width, height: screen.height }, edit folds)
   folds
 }
 
-// Adds each split that it folds to both `folds` and `folded`, which keeps the order.
+// Returns a width down to which the same rows fold as at this one, in the same order. So the layout
+// can't change in between, though it needn't change just below.
+pub fn same_down_to(root: Node, width: Int) -> Int {
+  var folds = Set<Id>(), folded = List<Split>()
+  fold_until_it_fits(root, :width, width, edit folds, edit folded)
+}
+
+// Adds each split that it folds to both `folds` and `folded`, which keeps the order. Returns the
+// smallest size at which it would have passed over the same splits.
 fn fold_until_it_fits(
   root: Node,
   axis: Axis,
   size: Int,
   edit folds: Folds,
   edit folded: List<Split>,
-) {
+) -> Int {
+  var smallest = 0
   loop {
     splits = candidates(root, axis, folds, false, 1).sorted_by(split => split.importance)
-    cramped = splits.first_where(split => split.span > size) else return
+    at = splits.find_where(split => split.span > size) else splits.size
+    for passed in splits[..at] { smallest = max(smallest, passed.span) }
+    cramped = splits.get(at) else return smallest
     folds.add(cramped.id)
     folded.push(cramped)
   }

@@ -5,47 +5,50 @@ import ./app { App, Preset }
 import ./details { Form }
 
 // A key with no `label` is described by the row above it.
-pub table Action | key: Key   | label: Str | help: Str {
-  down           | :char('j') | "↓ ↑ j k"  | "select a line"
-  up             | :char('k') | ""         | ""
-  next_pane      | :char('n') | "n p"      | "next or previous pane"
-  previous_pane  | :char('p') | ""         | ""
-  narrower       | :left      | "← →"      | "screen width by 1"
-  wider          | :right     | ""         | ""
-  much_narrower  | :char(',') | ", ."      | "screen width by 10"
-  much_wider     | :char('.') | ""         | ""
-  shorter        | :char('-') | "- +"      | "screen height by 1"
-  taller         | :char('+') | ""         | ""
-  small          | :char('1') | "1 2 3 4"  | "small, laptop, desktop, wall"
-  laptop         | :char('2') | ""         | ""
-  desktop        | :char('3') | ""         | ""
-  wall           | :char('4') | ""         | ""
-  type_size      | :char('g') | "g"        | "type a screen size"
-  zoom           | :char('z') | "z"        | "zoom; then Shift-arrows pan"
-  details        | :enter     | "Enter"    | "type a name and numbers"
-  less_width     | :char('w') | "w W"      | "less or more min width"
-  more_width     | :char('W') | ""         | ""
-  less_height    | :char('h') | "h H"      | "less or more min height"
-  more_height    | :char('H') | ""         | ""
-  less_share     | :char('f') | "f F"      | "less or more share"
-  more_share     | :char('F') | ""         | ""
-  less_important | :char('i') | "i I"      | "less or more important"
-  more_important | :char('I') | ""         | ""
-  add_pane       | :char('a') | "a"        | "add a pane"
-  wrap_in_row    | :char('r') | "r c t"    | "wrap in row, column or tabs"
-  wrap_in_column | :char('c') | ""         | ""
-  wrap_in_tabs   | :char('t') | ""         | ""
-  next_kind      | :char(' ') | "Space"    | "change a group's kind"
-  dissolve       | :char('d') | "d"        | "dissolve a group"
-  remove         | :char('x') | "x"        | "remove"
-  move_down      | :char('J') | "J K"      | "move down or up"
-  move_up        | :char('K') | ""         | ""
-  move_out       | :char('<') | "< >"      | "move out of or into a group"
-  move_in        | :char('>') | ""         | ""
-  undo           | :char('u') | "u U"      | "undo or redo"
-  redo           | :char('U') | ""         | ""
-  show_help      | :char('?') | "?"        | "show these keys"
-  quit           | :char('q') | "q"        | "quit"
+pub table Action   | key: Key   | label: Str | help: Str {
+  down             | :char('j') | "↓ ↑ j k"  | "select a line"
+  up               | :char('k') | ""         | ""
+  next_pane        | :char('n') | "n p"      | "next or previous pane"
+  previous_pane    | :char('p') | ""         | ""
+  narrower         | :left      | "← →"      | "screen width by 1"
+  wider            | :right     | ""         | ""
+  much_narrower    | :char(',') | ", ."      | "screen width by 10"
+  much_wider       | :char('.') | ""         | ""
+  narrow_to_change | :char('[') | "[ ]"      | "width to the next change"
+  widen_to_change  | :char(']') | ""         | ""
+  shorter          | :char('-') | "- +"      | "screen height by 1"
+  taller           | :char('+') | ""         | ""
+  small            | :char('1') | "1 2 3 4"  | "small, laptop, desktop, wall"
+  laptop           | :char('2') | ""         | ""
+  desktop          | :char('3') | ""         | ""
+  wall             | :char('4') | ""         | ""
+  type_size        | :char('g') | "g"        | "type a screen size"
+  zoom             | :char('z') | "z"        | "zoom; then Shift-arrows pan"
+  details          | :enter     | "Enter"    | "type a name and numbers"
+  less_width       | :char('w') | "w W"      | "less or more min width"
+  more_width       | :char('W') | ""         | ""
+  less_height      | :char('h') | "h H"      | "less or more min height"
+  more_height      | :char('H') | ""         | ""
+  less_share       | :char('f') | "f F"      | "less or more share"
+  more_share       | :char('F') | ""         | ""
+  less_important   | :char('i') | "i I"      | "less or more important"
+  more_important   | :char('I') | ""         | ""
+  add_pane         | :char('a') | "a"        | "add a pane"
+  wrap_in_row      | :char('r') | "r c t"    | "wrap in row, column or tabs"
+  wrap_in_column   | :char('c') | ""         | ""
+  wrap_in_tabs     | :char('t') | ""         | ""
+  next_kind        | :char(' ') | "Space"    | "change a group's kind"
+  dissolve         | :char('d') | "d"        | "dissolve a group"
+  remove           | :char('x') | "x"        | "remove"
+  move_down        | :char('J') | "J K"      | "move down or up"
+  move_up          | :char('K') | ""         | ""
+  move_out         | :char('<') | "< >"      | "move out of or into a group"
+  move_in          | :char('>') | ""         | ""
+  undo             | :char('u') | "u U"      | "undo or redo"
+  redo             | :char('U') | ""         | ""
+  show_report      | :char('b') | "b"        | "report of the breakpoints"
+  show_help        | :char('?') | "?"        | "show these keys"
+  quit             | :char('q') | "q"        | "quit"
 }
 
 pub fn handle(edit app: App) {
@@ -65,6 +68,8 @@ fn act(edit app: App, action: Action) {
     :wider => app.resize_by(1, 0)
     :much_narrower => app.resize_by(-10, 0)
     :much_wider => app.resize_by(10, 0)
+    :narrow_to_change => app.narrow_to_change()
+    :widen_to_change => app.widen_to_change()
     :shorter => app.resize_by(0, -1)
     :taller => app.resize_by(0, 1)
     :small => app.screen = Preset.small.screen
@@ -95,6 +100,7 @@ fn act(edit app: App, action: Action) {
     :move_in => app.apply(:move_in)
     :undo => app.undo()
     :redo => app.redo()
+    :show_report => app.dialog = :report(app.report())
     :show_help => app.dialog = :help
     :quit => ui.quit()
   }

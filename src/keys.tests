@@ -46,3 +46,15 @@ test "the help fits a small terminal, and takes the keys while it's open" {
   expect Action.all.all(action => screen.contains(action.help))
   expect not editor.press("a\x1b").contains("Keys") and editor.app.past.is_empty()
 }
+
+test "[ and ] step through the widths where the layout changes" {
+  var editor = Editor()
+  for width in [110, 97, 70, 41] { expect editor.press("[").contains("{width}×36 · ") }
+  expect editor.press("[").contains("Nothing changes on a narrower screen.")
+  for width in [42, 71, 98, 111] { expect editor.press("]").contains("{width}×36 · ") }
+  expect editor.press("]").contains("Nothing changes on a wider screen.")
+}
+
+test "b shows the report for the outline as it is now" {
+  expect screen_after("nWb").contains("99 to 110     Row \"Hosts\" folds")
+}

@@ -41,8 +41,10 @@ fn status_line(app: App) {
   match app.notice {
     some(:news(text)) => ui.label(text, style: Style { color: :green })
     some(:problem(text)) => ui.text(text, style: Style { color: :red, bold: true })
-    none =>
-      ui.label("? keys  ←→ width  -+ height  a add  r c t wrap  Enter edit  q quit", style: muted)
+    none => ui.label(
+      "? keys  ←→ [] width  -+ height  a add  r c t wrap  Enter edit  q quit",
+      style: muted,
+    )
   }
 }
 
