@@ -11,7 +11,7 @@
 3. When space runs short, the least important eligible split folds first, and nothing folds for no gain.
 4. I can reach every pane, however much has folded. The preview gives up only if a pane wouldn't fit on that screen even by itself.
 5. The report lists exactly the widths where the preview changes.
-6. What I save opens again as it was, and no edit or file of mine is lost without my say.
+6. What I save opens again as it was. Quitting never drops my edits unasked, and saving never replaces a file that the program didn't expect.
 
 ## Other rules
 - Of two equally important splits, the inner one folds first, or else the one lower in the outline.
@@ -21,3 +21,9 @@
 - Tabs are drawn on a pane's top border. Above a row or a column they take a line of their own. Tabs that are directly inside tabs join the same line.
 - The tab in front is the one with the selection, or else the most important, or else the first.
 - Each part of a split gets its minimum and then its share of what's spare, to within a cell. If all the shares are 0, they count as equal.
+- A group is never empty: removing or moving its last part removes it too. The last pane can't be removed.
+- Names needn't be unique. They can't be blank or have control characters.
+- The report is for the preview's height when it's saved. The preview's size isn't saved.
+- If something else has changed the layout's file, a save is refused once, and the next replaces it.
+- A file is replaced by the report only if it's empty or is a report.
+- Ctrl-C or a signal saves nothing. It prints the layout on standard output if that has unsaved edits.

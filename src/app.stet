@@ -17,23 +17,35 @@ pub table Preset | screen: Screen {
 pub type Zoom = scaled | following | panned(left: Int, top: Int)
 
 pub type Notice = news(Text) | problem(Text)
-pub type Dialog = help | details(Form) | size(typed: Text) | report(Text)
+pub type Dialog = help | details(Form) | size(typed: Text) | report(Text) | unsaved
+
+// What the user has asked for that only main can do.
+pub type Request = save | save_and_quit | quit
 
 // An outline to go back to, and what was selected in it.
 pub data Version { root: Node, selected: Id }
 
 pub data App {
   root: Node,
+  // The outline as it was opened or last saved.
+  saved: Node,
   selected: Id,
   screen: Screen = Preset.laptop.screen,
   zoom: Zoom = :scaled,
   notice: Notice? = none,
   dialog: Dialog? = none,
+  request: Request? = none,
   past: List<Frozen<Version>> = [],
   undone: List<Frozen<Version>> = [],
 }
 
-pub fn App.new(take root: Node) -> App { App { selected: root.id, root } }
+pub fn App.new(take root: Node) -> App { App { selected: root.id, saved: root, root } }
+
+pub fn App.has_unsaved_edits(self) -> Bool { @root != @saved }
+
+pub fn App.ask_to_quit(edit self) {
+  if @has_unsaved_edits() { @dialog = :unsaved } else { @request = :quit }
+}
 
 pub fn App.layout(self) -> Layout? { tiling.arrange(@root, @screen, @selected) }
 

@@ -12,6 +12,7 @@ pub fn show(edit app: App) {
     :details(form) => ask_details(edit app, form)
     :size(typed) => ask_size(edit app, typed)
     :report(text) => show_report(edit app, text)
+    :unsaved => ask_to_save(edit app)
   }
 }
 
@@ -46,6 +47,19 @@ fn field(title: Str, edit text: Text) -> Bool {
   })
 
   is_submitted
+}
+
+fn ask_to_save(edit app: App) {
+  ui.dialog("unsaved", "Save your edits?", () => {
+    if ui.is_pressed(:char('y'), help: "save and quit") {
+      app.close_dialog()
+      app.request = :save_and_quit
+    }
+
+    if ui.is_pressed(:char('n'), help: "discard") { app.request = :quit }
+    if ui.is_pressed(:escape, help: "go back") { app.close_dialog() }
+    ui.key_help()
+  })
 }
 
 fn show_report(edit app: App, text: Str) {

@@ -47,6 +47,7 @@ pub table Action   | key: Key   | label: Str | help: Str {
   undo             | :char('u') | "u U"      | "undo or redo"
   redo             | :char('U') | ""         | ""
   show_report      | :char('b') | "b"        | "report of the breakpoints"
+  save             | :char('s') | "s"        | "save the layout and report"
   show_help        | :char('?') | "?"        | "show these keys"
   quit             | :char('q') | "q"        | "quit"
 }
@@ -101,7 +102,8 @@ fn act(edit app: App, action: Action) {
     :undo => app.undo()
     :redo => app.redo()
     :show_report => app.dialog = :report(app.report())
+    :save => app.request = :save
     :show_help => app.dialog = :help
-    :quit => ui.quit()
+    :quit => app.ask_to_quit()
   }
 }

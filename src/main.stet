@@ -1,26 +1,71 @@
-// panes
+// panes LAYOUT REPORT
 //
 // Edits a dashboard's layout, beside a preview of how it folds.
 import cli
 import io
 import screen_io { ScreenIo }
+import system
 import terminal
 import extra/term_ui as ui
 import ./app { App }
+import ./layout_file
 import ./sample
+import ./storage { Files }
 import ./view
 
-// Arranges a dashboard's panes.
-data Options is cli.Cli {}
+// Arranges a dashboard's panes, and previews how they fold on smaller screens.
+data Options {
+  layout: cli.File,  // the tree, as JSON. A new one starts as a sample
+  report: cli.File,  // where to save the widths at which the layout changes
+}
+
+Options is cli.Cli { layout as "LAYOUT", report as "REPORT" }
 
 // How long the program has to finish after a signal such as SIGTERM.
 const time_to_stop = 5s
 
+data State { app: App, files: Files }
+
+fn load(layout: Path, report: Path) -> State {
+  files = Files.open(layout, report)
+  State { app: App.new(files.outline() else sample.dashboard()), files }
+}
+
+// Returns whether both files were saved, and tells the user either way.
+fn save(edit state: State) -> Bool {
+  edit app = state.app
+  state.files.save_layout(app.root) catch e {
+    app.refuse(e.message)
+    return false
+  }
+
+  app.saved = app.root
+  state.files.save_report(app.report()) catch e {
+    app.refuse("Saved the layout, but not the report: {e.message}")
+    return false
+  }
+
+  app.notice = :news("Saved the layout, and the report for a height of {app.screen.height}.")
+  true
+}
+
+fn serve_request(edit state: State) {
+  request = state.app.request.take() else return
+  match request {
+    :save => _ = save(edit state)
+    :save_and_quit => if save(edit state) { ui.quit() }
+    :quit => ui.quit()
+  }
+}
+
 // Takes over the terminal, runs the view until it ends, and then puts the terminal back.
-fn run_on_screen(edit app: App) -> ui.Ending {
+fn run_on_screen(edit state: State) -> ui.Ending {
+  // No key uses Alt, so a quick key after Esc is a key of its own.
+  options = ui.Options { uses_alt: false }
   (ending, received) = terminal.full_screen(time_to_stop, screen => with ScreenIo = screen.io() {
-    ui.run(edit app, (edit draft, edit provider) => with ui.View = edit provider {
-      view.show(edit draft)
+    ui.run(edit state, options, (edit draft, edit provider) => with ui.View = edit provider {
+      view.show(edit draft.app)
+      serve_request(edit draft)
     })
   })
 
@@ -30,15 +75,22 @@ fn run_on_screen(edit app: App) -> ui.Ending {
 }
 
 fn main() -> u8 {
-  _ = cli.read<Options>("panes") catch e { return cli.report(e) }
-  var app = App.new(sample.dashboard())
-  ending = run_on_screen(edit app) catch e {
+  options = cli.read<Options>("panes") catch e { return cli.report(e) }
+  var state = load(options.layout.path(), options.report.path()) catch e {
+    return io.report(1, "panes: {system.unquoted_line(e.message)}")
+  }
+
+  ending = run_on_screen(edit state) catch e {
     return io.report(1, "panes: can't use the terminal: {e}")
   }
 
-  // Save the user's work however it ended, but act on what they chose only after a quit.
-  match ending {
-    :quit => 0
-    :interrupted => 130  // as a shell reports Ctrl-C
+  if ending is :quit { return 0 }
+
+  // The user wasn't asked, so neither replace the file nor drop the edits.
+  if state.app.has_unsaved_edits() {
+    Console.print(layout_file.encode(state.app.root).trim_end())
+    Log.line("panes: interrupted, so the unsaved layout is printed above")
   }
+
+  130  // as a shell reports Ctrl-C
 }

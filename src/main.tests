@@ -1,9 +1,10 @@
 // These tests run the real main on a fake terminal. Time is simulated, so waiting takes no time.
 import sockets { FakeSignals }
-import system { FakeEnv, FakeLog, FakeStdin, FakeStdout }
+import system { FakeDisk, FakeEnv, FakeLog, FakeStdin, FakeStdout }
 import unix { FakeTerminal }
 
-with Env = FakeEnv.new(),
+with Env = FakeEnv { vars: Map(), arguments: ["layout.json", "report.txt"] },
+  Fs, Disk, FileInfo, FileControl = FakeDisk.new(),
   Log = FakeLog.new(),
   Signals = FakeSignals.new(),
   Stdin = FakeStdin { input: [], stays_open: true },
@@ -35,4 +36,59 @@ test "the terminal is put back after SIGTERM" {
 test "it says so if there's no terminal" {
   Terminal.attached = false
   expect main() == 1 and Log.lines.any(line => line.contains("can't use the terminal"))
+}
+
+// Runs the program, and types each group of keys a second after the one before.
+fn run(keys: [Str]) -> u8 {
+  run_as_written()
+  for at, group in keys { Stdin.after(1s * (at + 1), group) }
+  main()
+}
+
+fn saved_names() -> List<Text> {
+  layout_file.decode(Fs.files["layout.json"]).rows().map(row => row.node.name)
+}
+
+test "s saves the tree and the report, and the next run carries on from them" {
+  expect run(["a-s", "q"]) == 0 and saved_names().has("Pane 1")
+  expect Fs.files["report.txt"].contains("at a height of 35\n\n132 and up")
+  expect run(["asq"]) == 0 and saved_names().has("Pane 1") and saved_names().has("Pane 2")
+}
+
+test "quitting with unsaved edits asks first" {
+  expect run(["aq", "\x1b", "qn"]) == 0 and not Fs.files.has("layout.json")
+  expect Stdout.out.contains("Save your edits?")
+  expect run(["aq", "y"]) == 0 and saved_names().has("Pane 1")
+}
+
+test "a save that fails doesn't quit" {
+  Fs.free_bytes = 0
+  expect run(["aq", "y", "\x03"]) == 130 and Stdout.out.contains("Not saved")
+}
+
+test "Ctrl-C prints unsaved edits, and leaves the file alone" {
+  expect run(["s", "a", "\x03"]) == 130
+  expect Stdout.out.contains(`"name": "Pane 1"`) and not saved_names().has("Pane 1")
+}
+
+test "a file that isn't a layout, or isn't a report, is left alone" {
+  name = each("layout.json", "report.txt")
+  Fs.files[name] = copy "shopping list".bytes
+  expect run(["sq"]) == 1 and Fs.files[name] == "shopping list"
+  expect Log.lines.any(line => line.contains("{name} isn't a"))
+}
+
+test "the report doesn't replace the layout if they have one name" {
+  Env.arguments = ["layout.json", "layout.json"]
+  expect run(["s", "q"]) == 0 and saved_names().has("Traffic")
+  expect Stdout.out.contains("Saved the layout, but not the report")
+}
+
+test "another program's change is replaced only by a second save" {
+  var files = Files.open("layout.json", "report.txt")
+  Fs.files["layout.json"] = copy "theirs".bytes
+  expect files.save_layout(sample.dashboard()) fails storage.Failure { .. }
+  expect Fs.files["layout.json"] == "theirs"
+  files.save_layout(sample.dashboard())
+  expect saved_names().has("Traffic")
 }

@@ -3,6 +3,9 @@ import ./folding
 import ./measure { Folds, Screen }
 import ./tree { Node }
 
+// Every report starts with this.
+pub const heading = "Breakpoints of"
+
 // The folds at each width from `from` up to where the band before it starts.
 pub data Band { from: Int, folds: Folds }
 
@@ -22,7 +25,7 @@ pub fn bands(root: Node, height: Int) -> List<Band> {
 }
 
 pub fn text(root: Node, height: Int) -> Text {
-  var lines: List<Text> = ["Where {root.name} changes, on a screen of height {height}", ""]
+  var lines: List<Text> = ["{heading} \"{root.name}\" at a height of {height}", ""]
   found = bands(root, height)
   for at, band in found {
     wider = found.get(at - 1)

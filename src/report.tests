@@ -3,7 +3,7 @@ import ./sample
 
 test "the report names each change, from wide to narrow" {
   expect text(sample.dashboard(), 36) == """
-    Where Dashboard changes, on a screen of height 36
+    Breakpoints of "Dashboard" at a height of 36
 
     111 and up    Nothing is folded.
     98 to 110     Row "Hosts" folds: CPU, Memory, Disk

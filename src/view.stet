@@ -17,6 +17,7 @@ const outline_columns = [
   ui.TableColumn { title: "Imp", width: :fit, align: :right },
 ]
 
+const hints = "? keys  ←→ [] width  a add  r c t wrap  Enter edit  s save  q quit"
 const muted = Style { dim: true }
 
 // This runs again after every key, so the state changes only inside a handler.
@@ -41,10 +42,10 @@ fn status_line(app: App) {
   match app.notice {
     some(:news(text)) => ui.label(text, style: Style { color: :green })
     some(:problem(text)) => ui.text(text, style: Style { color: :red, bold: true })
-    none => ui.label(
-      "? keys  ←→ [] width  -+ height  a add  r c t wrap  Enter edit  q quit",
-      style: muted,
-    )
+    none => ui.row(gap: 1, () => {
+      ui.label(hints, style: muted, width: :fill)
+      if app.has_unsaved_edits() { ui.label("unsaved") }
+    })
   }
 }
 

@@ -1,0 +1,58 @@
+// The layout's file and the report's.
+import file_changes { Snapshot }
+import io
+import ./layout_file
+import ./report
+import ./tree { Node }
+
+pub data Failure { message: Text }
+
+// `known` is what the layout's file held when it was last read or written.
+pub type Files { layout: Path, report: Path, known: Snapshot }
+
+pub fn Files.open(layout: Path, report_path: Path) -> Files {
+  check_replaceable(report_path)
+  Files { layout, report: report_path, known: read_layout(layout) }
+}
+
+// Returns none if the file doesn't exist yet.
+pub fn Files.outline(self) -> Node? {
+  layout_file.decode(try @known.bytes) catch e {
+    fail Failure { message: "{@layout.display()} isn't a layout: {e}" }
+  }
+}
+
+// If something else has changed the file, this fails once, and the next call replaces it.
+pub fn Files.save_layout(edit self, root: Node) {
+  bytes = layout_file.encode(root).into_bytes()
+  @known.replace_if_unchanged(@layout, bytes) catch e {
+    if e.reason is not :changed { fail Failure { message: "Not saved: {e}" } }
+    @known = read_layout(@layout)
+    fail Failure {
+      message: "Not saved: something else has changed {@layout.display()}. Save again to replace it.",
+    }
+  }
+
+  @known = Snapshot { bytes }
+}
+
+pub fn Files.save_report(self, text: Str) {
+  check_replaceable(@report)
+  io.save(@report, text) catch e { fail Failure { message: "{e}" } }
+}
+
+fn read_layout(path: Path) -> Snapshot {
+  file_changes.snapshot(path) catch e { fail Failure { message: "can't read {e}" } }
+}
+
+// This protects a layout from being replaced when the two names are swapped, or are the same.
+fn check_replaceable(path: Path) {
+  contents = io.read(path) catch e {
+    if e.reason is :missing { return }
+    fail Failure { message: "can't read {e}" }
+  }
+
+  if not contents.is_empty() and not contents.starts_with(report.heading) {
+    fail Failure { message: "{path.display()} isn't a report, so it won't be replaced" }
+  }
+}
