@@ -1,5 +1,7 @@
 // Chooses the splits that fold into tabs on a screen.
-import ./measure { Folds, Screen, needed, open_axis, screen_needed, smallest_screen }
+import ./measure {
+  Folds, Screen, each_pane_fits, least, needed, open_axis, screen_needed, smallest_screen,
+}
 import ./tree { Axis, Id, Node, Weight }
 
 // `span` is the screen that the split needs, along the axis being folded, together with the
@@ -8,6 +10,13 @@ data Split { id: Id, axis: Axis, importance: Weight, span: Int }
 
 // Returns the folds with which the outline fits the screen, or none if a pane is too large for it.
 pub fn folds_for(root: Node, screen: Screen) -> Folds? {
+  claim (result is not none)
+    == (each_pane_fits(root, :width, screen.width) and each_pane_fits(root, :height, screen.height))
+  claim if result is some(chosen) {
+    least(root, :width, chosen, false) < screen.width
+      and least(root, :height, chosen, false) < screen.height
+  }
+
   smallest = smallest_screen(root)
   if screen.width < smallest.width or screen.height < smallest.height { return none }
 
@@ -38,26 +47,73 @@ fn fold_until_it_fits(
   edit folds: Folds,
   edit folded: List<Split>,
 ) -> Int {
+  claim if each_pane_fits(root, axis, size) { least(root, axis, folds, false) < size }
+  claim least(root, :width, folds, false) <= least(root, :width, old folds, false)
+
   var smallest = 0
   loop {
+    invariant least(root, :width, folds, false) <= least(root, :width, old folds, false)
+
     splits = candidates(root, axis, folds, false, 1).sorted_by(split => split.importance)
     at = splits.find_where(split => split.span > size) else splits.size
     for passed in splits[..at] { smallest = max(smallest, passed.span) }
     cramped = splits.get(at) else return smallest
+    spec before = folds
     folds.add(cramped.id)
+    proof folding_costs_no_width(root, before, folds, false, false)
     folded.push(cramped)
+  }
+}
+
+proof fn folding_costs_no_width(
+  node: Node,
+  fewer: Folds,
+  more: Folds,
+  was_tab: Bool,
+  is_tab: Bool,
+) {
+  require every id in fewer { more.has(id) }
+  claim least(node, :width, more, is_tab) <= least(node, :width, fewer, was_tab)
+
+  if node.content is :group(_, children) {
+    spec was_tabs = open_axis(node, fewer) is none
+    spec is_tabs = open_axis(node, more) is none
+    prove every child in children {
+      least(child, :width, more, is_tabs) <= least(child, :width, fewer, was_tabs)
+    } by {
+      folding_costs_no_width(child, fewer, more, was_tabs, is_tabs)
+    }
   }
 }
 
 // Lists the splits in a node that take room along the axis by being open. Inner and lower ones come
 // first, which breaks ties. `beside` is the room that's taken outside the node.
 fn candidates(node: Node, axis: Axis, folds: Folds, is_tab: Bool, beside: Int) -> List<Split> {
+  // If the node doesn't fit, though each of its panes would, then something in it is cramped.
+  claim every size: Int {
+    if each_pane_fits(node, axis, size)
+        and beside == 1
+        and least(node, axis, folds, is_tab) >= size {
+      result.any(split => split.span > size)
+    }
+  }
+
   :group(_, children) = node.content else return []
   span = beside + needed(node, axis, folds, is_tab)
   along = open_axis(node, folds)
   has_tab_line = is_tab and along is not none and axis is :height
   var splits = List<Split>()
-  for child in reverse children {
+  for at, child in reverse children {
+    invariant if along != axis and not has_tab_line and beside == 1 {
+      every size: Int {
+        every done in children[at..] {
+          if each_pane_fits(done, axis, size) and least(done, axis, folds, along is none) >= size {
+            splits.any(split => split.span > size)
+          }
+        }
+      }
+    }
+
     beside_child = if along == axis {
       span - needed(child, axis, folds, false)
     } else if has_tab_line {
@@ -82,18 +138,25 @@ fn candidates(node: Node, axis: Axis, folds: Folds, is_tab: Bool, beside: Int) -
 // `limit` has the width that folding reached, and not the screen's. Otherwise a less important row
 // would open in the room that a more important one had made.
 fn open_needless(root: Node, folded: [Split], limit: Screen, edit folds: Folds) {
+  claim if least(root, :width, old folds, false) < limit.width {
+    least(root, :width, folds, false) < limit.width
+  }
+
+  claim if least(root, :height, old folds, false) < limit.height {
+    least(root, :height, folds, false) < limit.height
+  }
+
   // Opening one split can add a line of tabs that makes another fold pointless, so this repeats.
   loop {
     count = folds.size
-    for split in reverse folded {
-      if folds.has(split.id) { try_to_open(root, split, limit, edit folds) }
-    }
-
+    for split in reverse folded { try_to_open(root, split, limit, edit folds) }
     if folds.size == count { return }
   }
 }
 
 fn try_to_open(root: Node, split: Split, limit: Screen, edit folds: Folds) {
+  if not folds.has(split.id) { return }
+
   // A column stays folded if that saves any height, for the same reason as a row does for width.
   max_height = if split.axis is :height {
     screen_needed(root, :height, folds)
@@ -101,9 +164,10 @@ fn try_to_open(root: Node, split: Split, limit: Screen, edit folds: Folds) {
     limit.height
   }
 
-  _ = folds.swap_remove(split.id)
-  if screen_needed(root, :width, folds) > limit.width
-      or screen_needed(root, :height, folds) > max_height {
-    folds.add(split.id)
+  var opened = copy folds
+  _ = opened.swap_remove(split.id)
+  if screen_needed(root, :width, opened) <= limit.width
+      and screen_needed(root, :height, opened) <= max_height {
+    folds = opened
   }
 }

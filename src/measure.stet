@@ -13,9 +13,37 @@ pub fn open_axis(node: Node, folds: Folds) -> Axis? {
   if folds.has(node.id) { none } else { kind.axis }
 }
 
+// What `needed` works out, for claims.
+pub spec fn least(node: Node, axis: Axis, folds: Folds, is_tab: Bool) -> Int {
+  claim result >= 2
+
+  match node.content {
+    :pane(pane) => pane.min(axis) + 1
+    :group(_, children) => {
+      along = open_axis(node, folds)
+      line = if is_tab and along is not none and axis is :height { 1 } else { 0 }
+      if along == axis {
+        line + children.sum(child => least(child, axis, folds, false))
+      } else {
+        line + greatest(children.map(child => least(child, axis, folds, along is none)))
+      }
+    }
+  }
+}
+
+pub spec fn greatest(numbers: [Int]) -> Int {
+  claim every number in numbers { number <= result }
+  claim result == 0 or any number in numbers { number == result }
+
+  last = numbers.last() else return 0
+  max(greatest(numbers[..numbers.size - 1]), last)
+}
+
 // Returns the fewest cells that a node needs along an axis. Tabs go on a pane's top border for
 // nothing, but an open split that `is_tab` needs a line for them.
 pub fn needed(node: Node, axis: Axis, folds: Folds, is_tab: Bool) -> Size {
+  claim result == least(node, axis, folds, is_tab)
+
   children = match node.content {
     :pane(pane) => return pane.min(axis) + 1
     :group(_, children) => children
@@ -23,7 +51,13 @@ pub fn needed(node: Node, axis: Axis, folds: Folds, is_tab: Bool) -> Size {
 
   along = open_axis(node, folds)
   var cells: Size = 0
-  for child in children {
+  for at, child in children {
+    invariant if along == axis {
+      cells == children[..at].sum(each => least(each, axis, folds, false))
+    } else {
+      cells == greatest(children.map(each => least(each, axis, folds, along is none))[..at])
+    }
+
     part = needed(child, axis, folds, along is none)
     cells = if along == axis { cells + part } else { max(cells, part) }
   }
@@ -42,17 +76,38 @@ pub Screen is Shown {
   fn text(self) -> Text { "{@width}×{@height}" }
 }
 
+// Every pane's minimum, with a border on each side, is at most `size` along the axis.
+pub spec fn each_pane_fits(node: Node, axis: Axis, size: Int) -> Bool {
+  match node.content {
+    :pane(pane) => (if axis is :width { pane.min_width } else { pane.min_height }) + 2 <= size
+    :group(_, children) => children.all(child => each_pane_fits(child, axis, size))
+  }
+}
+
 // Returns the smallest screen on which each pane fits by itself.
 pub fn smallest_screen(root: Node) -> Screen {
   Screen { width: largest_pane(root, :width) + 2, height: largest_pane(root, :height) + 2 }
 }
 
 fn largest_pane(node: Node, axis: Axis) -> Length {
+  claim every size: Int { each_pane_fits(node, axis, size) == (result + 2 <= size) }
+
   match node.content {
     :pane(pane) => pane.min(axis)
     :group(_, children) => {
       var largest: Length = 1
-      for child in children { largest = max(largest, largest_pane(child, axis)) }
+      for at, child in children {
+        invariant if at == 0 {
+          largest == 1
+        } else {
+          every size: Int {
+            children[..at].all(each => each_pane_fits(each, axis, size)) == (largest + 2 <= size)
+          }
+        }
+
+        largest = max(largest, largest_pane(child, axis))
+      }
+
       largest
     }
   }
