@@ -1,7 +1,7 @@
 // Divides a screen into tiles, one for each pane that's showing and each line of tabs.
 import ./folding
-import ./measure { Folds, Screen, needed, open_axis }
-import ./tree { Axis, Id, Node, Pane, Weight }
+import ./measure { Folds, Screen, each_pane_fits, least, needed, open_axis }
+import ./tree { Axis, Id, Node, Pane, Weight, has_id }
 
 pub data Rect { left: Int, top: Int, width: Int, height: Int }
 
@@ -15,9 +15,71 @@ pub data Tile { rect: Rect, id: Id, name: Text, pane: Pane?, tabs: List<Tab> }
 // The tiles cover all but the screen's last row and column, which close the border.
 pub data Layout { screen: Screen, folds: Folds, tiles: List<Tile> }
 
+// Each cell of `area` is in exactly one tile, and no other cell is in any.
+pub spec fn covers(tiles: [Tile], area: Rect) -> Bool {
+  every x: Int {
+    every y: Int {
+      tiles.count(tile => has_cell(tile.rect, x, y)) == if has_cell(area, x, y) { 1 } else { 0 }
+    }
+  }
+}
+
+pub spec fn has_cell(rect: Rect, x: Int, y: Int) -> Bool {
+  rect.left <= x < rect.left + rect.width and rect.top <= y < rect.top + rect.height
+}
+
+// A tile shows one of the node's panes, with at least its minimum inside the borders. Or else it
+// has no inside, and is a line of tabs.
+pub spec fn is_sound(tile: Tile, node: Node) -> Bool {
+  pane = tile.pane else return tile.rect.height == 1 and tile.tabs.size > 0
+  has_pane(node, tile.id, pane)
+    and tile.rect.width - 1 >= pane.min_width
+    and tile.rect.height - 1 >= pane.min_height
+}
+
+pub spec fn has_pane(node: Node, id: Id, pane: Pane) -> Bool {
+  match node.content {
+    :pane(own) => node.id == id and own == pane
+    :group(_, children) => children.any(child => has_pane(child, id, pane))
+  }
+}
+
+// Something in the node has this id, and it isn't a group.
+pub spec fn is_pane_id(node: Node, id: Id) -> Bool {
+  has_id(node, id) and not is_group_id(node, id)
+}
+
+pub spec fn is_group_id(node: Node, id: Id) -> Bool {
+  node.content is :group(_, children)
+    and (node.id == id or children.any(child => is_group_id(child, id)))
+}
+
+pub spec fn shows_pane(tiles: [Tile], id: Id) -> Bool {
+  tiles.any(tile => tile.id == id and tile.pane is not none)
+}
+
 // Lays the outline out with the selected node in front. It's none if a pane is too large for the
 // screen.
 pub fn arrange(root: Node, screen: Screen, selected: Id) -> Layout? {
+  claim (result is not none)
+    == (each_pane_fits(root, :width, screen.width) and each_pane_fits(root, :height, screen.height))
+  claim if result is some(layout) {
+    covers(layout.tiles, Rect {
+      left: 0,
+      top: 0,
+      width: screen.width - 1,
+      height: screen.height - 1,
+    })
+  }
+
+  claim if result is some(layout) {
+    every tile in layout.tiles { is_sound(tile, root) }
+  }
+
+  claim if result is some(layout) and is_pane_id(root, selected) {
+    shows_pane(layout.tiles, selected)
+  }
+
   folds = try folding.folds_for(root, screen)
   rect = Rect { left: 0, top: 0, width: screen.width - 1, height: screen.height - 1 }
   tiles = place(root, rect, folds, selected, [])
@@ -26,6 +88,12 @@ pub fn arrange(root: Node, screen: Screen, selected: Id) -> Layout? {
 
 // `tabs` are those that go above this node, if it's the one in front.
 fn place(node: Node, rect: Rect, folds: Folds, selected: Id, take tabs: List<Tab>) -> List<Tile> {
+  proved require rect.width >= least(node, :width, folds, tabs.size > 0)
+  proved require rect.height >= least(node, :height, folds, tabs.size > 0)
+  claim covers(result, rect)
+  claim every tile in result { is_sound(tile, node) }
+  claim if is_pane_id(node, selected) { shows_pane(result, selected) }
+
   children = match node.content {
     :pane(pane) => return [Tile { rect, id: node.id, name: node.name, pane, tabs }]
     :group(_, children) => children
@@ -42,10 +110,25 @@ fn place(node: Node, rect: Rect, folds: Folds, selected: Id, take tabs: List<Tab
 }
 
 fn place_parts(parts: [Node], axis: Axis, rect: Rect, folds: Folds, selected: Id) -> List<Tile> {
+  proved require parts.size > 0
+    and rect.size(axis) >= parts.sum(part => least(part, axis, folds, false))
+  proved require every part in parts {
+    rect.size(across(axis)) >= least(part, across(axis), folds, false)
+  }
+
+  claim covers(result, rect)
+  claim every tile in result { parts.any(part => is_sound(tile, part)) }
+  claim if parts.any(part => is_pane_id(part, selected)) { shows_pane(result, selected) }
+
   minimums = parts.map(part => needed(part, axis, folds, false))
   extras = share_out(rect.size(axis) - minimums.sum(), parts.map(part => part.share))
   var tiles = List<Tile>(), offset = 0
   for at, part in parts {
+    invariant offset == minimums[..at].sum() + extras[..at].sum() and offset >= 0
+    invariant covers(tiles, rect.slice(axis, 0, offset))
+    invariant every tile in tiles { parts.any(each => is_sound(tile, each)) }
+    invariant if parts[..at].any(each => is_pane_id(each, selected)) { shows_pane(tiles, selected) }
+
     size = minimums[at] + extras[at]
     tiles.append(place(part, rect.slice(axis, offset, size), folds, selected, []))
     offset += size
@@ -57,10 +140,16 @@ fn place_parts(parts: [Node], axis: Axis, rect: Rect, folds: Folds, selected: Id
 // Divides the spare cells in proportion to the shares. They have to go somewhere, so shares that
 // are all 0 count as equal.
 fn share_out(spare: Size, shares: [Weight]) -> List<Size> {
+  require shares.size > 0
+  claim result.size == shares.size and result.sum() == spare
+
   weights = if shares.sum() == 0 { shares.map(_ => 1) } else { shares.map(share => Int(share)) }
   whole = weights.sum()
   var extras = List<Size>(), carry = 0
-  for weight in weights {
+  for at, weight in weights {
+    invariant extras.size == at and 0 <= carry < whole
+    invariant extras.sum() * whole + carry == spare * weights[..at].sum()
+
     due = spare * weight + carry
     extras.push(due / whole)
     carry = due % whole
@@ -76,11 +165,17 @@ fn front(children: [Node], selected: Id) -> Size {
 
 // Tabs directly inside tabs join the same line, so each tab is a pane or an open split.
 fn tabs_of(node: Node, folds: Folds, is_from_fold: Bool) -> List<Tab> {
+  claim result.size > 0
+
   if node.content is :group(_, children) and open_axis(node, folds) is none {
     return children.flat_map(child => tabs_of(child, folds, folds.has(node.id)))
   }
 
   [Tab { id: node.id, name: node.name, is_from_fold }]
+}
+
+spec fn across(axis: Axis) -> Axis {
+  if axis is :width { :height } else { :width }
 }
 
 fn Rect.size(self, axis: Axis) -> Int {

@@ -53,7 +53,14 @@ pub fn Node.importance(self) -> Weight {
 
 // Returns whether this node, or any inside it, has the id.
 pub fn Node.holds(self, id: Id) -> Bool {
+  claim result == has_id(self, id)
+
   @id == id or (@content is :group(_, children) and children.any(child => child.holds(id)))
+}
+
+pub spec fn has_id(node: Node, id: Id) -> Bool {
+  node.id == id
+    or (node.content is :group(_, children) and children.any(child => has_id(child, id)))
 }
 
 // One line of the outline.
