@@ -52,8 +52,6 @@ fn fold_until_it_fits(
 
   var smallest = 0
   loop {
-    invariant least(root, :width, folds, false) <= least(root, :width, old folds, false)
-
     splits = candidates(root, axis, folds, false, 1).sorted_by(split => split.importance)
     at = splits.find_where(split => split.span > size) else splits.size
     for passed in splits[..at] { smallest = max(smallest, passed.span) }

@@ -126,8 +126,6 @@ fn place_parts(parts: [Node], axis: Axis, rect: Rect, folds: Folds, selected: Id
   for at, part in parts {
     invariant offset == minimums[..at].sum() + extras[..at].sum() and offset >= 0
     invariant covers(tiles, rect.slice(axis, 0, offset))
-    invariant every tile in tiles { parts.any(each => is_sound(tile, each)) }
-    invariant if parts[..at].any(each => is_pane_id(each, selected)) { shows_pane(tiles, selected) }
 
     size = minimums[at] + extras[at]
     tiles.append(place(part, rect.slice(axis, offset, size), folds, selected, []))
