@@ -1,7 +1,8 @@
 // Types into the built program, PROGRAM, on a terminal of its own, and checks what it draws.
 //
-// Keep this to starting, a key or two and quitting. Test whole screens with a ui.Session.
+// This covers a save to a real disk, and large inputs. Whole screens are tested with a ui.Session.
 import exec
+import io
 import net
 import settings
 import tasks
@@ -10,12 +11,13 @@ import extra/tui
 // Plays the program's output on `screen`, which is a terminal emulator, until that shows `text`.
 fn wait_for(terminal: net.Conn, edit screen: tui.Pane, text: Str) {
   while not screen.frame(0).text().contains(text) {
-    output = tasks.limit_waits(10s, () => terminal.next()) catch _ { none }
+    output = tasks.limit_waits(60s, () => terminal.next()) catch _ { none }
     _ = screen.push(output else panic("it didn't show {text}, but {screen.frame(0).text()}"))
   }
 }
 
-fn main() {
+// Runs the program on layout.json. Each step types some keys, and waits for some text.
+fn edit_layout(steps: [(Str, Str)]) {
   program = settings.program("PROGRAM") else panic("PROGRAM isn't set")
   options = exec.Start {
     input: :terminal,
@@ -30,13 +32,46 @@ fn main() {
   terminal = Exec.stream(child, :input) else panic("it has no terminal")
   var screen = tui.Pane.new(80, 24, 0)
   wait_for(terminal, edit screen, "120×36")
-  terminal.add("+".bytes)
-  wait_for(terminal, edit screen, "120×37")
-  terminal.add("s".bytes)
-  wait_for(terminal, edit screen, "Saved the layout, and the report")
+  for (keys, text) in steps {
+    terminal.add(keys.bytes)
+    wait_for(terminal, edit screen, text)
+  }
+
   terminal.add("q".bytes)
 
   // Read to the end, since it can't end while the terminal's buffer is full.
   while tasks.limit_waits(10s, () => terminal.next()) is not none {}
   if not exec.wait_for_end(child) is :exited(0) { panic("it didn't end cleanly") }
+}
+
+// Returns rows and columns of three, this many levels deep. `number` varies the panes.
+fn grid(levels: Int, number: Int) -> Text {
+  if levels == 0 {
+    return `{"type":"pane","name":"Pane","share":1,"min_height":3,`
+      + "\"min_width\":{5 + number % 23},\"importance\":{number % 37}}"
+  }
+
+  kind = if levels % 2 == 0 { "column" } else { "row" }
+  children = [0, 1, 2].map(at => grid(levels - 1, number * 3 + at)).join(",")
+  "\{\"type\":\"{kind}\",\"name\":\"Grid\",\"share\":1,\"children\":[{children}]}"
+}
+
+fn expect_report(text: Str) {
+  report = io.read_text("report.txt")
+  if not report.contains(text) { panic("the report doesn't say {text}, but {report}") }
+}
+
+fn main() {
+  saved = "Saved the layout, and the report"
+  edit_layout([("+", "120×37"), ("s", saved)])
+  expect_report("98 to 110")
+
+  // The deepest nesting that's allowed, opened again after it's saved.
+  edit_layout([("r".repeat(125), "nested any deeper"), ("s", saved)])
+  edit_layout([("r", "nested any deeper")])
+
+  // 243 panes, on the largest screen and then on a laptop's.
+  io.save("layout.json", grid(5, 0))
+  edit_layout([("g65535x65535\r", "65535×65535 · 0 folded"), ("z", "actual size"), ("2s", saved)])
+  expect_report("at least 29×5")
 }
