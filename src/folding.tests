@@ -21,6 +21,27 @@ test "rows fold one by one, the least important first" {
   expect folded(root, 10, 6) == "too small" and folded(root, 61, 5) == "too small"
 }
 
+test "columns fold one by one, the least important first" {
+  root = column("R", [
+    column("A", pair("a", 2)),
+    column("B", pair("b", 5)),
+    column("C", pair("c", 1)),
+    column("D", pair("d", 3)),
+  ])
+  expect folded(root, 11, 41) == ""
+  expect folded(root, 11, 40) == "C" and folded(root, 11, 36) == "C"
+  expect folded(root, 11, 35) == "A C"
+  expect folded(root, 11, 30) == "A C D"
+  expect folded(root, 11, 25) == "A B C D"
+  expect folded(root, 11, 20) == "R A B C D"
+}
+
+test "of two rows that would each save a line of tabs, the less important folds" {
+  root = column("R", [tabs("S", [row("A", pair("a", 1))]), tabs("T", [row("B", pair("b", 2))])])
+  expect folded(root, 30, 13) == "" and folded(root, 30, 12) == "A"
+  expect folded(root, 30, 11) == "A B"
+}
+
 test "a less important split stays folded though the next would be enough alone" {
   wide = row("B", [pane("b1", 39, 4, 5), pane("b2", 39, 4, 5)])
   expect folded(row("R", [row("A", pair("a", 1)), wide]), 85, 6) == "A B"
@@ -29,6 +50,7 @@ test "a less important split stays folded though the next would be enough alone"
 test "of equals, the inner split folds first, and then the lower one" {
   root = row("R", [row("A", pair("a", 1)), row("B", pair("b", 1))])
   expect folded(root, 40, 6) == "B"
+  expect folded(column("C", [column("A", pair("a", 1)), column("B", pair("b", 1))]), 11, 20) == "B"
 }
 
 test "a column isn't eligible when width is short, nor a row when height is" {
@@ -168,5 +190,79 @@ test "folds follow the rules on every screen" (recipe: Recipe) {
   (width, height) = inside(root, Set())
   for columns in 3..=width + 3 by 2 {
     for rows in 2..=height + 3 { check_folds(root, Screen { width: columns, height: rows }) }
+  }
+}
+
+// What follows is a slow model of the rules in NOTES.md, which says exactly what should fold.
+
+fn room(node: Node, axis: Axis, folds: Folds) -> Int {
+  (width, height) = inside(node, folds)
+  2 + if axis is :width { width } else { height }
+}
+
+fn is_eligible(root: Node, split: Node, axis: Axis, size: Int, folds: Folds) -> Bool {
+  is_tab = all_nodes(root).any(parent => {
+    parent.content is :group(_, children)
+      and children.any(child => child.id == split.id)
+      and not is_open_split(parent, folds)
+  })
+
+  saves_room = match axis {
+    :width => split.content is :group(:row, _)
+    :height => split.content is :group(:column, _) or is_tab
+  }
+
+  saves_room and room(rivals_of(split.id, root, axis, folds), axis, folds) > size
+}
+
+fn ids_of(splits: [Node]) -> Folds { Set.of(splits.map(split => split.id)) }
+
+// `order` has the splits that are folded, the first to fold first.
+fn fold_in_turn(root: Node, axis: Axis, size: Int, edit order: List<Node>) {
+  loop {
+    folds = ids_of(order)
+    eligible = all_nodes(root).filter(node => {
+      is_open_split(node, folds) and is_eligible(root, node, axis, size, folds)
+    })
+
+    // Of equals, the inner or the lower one is the later in the outline.
+    lowest = eligible.map(top_importance).min() else return
+    order.push(eligible.last_where(node => top_importance(node) == lowest) else panic("it's one"))
+  }
+}
+
+// A split opens again if it fits the limit, and a column only if it also costs no height.
+fn open_for_free(root: Node, limit: Screen, edit order: List<Node>) {
+  loop {
+    count = order.size
+    for at in reverse 0..count {
+      opened = ids_of(order[..at] + order[at + 1..])
+      costs_height = room(root, :height, opened) > room(root, :height, ids_of(order))
+      is_column = order[at].content is :group(:column, _)
+      if fits(root, opened, limit) and not (is_column and costs_height) { _ = order.remove(at) }
+    }
+
+    if order.size == count { return }
+  }
+}
+
+fn model_folds(root: Node, screen: Screen) -> Folds? {
+  var order = List<Node>()
+  fold_in_turn(root, :width, screen.width, edit order)
+  width = room(root, :width, ids_of(order))
+  open_for_free(root, Screen { width, height: Int.max_value() }, edit order)
+  fold_in_turn(root, :height, screen.height, edit order)
+  open_for_free(root, Screen { width, height: screen.height }, edit order)
+  if fits(root, ids_of(order), screen) { ids_of(order) } else { none }
+}
+
+test "the same splits fold as in the model, on every screen" (recipe: Recipe) {
+  root = recipe.build()
+  (width, height) = inside(root, Set())
+  for columns in 10..=width + 3 by 2 {
+    for rows in 6..=height + 3 {
+      screen = Screen { width: columns, height: rows }
+      expect folds_for(root, screen) == model_folds(root, screen)
+    }
   }
 }
