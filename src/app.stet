@@ -27,8 +27,8 @@ pub data Version { root: Node, selected: Id }
 
 pub data App {
   root: Node,
-  // The outline as it was opened or last saved.
-  saved: Node,
+  // The outline as it was opened or last saved, or none if a save has failed since.
+  saved: Node?,
   selected: Id,
   screen: Screen = Preset.laptop.screen,
   zoom: Zoom = :scaled,

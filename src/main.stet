@@ -35,6 +35,8 @@ fn load(layout: Path, report: Path) -> State {
 fn save(edit state: State) -> Bool {
   edit app = state.app
   state.files.save_layout(app.root) catch e {
+    // A save can fail after it has replaced the file, so what that holds is no longer known.
+    app.saved = none
     app.refuse(e.message)
     return false
   }
@@ -58,14 +60,19 @@ fn serve_request(edit state: State) {
   }
 }
 
+// Draws the screen, and acts on a key if there is one.
+fn handle_event(edit state: State) {
+  view.show(edit state.app)
+  serve_request(edit state)
+}
+
 // Takes over the terminal, runs the view until it ends, and then puts the terminal back.
 fn run_on_screen(edit state: State) -> ui.Ending {
   // No key uses Alt, so a quick key after Esc is a key of its own.
   options = ui.Options { uses_alt: false }
   (ending, received) = terminal.full_screen(time_to_stop, screen => with ScreenIo = screen.io() {
     ui.run(edit state, options, (edit draft, edit provider) => with ui.View = edit provider {
-      view.show(edit draft.app)
-      serve_request(edit draft)
+      handle_event(edit draft)
     })
   })
 

@@ -66,6 +66,20 @@ test "a save that fails doesn't quit" {
   expect run(["aq", "y", "\x03"]) == 130 and Stdout.out.contains("Not saved")
 }
 
+test "after a save that fails, q still asks" {
+  Fs.free_bytes = 0
+  expect run(["as", "q", "\x03"]) == 130 and Stdout.out.contains("Save your edits?")
+  expect Stdout.out.contains(`"name": "Pane 1"`)
+}
+
+test "a signal prints unsaved edits, as a layout that opens" {
+  Signals.after(2s, each(:term, :hup))
+  _ = run(["a"])
+  printed = Stdout.out[Stdout.out.find_bytes("\{\n") else panic("nothing was printed")..]
+  expect layout_file.decode(printed).rows().any(row => row.node.name == "Pane 1")
+  expect Fs.files.is_empty()
+}
+
 test "Ctrl-C prints unsaved edits, and leaves the file alone" {
   expect run(["s", "a", "\x03"]) == 130
   expect Stdout.out.contains(`"name": "Pane 1"`) and not saved_names().has("Pane 1")
@@ -91,4 +105,36 @@ test "another program's change is replaced only by a second save" {
   expect Fs.files["layout.json"] == "theirs"
   files.save_layout(sample.dashboard())
   expect saved_names().has("Traffic")
+}
+
+// What follows runs main's event handler a key at a time, so that things can go wrong in between.
+
+data Sitting { state: State, session: ui.Session }
+
+fn Sitting.new() -> Sitting {
+  var sitting = Sitting {
+    state: load("layout.json", "report.txt"),
+    session: ui.Session.new((80, 6)),
+  }
+
+  sitting.press("")
+  sitting
+}
+
+fn Sitting.press(edit self, keys: Str) {
+  @session.send_keys(keys, uses_alt: false)
+  _ = @session.render((edit provider) => with ui.View = edit provider { handle_event(edit @state) })
+}
+
+test "whichever write of a save fails, q asks unless the file has what's on the screen" {
+  var sitting = Sitting()
+  sitting.press("as")
+  Fs.failing_changes = [each(0..20)]
+  sitting.press("as")
+  sitting.press(each("q", "uq"))
+  if sitting.session.has_quit() {
+    expect Fs.files["layout.json"] == layout_file.encode(sitting.state.app.root)
+  } else {
+    expect sitting.state.app.dialog is some(:unsaved)
+  }
 }
