@@ -138,3 +138,103 @@ test "whichever write of a save fails, q asks unless the file has what's on the 
     expect sitting.state.app.dialog is some(:unsaved)
   }
 }
+
+// A save makes fewer calls of the disk than this.
+type DiskCall = Int where 0 <= it < 40
+type Answer = save | discard | go_back
+
+type Move =
+  | add_pane
+  | undo
+  | save(failing: DiskCall?)
+  | quit(Answer, failing: DiskCall?)
+  | others_write_layout
+  | others_write_report
+
+type Moves = List<Move> where it.size <= 12
+
+// What the user could know of the files, from watching the disk and the screen.
+data Watcher {
+  // The text that the program last put in the layout's file.
+  written: Text,
+  // Whether a save has been refused for what's in that file now.
+  is_warned: Bool = false,
+  // After a write that failed late, the program may take its own file for another's.
+  has_disk_failed: Bool = false,
+}
+
+fn file(name: Str) -> Text { Fs.files.get(name)?.utf8() else "" }
+fn Sitting.outline(self) -> Text { layout_file.encode(@state.app.root) }
+
+// Presses a key that saves, and checks what it replaced. Returns whether it said that it had saved.
+fn Sitting.save_by(edit self, key: Str, failing: DiskCall?, edit watcher: Watcher) -> Bool {
+  (layout, report) = (file("layout.json"), file("report.txt"))
+  if failing is some(call) { Fs.failing_calls = [call] }
+  @press(key)
+  Fs.failing_calls = []
+
+  if file("layout.json") != layout {
+    expect file("layout.json") == @outline()
+    expect watcher.is_warned or not layout.starts_with("theirs")
+    (watcher.written, watcher.is_warned) = (@outline(), false)
+  }
+
+  if report.starts_with("theirs") { expect file("report.txt") == report }
+  match @state.app.notice else panic("it says how a save went") {
+    :news(_) => {
+      expect file("layout.json") == @outline() and file("report.txt") == @state.app.report()
+      true
+    }
+    :problem(reason) => {
+      is_warning = reason.contains("Save again to replace it")
+      expect failing is not none or is_warning or report.starts_with("theirs")
+      if is_warning {
+        expect not watcher.is_warned and (layout.starts_with("theirs") or watcher.has_disk_failed)
+        watcher.is_warned = true
+      } else if failing is not none {
+        watcher.has_disk_failed = true
+      }
+
+      false
+    }
+  }
+}
+
+test "no edit is dropped unasked, and no other program's file replaced" (moves: Moves) {
+  var sitting = Sitting()
+  var watcher = Watcher { written: sitting.outline() }
+  for at, move in moves + [Move.quit(:save, none)] {
+    match move {
+      :add_pane => sitting.press("a")
+      :undo => sitting.press("u")
+      :save(failing) => _ = sitting.save_by("s", failing, edit watcher)
+      :others_write_layout => {
+        Fs.files["layout.json"] = "theirs {at}".into_bytes()
+        watcher.is_warned = false
+      }
+      :others_write_report => Fs.files["report.txt"] = "theirs {at}".into_bytes()
+      :quit(answer, failing) => {
+        sitting.press("q")
+        if sitting.session.has_quit() {
+          expect sitting.outline() == watcher.written
+          return
+        }
+
+        is_done = match answer {
+          :save => sitting.save_by("y", failing, edit watcher)
+          :discard | :go_back => {
+            before = copy Fs.files
+            sitting.press(if answer is :discard { "n" } else { "\x1b" })
+            expect Fs.files == before
+            answer is :discard
+          }
+        }
+
+        expect sitting.session.has_quit() == is_done
+        if is_done { return }
+      }
+    }
+
+    expect not sitting.session.has_quit()
+  }
+}
