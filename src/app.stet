@@ -44,6 +44,8 @@ pub fn App.new(take root: Node) -> App { App { selected: root.id, saved: root, r
 pub fn App.has_unsaved_edits(self) -> Bool { @root != @saved }
 
 pub fn App.ask_to_quit(edit self) {
+  claim if @saved != @root { @dialog is some(:unsaved) and @request == old @request }
+
   if @has_unsaved_edits() { @dialog = :unsaved } else { @request = :quit }
 }
 

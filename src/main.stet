@@ -24,6 +24,11 @@ Options is cli.Cli { layout as "LAYOUT", report as "REPORT" }
 // How long the program has to finish after a signal such as SIGTERM.
 const time_to_stop = 5s
 
+// The layout is written only if its file is as it was last seen, and the report only after a check
+// of what it would replace. Nothing else changes a file.
+claim never uses files except [files.read, Files.save_layout, Files.save_report]
+claim never uses ui.quit except [serve_request]
+
 data State { app: App, files: Files }
 
 fn load(layout: Path, report: Path) -> State {
@@ -33,6 +38,15 @@ fn load(layout: Path, report: Path) -> State {
 
 // Returns whether both files were saved, and tells the user either way.
 fn save(edit state: State) -> Bool {
+  claim state.app.root == old state.app.root
+  claim if not state.app.has_unsaved_edits() {
+    any Files.save_layout(_, root) returned _ { root == state.app.root }
+  }
+
+  claim if result {
+    not state.app.has_unsaved_edits() and Files.save_report returned _
+  }
+
   edit app = state.app
   state.files.save_layout(app.root) catch e {
     // A save can fail after it has replaced the file, so what that holds is no longer known.
@@ -52,6 +66,8 @@ fn save(edit state: State) -> Bool {
 }
 
 fn serve_request(edit state: State) {
+  claim before ui.quit() { old state.app.request == :quit or save returned true }
+
   request = state.app.request.take() else return
   match request {
     :save => _ = save(edit state)

@@ -24,6 +24,17 @@ pub fn Files.outline(self) -> Node? {
 
 // If something else has changed the file, this fails once, and the next call replaces it.
 pub fn Files.save_layout(edit self, root: Node) {
+  claim never uses files except [files.read, Snapshot.replace_if_unchanged]
+  claim before Snapshot.replace_if_unchanged(seen, path, _) {
+    seen == old @known and path == old @layout
+  }
+
+  claim if succeeds {
+    any Snapshot.replace_if_unchanged(_, _, written) returned _ {
+      written == layout_file.encode(root).bytes
+    }
+  }
+
   bytes = layout_file.encode(root).into_bytes()
   @known.replace_if_unchanged(@layout, bytes) catch e {
     if e.reason is not :changed { fail Failure { message: "Not saved: {e}" } }
@@ -37,6 +48,12 @@ pub fn Files.save_layout(edit self, root: Node) {
 }
 
 pub fn Files.save_report(self, text: Str) {
+  claim never uses files except [files.read, io.save]
+  claim before io.save(path, _, _) { check_replaceable(path) returned _ }
+  claim if succeeds {
+    any io.save(path, written, _) returned _ { path == @report and written == text.bytes }
+  }
+
   check_replaceable(@report)
   io.save(@report, text) catch e { fail Failure { message: "{e}" } }
 }
@@ -47,6 +64,13 @@ fn read_layout(path: Path) -> Snapshot {
 
 // This protects a layout from being replaced when the two names are swapped, or are the same.
 fn check_replaceable(path: Path) {
+  claim if succeeds {
+    io.read(path, _) failed io.Error { reason: :missing, .. }
+      or any io.read(from, _) returned held {
+        from == path and (held.size == 0 or held.starts_with(report.heading))
+      }
+  }
+
   contents = io.read(path) catch e {
     if e.reason is :missing { return }
     fail Failure { message: "can't read {e}" }
