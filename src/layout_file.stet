@@ -27,6 +27,8 @@ pub fn encode(root: Node) -> Text {
 
 // A field that isn't known is refused, since the next save would drop it.
 pub fn decode(source: [u8]) -> Node {
+  claim if succeeds { tree.has_unique_ids(result) }
+
   var root = node_of(json.decode_saved<Entry>(source)), next = 0
   root.renumber(edit next)
   root

@@ -2,6 +2,8 @@
 import ./tree { Kind, Length, Node, Pane, Weight }
 
 pub fn dashboard() -> Node {
+  claim tree.has_unique_ids(result)
+
   charts = group(:row, "Charts", 2, [pane("Traffic", 36, 9, 2, 9), pane("Latency", 30, 9, 1, 7)])
   hosts = group(:row, "Hosts", 1, [
     pane("CPU", 26, 6, 1, 3),

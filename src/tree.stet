@@ -63,6 +63,21 @@ pub spec fn has_id(node: Node, id: Id) -> Bool {
     or (node.content is :group(_, children) and children.any(child => has_id(child, id)))
 }
 
+// The number of nodes with the id, among this one and all that's inside it.
+pub spec fn id_count(node: Node, id: Id) -> Int {
+  claim result >= 0
+
+  own = if node.id == id { 1 } else { 0 }
+  :group(_, children) = node.content else return own
+  own + children.sum(child => id_count(child, id))
+}
+
+pub spec fn id_count_in(nodes: [Node], id: Id) -> Int { nodes.sum(node => id_count(node, id)) }
+
+pub spec fn has_unique_ids(node: Node) -> Bool {
+  every id: Id { id_count(node, id) <= 1 }
+}
+
 // One line of the outline.
 pub data Row { depth: Size, node: read Node }
 
@@ -78,9 +93,22 @@ pub fn Node.rows(self, depth: Size = 0) -> List<Row> {
 
 // Numbers the nodes from top to bottom, starting at `next`.
 pub fn Node.renumber(edit self, edit next: Id) {
+  claim next > old next
+  claim every id: Id {
+    id_count(self, id) == if old next <= id < next { 1 } else { 0 }
+  }
+
   @id = next
   next += 1
   if edit @content is :group(_, children) {
-    for edit child in children { child.renumber(edit next) }
+    spec count = children.size
+    for at, edit child in children {
+      invariant next > old next and children.size == count
+      invariant every id: Id {
+        id_count_in(children[..at], id) == if old next < id < next { 1 } else { 0 }
+      }
+
+      child.renumber(edit next)
+    }
   }
 }
