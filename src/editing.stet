@@ -1,5 +1,5 @@
 // Changes to the shape of an outline.
-import ./tree { Children, Id, Kind, Node, Pane }
+import ./tree { Children, Id, Kind, Node, Pane, has_unique_ids, id_count, id_count_in }
 
 // The file's JSON can nest this many groups, so a deeper outline couldn't be saved.
 pub const max_nesting = 127
@@ -26,6 +26,8 @@ pub table Refusal | message: Str {
 
 // Returns the outline after an edit of the selected node, and what to select next.
 pub fn apply(root: Node, selected: Id, change: Edit) -> (Node, Id) {
+  claim if succeeds and has_unique_ids(root) { has_unique_ids(result.0) }
+
   var draft = copy root
   path = path_to(root, selected) else panic("the selection exists")
   var next = selected
@@ -45,14 +47,25 @@ pub fn apply(root: Node, selected: Id, change: Edit) -> (Node, Id) {
   (draft, next)
 }
 
-// Puts a node in place of the one that has the same id.
+// Gives a node's name and numbers to the one that has the same id.
 pub fn put(edit root: Node, node: Node) {
+  claim has_no_new_ids(root, old root)
+
   path = path_to(root, node.id) else panic("the node exists")
-  change_at(edit root, path, old_node => old_node = node)
+  change_at(edit root, path, target => {
+    (target.name, target.share) = (node.name, node.share)
+    if node.content is :pane(pane) { target.content = :pane(pane) }
+  })
+}
+
+pub spec fn has_no_new_ids(after: Node, before: Node) -> Bool {
+  every id: Id { id_count(after, id) <= id_count(before, id) }
 }
 
 // A new pane goes at the end of a selected group, or after a selected pane.
 fn add_pane(edit root: Node, path: [Size]) -> Id {
+  claim if has_unique_ids(old root) { has_unique_ids(root) }
+
   if root.content is :pane(_) { _ = wrap(edit root, [], :row) }
   pane = new_node(root, "Pane", :pane(Pane { min_width: 20, min_height: 5, importance: 5 }))
   if node_at(root, path).content is :group(_, _) {
@@ -67,6 +80,8 @@ fn add_pane(edit root: Node, path: [Size]) -> Id {
 
 // The group takes the node's share, so that its neighbors keep their sizes.
 fn wrap(edit root: Node, path: [Size], kind: Kind) -> Id {
+  claim if has_unique_ids(old root) { has_unique_ids(root) }
+
   inner = node_at(root, path)
   group = Node { ..new_node(root, kind.title, :group(kind, [inner])), share: inner.share }
   change_at(edit root, path, node => node = group)
@@ -74,6 +89,8 @@ fn wrap(edit root: Node, path: [Size], kind: Kind) -> Id {
 }
 
 fn next_kind(edit root: Node, path: [Size]) {
+  claim if succeeds { has_no_new_ids(root, old root) }
+
   :group(kind, children) = node_at(root, path).content else fail Refusal.not_a_group
   next = Kind.all[(Int(kind) + 1) % Kind.all.size]
   change_at(edit root, path, node => node.content = :group(next, children))
@@ -81,10 +98,21 @@ fn next_kind(edit root: Node, path: [Size]) {
 
 // Replaces a group with what it holds.
 fn dissolve(edit root: Node, path: [Size]) -> Id {
+  claim if succeeds { has_no_new_ids(root, old root) }
+
   :group(_, inner) = node_at(root, path).content else fail Refusal.not_a_group
   if split_path(path) is some((parent, at)) {
     change_children(edit root, parent, children => {
+      spec before = children
       children = children[..at] + inner + children[at + 1..]
+      prove before == before[..at] + [before[at]] + before[at + 1..]
+      prove every id: Id {
+        id_count_in(children, id)
+          == id_count_in(before, id) - id_count(before[at], id) + id_count_in(inner, id)
+      }
+
+      proof one_step_further(old root, parent, at)
+      prove path == parent + [at]
     })
   } else {
     if inner.size > 1 { fail Refusal.several_roots }
@@ -96,6 +124,8 @@ fn dissolve(edit root: Node, path: [Size]) -> Id {
 
 // Removes a node, and any group that this leaves empty. Returns the neighbor that's nearest.
 fn remove(edit root: Node, path: [Size]) -> Id {
+  claim if succeeds { has_no_new_ids(root, old root) }
+
   (parent, at) = split_path(path) else fail Refusal.last_pane
   if children_at(root, parent).size == 1 { return remove(edit root, parent) }
   change_children(edit root, parent, children => _ = children.remove(at))
@@ -104,6 +134,8 @@ fn remove(edit root: Node, path: [Size]) -> Id {
 }
 
 fn move_by(edit root: Node, path: [Size], step: Int) {
+  claim if succeeds { has_no_new_ids(root, old root) }
+
   (parent, at) = split_path(path) else fail Refusal.at_the_end
   if not 0 <= at + step < children_at(root, parent).size { fail Refusal.at_the_end }
   change_children(edit root, parent, children => children.swap(at, at + step))
@@ -111,36 +143,67 @@ fn move_by(edit root: Node, path: [Size], step: Int) {
 
 // Moves a node to the end of the group above it, or else to the start of the group below.
 fn move_in(edit root: Node, path: [Size]) {
+  claim if succeeds { has_no_new_ids(root, old root) }
+
   (parent, at) = split_path(path) else fail Refusal.no_group_beside
-  node = node_at(root, path)
   siblings = children_at(root, parent)
-  if siblings.get(at - 1)?.content is some(:group(_, _)) {
-    change_children(edit root, parent + [at - 1], children => children.push(node))
-  } else if siblings.get(at + 1)?.content is some(:group(_, _)) {
-    change_children(edit root, parent + [at + 1], children => children.insert(0, node))
-  } else {
+  is_above = siblings.get(at - 1)?.content is some(:group(_, _))
+  if not is_above and siblings.get(at + 1)?.content is not some(:group(_, _)) {
     fail Refusal.no_group_beside
   }
 
-  _ = remove(edit root, path)
+  change_children(edit root, parent, children => {
+    node = children.remove(at)
+    change_children(edit children[if is_above { at - 1 } else { at }], [], inner => {
+      inner.insert(if is_above { inner.size } else { 0 }, node)
+    })
+  })
 }
 
 // Moves a node to just after its group.
 fn move_out(edit root: Node, path: [Size]) {
-  (parent, _) = split_path(path) else fail Refusal.at_the_end
+  claim if succeeds { has_no_new_ids(root, old root) }
+
+  (parent, inner_at) = split_path(path) else fail Refusal.at_the_end
   (grandparent, at) = split_path(parent) else fail Refusal.at_the_end
-  node = node_at(root, path)
-  change_children(edit root, grandparent, children => children.insert(at + 1, node))
-  _ = remove(edit root, path)
+  change_children(edit root, grandparent, children => {
+    :group(_, inner) = edit children[at].content else panic("the path leads through groups")
+    if inner.size == 1 {
+      children[at] = copy inner[0]
+    } else {
+      node = inner.remove(inner_at)
+      children.insert(at + 1, node)
+    }
+  })
 }
 
 // Makes a node with an id and a name, such as "Pane 2", that nothing else in the outline has.
 fn new_node(root: Node, title: Str, take content: tree.Content) -> Node {
+  claim id_count(root, result.id) == 0 and result.content == old content
+
   rows = root.rows()
-  var id = root.id, number = 1
-  for row in rows { id = max(id, row.node.id) }
+  var number = 1
   while rows.any(row => row.node.name == "{title} {number}") { number += 1 }
-  Node { id: id + 1, name: "{title} {number}", content }
+  Node { id: highest_id(root) + 1, name: "{title} {number}", content }
+}
+
+fn highest_id(node: Node) -> Id {
+  claim every id: Id {
+    if id > result { id_count(node, id) == 0 }
+  }
+
+  :group(_, children) = node.content else return node.id
+  var highest = node.id
+  for at, child in children {
+    invariant highest >= node.id
+    invariant every id: Id {
+      if id > highest { id_count_in(children[..at], id) == 0 }
+    }
+
+    highest = max(highest, highest_id(child))
+  }
+
+  highest
 }
 
 // A path has the position of the child to enter at each level.
@@ -162,9 +225,21 @@ fn split_path(path: [Size]) -> ([Size], Size)? {
 
 // Returns a copy, which its callers go on to put somewhere else in the outline.
 fn node_at(root: Node, path: [Size]) -> Node {
+  claim result == found_at(root, path)
+
   [at, ..] = path else return root
   :group(_, children) = root.content else panic("the path leads through groups")
   node_at(children[at], path[1..])
+}
+
+spec fn found_at(root: Node, path: [Size]) -> Node {
+  [at, ..] = path else return root
+  :group(_, children) = root.content else return root
+  found_at(children[min(at, children.size - 1)], path[1..])
+}
+
+proof fn one_step_further(root: Node, path: [Size], at: Size) {
+  claim found_at(root, path + [at]) == found_at(found_at(root, path), [at])
 }
 
 fn children_at(root: Node, path: [Size]) -> Children {
@@ -172,10 +247,25 @@ fn children_at(root: Node, path: [Size]) -> Children {
   children
 }
 
-fn change_at(edit node: Node, path: [Size], change: fn(edit Node)) {
-  [at, ..] = path else return change(edit node)
-  :group(_, children) = edit node.content else panic("the path leads through groups")
-  change_at(edit children[at], path[1..], change)
+fn change_at(edit root: Node, path: [Size], change: fn(edit Node)) {
+  var node = node_at(root, path)
+  change(edit node)
+  replace_at(edit root, path, node)
+}
+
+fn replace_at(edit root: Node, path: [Size], take node: Node) {
+  claim every id: Id {
+    id_count(root, id)
+      == id_count(old root, id) - id_count(found_at(old root, path), id) + id_count(old node, id)
+  }
+
+  [at, ..] = path else {
+    root = node
+    return
+  }
+
+  :group(_, children) = edit root.content else panic("the path leads through groups")
+  replace_at(edit children[at], path[1..], node)
 }
 
 fn change_children(edit root: Node, path: [Size], change: fn(edit Children)) {
