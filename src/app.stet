@@ -3,8 +3,8 @@ import ./details { Form, Number }
 import ./editing { Edit }
 import ./measure { Screen }
 import ./report
-import ./tiling { Layout }
-import ./tree { Id, Node, max_number }
+import ./tiling { Layout, has_pane, shows_pane }
+import ./tree { Id, Node, Pane, has_unique_ids, max_number }
 
 pub table Preset | screen: Screen {
   small          | Screen { width: 80, height: 24 }
@@ -23,23 +23,29 @@ pub type Dialog = help | details(Form) | size(typed: Text) | report(Text) | unsa
 pub type Request = save | save_and_quit | quit
 
 // An outline to go back to, and what was selected in it.
-pub data Version { root: Node, selected: Id }
+pub type Version { root: Node, selected: Id }
+  claim has_unique_ids(@root)
 
-pub data App {
-  root: Node,
+pub type App {
+  pub readonly root: Node,
   // The outline as it was opened or last saved, or none if a save has failed since.
-  saved: Node?,
-  selected: Id,
-  screen: Screen = Preset.laptop.screen,
-  zoom: Zoom = :scaled,
-  notice: Notice? = none,
-  dialog: Dialog? = none,
-  request: Request? = none,
-  past: List<Frozen<Version>> = [],
+  pub saved: Node?,
+  pub readonly selected: Id,
+  pub screen: Screen = Preset.laptop.screen,
+  pub zoom: Zoom = :scaled,
+  pub notice: Notice? = none,
+  pub dialog: Dialog? = none,
+  pub request: Request? = none,
+  pub readonly past: List<Frozen<Version>> = [],
   undone: List<Frozen<Version>> = [],
 }
+  claim has_unique_ids(@root)
 
-pub fn App.new(take root: Node) -> App { App { selected: root.id, saved: root, root } }
+pub fn App.new(take root: Node) -> App {
+  proved require has_unique_ids(root)
+
+  App { selected: root.id, saved: root, root }
+}
 
 pub fn App.has_unsaved_edits(self) -> Bool { @root != @saved }
 
@@ -49,7 +55,22 @@ pub fn App.ask_to_quit(edit self) {
   if @has_unsaved_edits() { @dialog = :unsaved } else { @request = :quit }
 }
 
-pub fn App.layout(self) -> Layout? { tiling.arrange(@root, @screen, @selected) }
+pub fn App.layout(self) -> Layout? {
+  // Whichever pane is selected, it's showing.
+  claim every pane: Pane {
+    if result is some(layout) and has_pane(@root, @selected, pane) {
+      shows_pane(layout.tiles, @selected)
+    }
+  }
+
+  prove every pane: Pane {
+    if has_pane(@root, @selected, pane) { tiling.is_pane_id(@root, @selected) }
+  } by {
+    tiling.pane_is_counted(@root, @selected, pane)
+  }
+
+  tiling.arrange(@root, @screen, @selected)
+}
 
 pub fn App.selected_row(self) -> Size {
   @root.rows().find_where(row => row.node.id == @selected) else panic("the selection exists")

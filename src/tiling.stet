@@ -1,7 +1,9 @@
 // Divides a screen into tiles, one for each pane that's showing and each line of tabs.
+part proofs/tiling
+
 import ./folding
 import ./measure { Folds, Screen, each_pane_fits, least, needed, open_axis }
-import ./tree { Axis, Id, Node, Pane, Weight, has_id }
+import ./tree { Axis, Id, Node, Pane, Weight, has_id, id_count }
 
 pub data Rect { left: Int, top: Int, width: Int, height: Int }
 
