@@ -60,6 +60,40 @@ pub spec fn shows_pane(tiles: [Tile], id: Id) -> Bool {
   tiles.any(tile => tile.id == id and tile.pane is not none)
 }
 
+// A pane is on show if it has a tile, and an open split if all its parts are. Tabs, or a folded
+// split, need a line that has a tab for each part, and a part on show: the selected one, if any is.
+pub spec fn is_on_show(node: Node, folds: Folds, selected: Id, tiles: [Tile]) -> Bool {
+  match node.content {
+    :pane(pane) =>
+      tiles.any(tile => tile.id == node.id and tile.name == node.name and tile.pane == pane)
+    :group(kind, children) => if kind is :tabs or folds.has(node.id) {
+      has_selection = children.any(child => has_id(child, selected))
+      children.any(child => {
+        is_on_show(child, folds, selected, tiles) and has_id(child, selected) == has_selection
+      }) and tiles.any(tile => has_tabs_for(tile.tabs, node, folds))
+    } else {
+      children.all(child => is_on_show(child, folds, selected, tiles))
+    }
+  }
+}
+
+pub spec fn has_tabs_for(tabs: [Tab], node: Node, folds: Folds) -> Bool {
+  if node.content is :group(kind, children) and (kind is :tabs or folds.has(node.id)) {
+    children.all(child => has_tabs_for(tabs, child, folds))
+  } else {
+    tabs.any(tab => tab.id == node.id and tab.name == node.name)
+  }
+}
+
+// Each pane in the node is showing, or else it or a group that it's in has a tab that's showing.
+pub spec fn is_within_reach(node: Node, tiles: [Tile]) -> Bool {
+  if tiles.any(tile => tile.tabs.any(tab => tab.id == node.id)) { return true }
+  match node.content {
+    :pane(_) => shows_pane(tiles, node.id)
+    :group(_, children) => children.all(child => is_within_reach(child, tiles))
+  }
+}
+
 // Lays the outline out with the selected node in front. It's none if a pane is too large for the
 // screen.
 pub fn arrange(root: Node, screen: Screen, selected: Id) -> Layout? {
@@ -82,9 +116,17 @@ pub fn arrange(root: Node, screen: Screen, selected: Id) -> Layout? {
     shows_pane(layout.tiles, selected)
   }
 
+  claim if result is some(layout) {
+    layout.screen == screen and layout.folds == folding.folds_for(root, screen)
+  }
+
+  claim if result is some(layout) { is_on_show(root, layout.folds, selected, layout.tiles) }
+  claim if result is some(layout) { is_within_reach(root, layout.tiles) }
+
   folds = try folding.folds_for(root, screen)
   rect = Rect { left: 0, top: 0, width: screen.width - 1, height: screen.height - 1 }
   tiles = place(root, rect, folds, selected, [])
+  proof on_show_is_within_reach(root, folds, selected, tiles)
   Layout { screen, folds, tiles }
 }
 
@@ -92,8 +134,11 @@ pub fn arrange(root: Node, screen: Screen, selected: Id) -> Layout? {
 fn place(node: Node, rect: Rect, folds: Folds, selected: Id, take tabs: List<Tab>) -> List<Tile> {
   proved require rect.width >= least(node, :width, folds, tabs.size > 0)
   proved require rect.height >= least(node, :height, folds, tabs.size > 0)
+  proved require tabs.size == 0 or has_tabs_for(tabs, node, folds)
   claim covers(result, rect)
   claim every tile in result { is_sound(tile, node) }
+  claim is_on_show(node, folds, selected, result)
+  claim if old tabs.size > 0 { result.any(tile => tile.tabs == old tabs) }
   claim if is_pane_id(node, selected) { shows_pane(result, selected) }
 
   children = match node.content {
@@ -108,7 +153,9 @@ fn place(node: Node, rect: Rect, folds: Folds, selected: Id, take tabs: List<Tab
 
   if tabs.is_empty() { return place_parts(children, axis, rect, folds, selected) }
   line = Tile { rect: rect.slice(:height, 0, 1), id: node.id, name: node.name, pane: none, tabs }
-  [line] + place_parts(children, axis, rect.slice(:height, 1, rect.height - 1), folds, selected)
+  below = place_parts(children, axis, rect.slice(:height, 1, rect.height - 1), folds, selected)
+  proof stays_on_show(node, folds, selected, below, [line] + below)
+  [line] + below
 }
 
 fn place_parts(parts: [Node], axis: Axis, rect: Rect, folds: Folds, selected: Id) -> List<Tile> {
@@ -120,6 +167,7 @@ fn place_parts(parts: [Node], axis: Axis, rect: Rect, folds: Folds, selected: Id
 
   claim covers(result, rect)
   claim every tile in result { parts.any(part => is_sound(tile, part)) }
+  claim every part in parts { is_on_show(part, folds, selected, result) }
   claim if parts.any(part => is_pane_id(part, selected)) { shows_pane(result, selected) }
 
   minimums = parts.map(part => needed(part, axis, folds, false))
@@ -129,8 +177,16 @@ fn place_parts(parts: [Node], axis: Axis, rect: Rect, folds: Folds, selected: Id
     invariant offset == minimums[..at].sum() + extras[..at].sum() and offset >= 0
     invariant covers(tiles, rect.slice(axis, 0, offset))
 
+    invariant every done in parts[..at] { is_on_show(done, folds, selected, tiles) }
+
     size = minimums[at] + extras[at]
-    tiles.append(place(part, rect.slice(axis, offset, size), folds, selected, []))
+    placed = place(part, rect.slice(axis, offset, size), folds, selected, [])
+    proof stays_on_show(part, folds, selected, placed, tiles + placed)
+    prove every done in parts[..at] { is_on_show(done, folds, selected, tiles + placed) } by {
+      stays_on_show(done, folds, selected, tiles, tiles + placed)
+    }
+
+    tiles.append(placed)
     offset += size
   }
 
@@ -166,9 +222,15 @@ fn front(children: [Node], selected: Id) -> Size {
 // Tabs directly inside tabs join the same line, so each tab is a pane or an open split.
 fn tabs_of(node: Node, folds: Folds, is_from_fold: Bool) -> List<Tab> {
   claim result.size > 0
+  claim has_tabs_for(result, node, folds)
 
   if node.content is :group(_, children) and open_axis(node, folds) is none {
-    return children.flat_map(child => tabs_of(child, folds, folds.has(node.id)))
+    line = children.flat_map(child => tabs_of(child, folds, folds.has(node.id)))
+    prove every child in children { has_tabs_for(line, child, folds) } by {
+      keeps_tabs(child, folds, tabs_of(child, folds, folds.has(node.id)), line)
+    }
+
+    return line
   }
 
   [Tab { id: node.id, name: node.name, is_from_fold }]
