@@ -84,3 +84,39 @@ test "the tabs on show lead to every pane that isn't" (recipe: Recipe, width: u8
 
   expect all_nodes(root).all(node => node.content is :group(_, _) or reached.has(node.id))
 }
+
+// Returns the rectangle that a node's tiles fill, along an axis, as its start and its size.
+fn extent(node: Node, axis: Axis, layout: Layout) -> (Int, Int) {
+  rects = layout.tiles.filter(tile => node.holds(tile.id)).map(tile => tile.rect)
+  starts = rects.map(rect => if axis is :width { rect.left } else { rect.top })
+  ends =
+    rects.map(rect => if axis is :width { rect.left + rect.width } else { rect.top + rect.height })
+  start = starts.min() else panic("the node is on show")
+  (start, (ends.max() else start) - start)
+}
+
+test "the parts of an open split are in order, and each has its minimum and its share" (
+  recipe: Recipe,
+  width: u8,
+  height: u8,
+  choice: u8,
+) {
+  root = recipe.build()
+  nodes = all_nodes(root)
+  screen = Screen { width: 10 + width % 80, height: 6 + height % 40 }
+  layout = arrange(root, screen, nodes[choice % nodes.size].id) else panic("every pane fits")
+  for split in nodes.filter(node => layout.tiles.any(tile => node.holds(tile.id))) {
+    :group(_, parts) = split.content else continue
+    axis = open_axis(split, layout.folds) else continue
+    extents = parts.map(part => extent(part, axis, layout))
+    extras = List.filled_by(parts.size, at => {
+      extents[at].1 - needed(parts[at], axis, layout.folds, false)
+    })
+
+    shares = parts.map(part => if parts.all(each => each.share == 0) { 1 } else { Int(part.share) })
+    for at in 0..parts.size {
+      expect at == 0 or extents[at].0 == extents[at - 1].0 + extents[at - 1].1
+      expect (extras[at] * shares.sum() - extras.sum() * shares[at]).abs() < shares.sum()
+    }
+  }
+}
