@@ -2,11 +2,43 @@
 import ./measure {
   Folds, Screen, each_pane_fits, least, needed, open_axis, screen_needed, smallest_screen,
 }
-import ./tree { Axis, Id, Node, Weight }
+import ./tree { Axis, Id, Node, Weight, is_below }
 
 // `span` is the screen that the split needs, along the axis being folded, together with the
 // neighbors that it competes with. The split is cramped if the screen is smaller than that.
 data Split { id: Id, axis: Axis, importance: Weight, span: Int }
+
+// The splits in a node that are eligible to fold: they take room along the axis by being open, and
+// need more than their neighbors leave them. `room` is what the node's own neighbors leave it.
+spec fn eligible(node: Node, axis: Axis, folds: Folds, is_tab: Bool, room: Int) -> [Node] {
+  :group(_, children) = node.content else return []
+  along = open_axis(node, folds)
+  inner = children.flat_map(child => {
+    eligible(child, axis, folds, along is none, room_for(child, node, axis, folds, is_tab, room))
+  })
+
+  takes_room = along == axis or (is_tab and along is not none and axis is :height)
+  if takes_room and least(node, axis, folds, is_tab) > room { inner + [node] } else { inner }
+}
+
+// The room that's left for one part of a group, after the other parts and any line of tabs.
+spec fn room_for(
+  part: Node,
+  group: Node,
+  axis: Axis,
+  folds: Folds,
+  is_tab: Bool,
+  room: Int,
+) -> Int {
+  along = open_axis(group, folds)
+  if along == axis {
+    room - least(group, axis, folds, is_tab) + least(part, axis, folds, false)
+  } else if is_tab and along is not none and axis is :height {
+    room - 1
+  } else {
+    room
+  }
+}
 
 // Returns the folds with which the outline fits the screen, or none if a pane is too large for it.
 pub fn folds_for(root: Node, screen: Screen) -> Folds? {
@@ -52,15 +84,49 @@ fn fold_until_it_fits(
 
   var smallest = 0
   loop {
-    splits = candidates(root, axis, folds, false, 1).sorted_by(split => split.importance)
-    at = splits.find_where(split => split.span > size) else splits.size
-    for passed in splits[..at] { smallest = max(smallest, passed.span) }
-    cramped = splits.get(at) else return smallest
+    cramped = next_to_fold(root, axis, size, folds, edit smallest) else return smallest
     spec before = folds
     folds.add(cramped.id)
     proof folding_costs_no_width(root, before, folds, false, false)
     folded.push(cramped)
   }
+}
+
+// Returns the least important eligible split. Raises `smallest` to the size that's needed by the
+// splits that it passes over.
+fn next_to_fold(root: Node, axis: Axis, size: Int, folds: Folds, edit smallest: Int) -> Split? {
+  spec choices = eligible(root, axis, folds, false, size - 1)
+  claim (result is none) == (choices.size == 0)
+  claim if result is some(split) {
+    choices.any(node => stands_for(split, node))
+      and choices.all(node => not is_below(node, split.importance))
+  }
+
+  claim if result is none and each_pane_fits(root, axis, size) {
+    least(root, axis, folds, false) < size
+  }
+
+  splits = candidates(root, axis, folds, false, 1).sorted_by(split => split.importance)
+  at = splits.find_where(split => split.span > size) else splits.size
+  prove are_cramped(splits, size, choices)
+  prove every split in splits {
+    if split.span > size {
+      at < splits.size and splits[at].importance <= split.importance
+    }
+  }
+
+  for passed in splits[..at] { smallest = max(smallest, passed.span) }
+  splits.get(at)
+}
+
+spec fn stands_for(split: Split, node: Node) -> Bool {
+  node.id == split.id and every level: Int { is_below(node, level) == (split.importance < level) }
+}
+
+// The splits that are cramped on a screen of this size are exactly these nodes.
+spec fn are_cramped(splits: [Split], size: Int, nodes: [Node]) -> Bool {
+  nodes.all(node => splits.any(split => split.span > size and stands_for(split, node)))
+    and splits.all(split => split.span <= size or nodes.any(node => stands_for(split, node)))
 }
 
 proof fn folding_costs_no_width(
@@ -96,6 +162,10 @@ fn candidates(node: Node, axis: Axis, folds: Folds, is_tab: Bool, beside: Int) -
     }
   }
 
+  claim every size: Int {
+    are_cramped(result, size, eligible(node, axis, folds, is_tab, size - beside))
+  }
+
   :group(_, children) = node.content else return []
   span = beside + needed(node, axis, folds, is_tab)
   along = open_axis(node, folds)
@@ -110,6 +180,22 @@ fn candidates(node: Node, axis: Axis, folds: Folds, is_tab: Bool, beside: Int) -
           }
         }
       }
+    }
+
+    invariant every size: Int {
+      are_cramped(
+        splits,
+        size,
+        children[at..].flat_map(
+          done => eligible(
+            done,
+            axis,
+            folds,
+            along is none,
+            room_for(done, node, axis, folds, is_tab, size - beside),
+          )
+        ),
+      )
     }
 
     beside_child = if along == axis {

@@ -9,6 +9,9 @@ pub type Folds = Set<Id>
 
 // Returns the axis along which a node divides its room, or none if it shows one thing at a time.
 pub fn open_axis(node: Node, folds: Folds) -> Axis? {
+  claim (result == Axis.width) == (node.content is :group(:row, _) and not folds.has(node.id))
+  claim (result == Axis.height) == (node.content is :group(:column, _) and not folds.has(node.id))
+
   :group(kind, _) = node.content else return none
   if folds.has(node.id) { none } else { kind.axis }
 }

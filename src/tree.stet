@@ -41,13 +41,34 @@ pub fn Pane.min(self, axis: Axis) -> Length {
 
 // A group is as important as its most important pane.
 pub fn Node.importance(self) -> Weight {
+  claim every level: Int { is_below(self, level) == (result < level) }
+
   match @content {
     :pane(pane) => pane.importance
     :group(_, children) => {
       var highest: Weight = 0
-      for child in children { highest = max(highest, child.importance()) }
+      for at, child in children {
+        invariant if at == 0 {
+          highest == 0
+        } else {
+          every level: Int {
+            children[..at].all(each => is_below(each, level)) == (highest < level)
+          }
+        }
+
+        highest = max(highest, child.importance())
+      }
+
       highest
     }
+  }
+}
+
+// Every pane in the node is less important than `level`.
+pub spec fn is_below(node: Node, level: Int) -> Bool {
+  match node.content {
+    :pane(pane) => pane.importance < level
+    :group(_, children) => children.all(child => is_below(child, level))
   }
 }
 
