@@ -1,4 +1,6 @@
 // Chooses the splits that fold into tabs on a screen.
+part proofs/folding
+
 import ./measure {
   Folds, Screen, each_pane_fits, least, needed, open_axis, screen_needed, smallest_screen,
 }
@@ -40,13 +42,41 @@ spec fn room_for(
   }
 }
 
+// `after` folds each split in the node that's less important than `level`, and any other split
+// only if `before` does.
+spec fn adds_all_below(node: Node, level: Int, before: Folds, after: Folds) -> Bool {
+  :group(kind, children) = node.content else return true
+  (kind is :tabs or after.has(node.id) == (before.has(node.id) or is_below(node, level)))
+    and children.all(child => adds_all_below(child, level, before, after))
+}
+
+spec fn is_subset(part: Folds, whole: Folds) -> Bool {
+  every id in part { whole.has(id) }
+}
+
+spec fn fits(root: Node, folds: Folds, screen: Screen) -> Bool {
+  least(root, :width, folds, false) < screen.width
+    and least(root, :height, folds, false) < screen.height
+}
+
 // Returns the folds with which the outline fits the screen, or none if a pane is too large for it.
 pub fn folds_for(root: Node, screen: Screen) -> Folds? {
   claim (result is not none)
     == (each_pane_fits(root, :width, screen.width) and each_pane_fits(root, :height, screen.height))
-  claim if result is some(chosen) {
-    least(root, :width, chosen, false) < screen.width
-      and least(root, :height, chosen, false) < screen.height
+  claim if result is some(chosen) { fits(root, chosen, screen) }
+
+  // Nothing folds if everything fits.
+  claim if result is some(chosen) and fits(root, Set(), screen) { chosen.size == 0 }
+
+  // No split folds if it would be enough to fold those that are less important.
+  claim every level: Int {
+    every lesser: Folds {
+      if result is some(chosen)
+          and adds_all_below(root, level, Set(), lesser)
+          and fits(root, lesser, screen) {
+        is_subset(chosen, lesser)
+      }
+    }
   }
 
   smallest = smallest_screen(root)
@@ -57,6 +87,17 @@ pub fn folds_for(root: Node, screen: Screen) -> Folds? {
   _ = fold_until_it_fits(root, :width, screen.width, edit folds, edit folded)
   width = screen_needed(root, :width, folds)
   open_needless(root, folded, Screen { width, height: Int.max_value() }, edit folds)
+
+  prove every level: Int {
+    every lesser: Folds {
+      if adds_all_below(root, level, Set(), lesser) and fits(root, lesser, screen) {
+        would_do(root, :height, screen.height, level, folds, lesser)
+      }
+    }
+  } by {
+    prove would_do(root, :width, screen.width, level, Set(), lesser)
+    adds_the_rest(root, level, Set(), folds, lesser)
+  }
 
   _ = fold_until_it_fits(root, :height, screen.height, edit folds, edit folded)
   open_needless(root, folded, Screen { width, height: screen.height }, edit folds)
@@ -82,14 +123,59 @@ fn fold_until_it_fits(
   claim if each_pane_fits(root, axis, size) { least(root, axis, folds, false) < size }
   claim least(root, :width, folds, false) <= least(root, :width, old folds, false)
 
+  claim if least(root, axis, old folds, false) < size { folds == old folds }
+
+  // Whatever had folded before, no split folds if those that are less important would be enough.
+  claim every level: Int {
+    every lesser: Folds {
+      if would_do(root, axis, size, level, old folds, lesser) { is_subset(folds, lesser) }
+    }
+  }
+
   var smallest = 0
   loop {
+    invariant is_subset(old folds, folds)
+    invariant if least(root, axis, old folds, false) < size { identical(folds, old folds) }
+    invariant every level: Int {
+      every lesser: Folds {
+        if would_do(root, axis, size, level, old folds, lesser) { is_subset(folds, lesser) }
+      }
+    }
+
     cramped = next_to_fold(root, axis, size, folds, edit smallest) else return smallest
+    proof eligible_only_if_short(root, axis, folds, false, size - 1)
+    prove every level: Int {
+      every lesser: Folds {
+        if would_do(root, axis, size, level, old folds, lesser) { lesser.has(cramped.id) }
+      }
+    } by {
+      adds_the_rest(root, level, old folds, folds, lesser)
+      if eligible(root, axis, folds, false, size - 1).all(split => not is_below(split, level)) {
+        lesser_is_eligible(root, axis, level, folds, lesser, false, false, size - 1)
+      }
+
+      lesser_was_added(root, axis, level, folds, lesser, false, size - 1)
+    }
+
     spec before = folds
     folds.add(cramped.id)
     proof folding_costs_no_width(root, before, folds, false, false)
     folded.push(cramped)
   }
+}
+
+// `lesser` adds the splits below a level to `folds`, and that's enough to fit along the axis.
+spec fn would_do(
+  root: Node,
+  axis: Axis,
+  size: Int,
+  level: Int,
+  folds: Folds,
+  lesser: Folds,
+) -> Bool {
+  is_subset(folds, lesser)
+    and adds_all_below(root, level, folds, lesser)
+    and least(root, axis, lesser, false) < size
 }
 
 // Returns the least important eligible split. Raises `smallest` to the size that's needed by the
@@ -127,27 +213,6 @@ spec fn stands_for(split: Split, node: Node) -> Bool {
 spec fn are_cramped(splits: [Split], size: Int, nodes: [Node]) -> Bool {
   nodes.all(node => splits.any(split => split.span > size and stands_for(split, node)))
     and splits.all(split => split.span <= size or nodes.any(node => stands_for(split, node)))
-}
-
-proof fn folding_costs_no_width(
-  node: Node,
-  fewer: Folds,
-  more: Folds,
-  was_tab: Bool,
-  is_tab: Bool,
-) {
-  require every id in fewer { more.has(id) }
-  claim least(node, :width, more, is_tab) <= least(node, :width, fewer, was_tab)
-
-  if node.content is :group(_, children) {
-    spec was_tabs = open_axis(node, fewer) is none
-    spec is_tabs = open_axis(node, more) is none
-    prove every child in children {
-      least(child, :width, more, is_tabs) <= least(child, :width, fewer, was_tabs)
-    } by {
-      folding_costs_no_width(child, fewer, more, was_tabs, is_tabs)
-    }
-  }
 }
 
 // Lists the splits in a node that take room along the axis by being open. Inner and lower ones come
@@ -222,6 +287,7 @@ fn candidates(node: Node, axis: Axis, folds: Folds, is_tab: Bool, beside: Int) -
 // `limit` has the width that folding reached, and not the screen's. Otherwise a less important row
 // would open in the room that a more important one had made.
 fn open_needless(root: Node, folded: [Split], limit: Screen, edit folds: Folds) {
+  claim is_subset(folds, old folds)
   claim if least(root, :width, old folds, false) < limit.width {
     least(root, :width, folds, false) < limit.width
   }

@@ -1,0 +1,136 @@
+// Lemmas for the claims of folding.stet.
+part of folding
+
+proof fn folding_costs_no_width(
+  node: Node,
+  fewer: Folds,
+  more: Folds,
+  was_tab: Bool,
+  is_tab: Bool,
+) {
+  require every id in fewer { more.has(id) }
+  claim least(node, :width, more, is_tab) <= least(node, :width, fewer, was_tab)
+
+  if node.content is :group(_, children) {
+    spec was_tabs = open_axis(node, fewer) is none
+    spec is_tabs = open_axis(node, more) is none
+    prove every child in children {
+      least(child, :width, more, is_tabs) <= least(child, :width, fewer, was_tabs)
+    } by {
+      folding_costs_no_width(child, fewer, more, was_tabs, is_tabs)
+    }
+  }
+}
+
+// If folding the splits below a level would save room that's short, then one of them is eligible.
+proof fn lesser_is_eligible(
+  node: Node,
+  axis: Axis,
+  level: Int,
+  folds: Folds,
+  more: Folds,
+  was_tab: Bool,
+  is_tab: Bool,
+  room: Int,
+) {
+  require adds_all_below(node, level, folds, more), is_tab or not was_tab
+  require least(node, axis, folds, was_tab) > room
+  require every split in eligible(node, axis, folds, was_tab, room) { not is_below(split, level) }
+  claim least(node, axis, folds, was_tab) <= least(node, axis, more, is_tab)
+
+  if node.content is :group(_, children) {
+    spec was_tabs = open_axis(node, folds) is none
+    spec is_tabs = open_axis(node, more) is none
+    prove every child in children {
+      if least(child, axis, folds, was_tabs) > room_for(child, node, axis, folds, was_tab, room) {
+        least(child, axis, folds, was_tabs) <= least(child, axis, more, is_tabs)
+      }
+    } by {
+      lesser_is_eligible(
+        child,
+        axis,
+        level,
+        folds,
+        more,
+        was_tabs,
+        is_tabs,
+        room_for(child, node, axis, folds, was_tab, room),
+      )
+    }
+  }
+}
+
+// An eligible split that's below the level is among those that were added.
+proof fn lesser_was_added(
+  node: Node,
+  axis: Axis,
+  level: Int,
+  folds: Folds,
+  more: Folds,
+  is_tab: Bool,
+  room: Int,
+) {
+  require adds_all_below(node, level, folds, more)
+  claim every split in eligible(node, axis, folds, is_tab, room) {
+    if is_below(split, level) { more.has(split.id) }
+  }
+
+  if node.content is :group(_, children) {
+    spec is_tabs = open_axis(node, folds) is none
+    prove every child in children {
+      every split in eligible(
+        child,
+        axis,
+        folds,
+        is_tabs,
+        room_for(child, node, axis, folds, is_tab, room),
+      ) {
+        if is_below(split, level) { more.has(split.id) }
+      }
+    } by {
+      lesser_was_added(
+        child,
+        axis,
+        level,
+        folds,
+        more,
+        is_tabs,
+        room_for(child, node, axis, folds, is_tab, room),
+      )
+    }
+  }
+}
+
+proof fn adds_the_rest(node: Node, level: Int, start: Folds, between: Folds, end: Folds) {
+  require adds_all_below(node, level, start, end)
+  require is_subset(start, between), is_subset(between, end)
+  claim adds_all_below(node, level, between, end)
+
+  if node.content is :group(_, children) {
+    prove every child in children { adds_all_below(child, level, between, end) } by {
+      adds_the_rest(child, level, start, between, end)
+    }
+  }
+}
+
+proof fn eligible_only_if_short(node: Node, axis: Axis, folds: Folds, is_tab: Bool, room: Int) {
+  claim if least(node, axis, folds, is_tab) <= room {
+    eligible(node, axis, folds, is_tab, room).size == 0
+  }
+
+  if node.content is :group(_, children) and least(node, axis, folds, is_tab) <= room {
+    spec is_tabs = open_axis(node, folds) is none
+    prove every child in children {
+      eligible(child, axis, folds, is_tabs, room_for(child, node, axis, folds, is_tab, room)).size
+        == 0
+    } by {
+      eligible_only_if_short(
+        child,
+        axis,
+        folds,
+        is_tabs,
+        room_for(child, node, axis, folds, is_tab, room),
+      )
+    }
+  }
+}
