@@ -59,6 +59,13 @@ spec fn fits(root: Node, folds: Folds, screen: Screen) -> Bool {
     and least(root, :height, folds, false) < screen.height
 }
 
+// The outline would need more width or more height if this fold were opened.
+spec fn saves_room(root: Node, id: Id, folds: Folds) -> Bool {
+  opened = without(folds, id)
+  least(root, :width, opened, false) > least(root, :width, folds, false)
+    or least(root, :height, opened, false) > least(root, :height, folds, false)
+}
+
 // Returns the folds with which the outline fits the screen, or none if a pane is too large for it.
 pub fn folds_for(root: Node, screen: Screen) -> Folds? {
   claim (result is not none)
@@ -67,6 +74,11 @@ pub fn folds_for(root: Node, screen: Screen) -> Folds? {
 
   // Nothing folds if everything fits.
   claim if result is some(chosen) and fits(root, Set(), screen) { chosen.size == 0 }
+
+  // Nothing folds for no gain.
+  claim if result is some(chosen) {
+    every id in chosen { saves_room(root, id, chosen) }
+  }
 
   // No split folds if it would be enough to fold those that are less important.
   claim every level: Int {
@@ -123,7 +135,9 @@ fn fold_until_it_fits(
   claim if each_pane_fits(root, axis, size) { least(root, axis, folds, false) < size }
   claim least(root, :width, folds, false) <= least(root, :width, old folds, false)
 
-  claim if least(root, axis, old folds, false) < size { folds == old folds }
+  claim if least(root, axis, old folds, false) < size { identical(folds, old folds) }
+
+  claim if lists_all(old folded, old folds) { lists_all(folded, folds) }
 
   // Whatever had folded before, no split folds if those that are less important would be enough.
   claim every level: Int {
@@ -135,6 +149,7 @@ fn fold_until_it_fits(
   var smallest = 0
   loop {
     invariant is_subset(old folds, folds)
+    invariant if lists_all(old folded, old folds) { lists_all(folded, folds) }
     invariant if least(root, axis, old folds, false) < size { identical(folds, old folds) }
     invariant every level: Int {
       every lesser: Folds {
@@ -162,6 +177,10 @@ fn fold_until_it_fits(
     proof folding_costs_no_width(root, before, folds, false, false)
     folded.push(cramped)
   }
+}
+
+spec fn lists_all(folded: [Split], folds: Folds) -> Bool {
+  every id in folds { folded.any(split => split.id == id) }
 }
 
 // `lesser` adds the splits below a level to `folds`, and that's enough to fit along the axis.
@@ -288,6 +307,7 @@ fn candidates(node: Node, axis: Axis, folds: Folds, is_tab: Bool, beside: Int) -
 // would open in the room that a more important one had made.
 fn open_needless(root: Node, folded: [Split], limit: Screen, edit folds: Folds) {
   claim is_subset(folds, old folds)
+  claim if (old folds).size == 0 { identical(folds, old folds) }
   claim if least(root, :width, old folds, false) < limit.width {
     least(root, :width, folds, false) < limit.width
   }
@@ -296,10 +316,26 @@ fn open_needless(root: Node, folded: [Split], limit: Screen, edit folds: Folds) 
     least(root, :height, folds, false) < limit.height
   }
 
+  claim if lists_all(folded, old folds) and fits(root, old folds, limit) {
+    every id in folds { saves_room(root, id, folds) }
+  }
+
   // Opening one split can add a line of tabs that makes another fold pointless, so this repeats.
   loop {
     count = folds.size
-    for split in reverse folded { try_to_open(root, split, limit, edit folds) }
+    spec before = folds
+    for at, split in reverse folded {
+      invariant folds.size <= count
+      invariant if folds.size == count { identical(folds, before) }
+      invariant if folds.size == count and fits(root, before, limit) {
+        every done in folded[at..] {
+          if before.has(done.id) { saves_room(root, done.id, before) }
+        }
+      }
+
+      try_to_open(root, split, limit, edit folds)
+    }
+
     if folds.size == count { return }
   }
 }
@@ -314,10 +350,18 @@ fn try_to_open(root: Node, split: Split, limit: Screen, edit folds: Folds) {
     limit.height
   }
 
-  var opened = copy folds
-  _ = opened.swap_remove(split.id)
+  opened = without(folds, split.id)
   if screen_needed(root, :width, opened) <= limit.width
       and screen_needed(root, :height, opened) <= max_height {
     folds = opened
   }
+}
+
+fn without(take folds: Folds, id: Id) -> Folds {
+  claim every other: Id {
+    result.has(other) == ((old folds).has(other) and other != id)
+  }
+
+  _ = folds.swap_remove(id)
+  folds
 }
