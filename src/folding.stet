@@ -148,6 +148,7 @@ fn fold_until_it_fits(
 
   var smallest = 0
   loop {
+    decreases open_splits(root, folds)
     invariant is_subset(old folds, folds)
     invariant if lists_all(old folded, old folds) { lists_all(folded, folds) }
     invariant if least(root, axis, old folds, false) < size { identical(folds, old folds) }
@@ -175,6 +176,7 @@ fn fold_until_it_fits(
     spec before = folds
     folds.add(cramped.id)
     proof folding_costs_no_width(root, before, folds, false, false)
+    proof fewer_are_open(root, axis, before, folds, false, size - 1)
     folded.push(cramped)
   }
 }
@@ -322,6 +324,8 @@ fn open_needless(root: Node, folded: [Split], limit: Screen, edit folds: Folds) 
 
   // Opening one split can add a line of tabs that makes another fold pointless, so this repeats.
   loop {
+    decreases folds.size
+
     count = folds.size
     spec before = folds
     for at, split in reverse folded {

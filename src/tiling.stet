@@ -123,6 +123,8 @@ pub fn arrange(root: Node, screen: Screen, selected: Id) -> Layout? {
   claim if result is some(layout) { is_on_show(root, layout.folds, selected, layout.tiles) }
   claim if result is some(layout) { is_within_reach(root, layout.tiles) }
 
+  claim terminates
+
   folds = try folding.folds_for(root, screen)
   rect = Rect { left: 0, top: 0, width: screen.width - 1, height: screen.height - 1 }
   tiles = place(root, rect, folds, selected, [])

@@ -134,3 +134,47 @@ proof fn eligible_only_if_short(node: Node, axis: Axis, folds: Folds, is_tab: Bo
     }
   }
 }
+
+spec fn open_splits(node: Node, folds: Folds) -> Int {
+  claim result >= 0
+
+  :group(_, children) = node.content else return 0
+  own = if open_axis(node, folds) is none { 0 } else { 1 }
+  own + children.sum(child => open_splits(child, folds))
+}
+
+// Folding opens nothing, and an eligible split was open.
+proof fn fewer_are_open(
+  node: Node,
+  axis: Axis,
+  fewer: Folds,
+  more: Folds,
+  is_tab: Bool,
+  room: Int,
+) {
+  require is_subset(fewer, more)
+  claim open_splits(node, more) <= open_splits(node, fewer)
+  claim if eligible(node, axis, fewer, is_tab, room).any(split => more.has(split.id)) {
+    open_splits(node, more) < open_splits(node, fewer)
+  }
+
+  if node.content is :group(_, children) {
+    spec is_tabs = open_axis(node, fewer) is none
+    prove every child in children {
+      spec left = room_for(child, node, axis, fewer, is_tab, room)
+      open_splits(child, more) <= open_splits(child, fewer)
+        and if eligible(child, axis, fewer, is_tabs, left).any(split => more.has(split.id)) {
+          open_splits(child, more) < open_splits(child, fewer)
+        }
+    } by {
+      fewer_are_open(
+        child,
+        axis,
+        fewer,
+        more,
+        is_tabs,
+        room_for(child, node, axis, fewer, is_tab, room),
+      )
+    }
+  }
+}
