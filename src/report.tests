@@ -1,5 +1,6 @@
-import ./outlines { Recipe, column, pane, row }
+import ./outlines { Recipe, all_nodes, column, pane, row }
 import ./sample
+import ./tiling
 
 test "the report names each change, from wide to narrow" {
   expect text(sample.dashboard(), 36) == """
@@ -26,6 +27,12 @@ test "it says when a split opens again" {
     .contains("11 to 12      Row \"R\" folds: A, c\n              Row \"A\" opens again.")
 }
 
+test "a change that lasts for one width is listed by that width" {
+  left = column("C", [row("A", [pane("a", 1, 1), pane("b", 1, 1)]), pane("w", 2, 1)])
+  expect text(row("R", [left, pane("c", 1, 1, 5)]), 9)
+    .contains("\n6             Row \"A\" folds: a, b\n4 to 5 ")
+}
+
 test "the bands match the preview at every width" (recipe: Recipe, rows: u8) {
   root = recipe.build()
   height = 4 + rows % 16
@@ -38,4 +45,91 @@ test "the bands match the preview at every width" (recipe: Recipe, rows: u8) {
   for at in 1..found.size {
     expect found[at].from < found[at - 1].from and found[at].folds != found[at - 1].folds
   }
+}
+
+// What follows reads a report's text as the user would, and tries each width in the preview.
+
+// No generated outline needs this much room.
+const ample = 120
+
+// `folded` has the names of the splits that are folded, or is none if the screen is too small.
+data Stretch { from: Int, to: Int, folded: Set<Text>? }
+
+fn number(digits: Str) -> Int { digits.to_int() else panic("{digits} isn't a number") }
+
+fn read_widths(widths: Str) -> (Int, Int) {
+  match widths.words().list() {
+    ["Any", "width"] => (1, ample)
+    [from, "and", "up"] => (number(from), ample)
+    [from, "to", to] => (number(from), number(to))
+    [only] => (number(only), number(only))
+    else => panic("{widths} isn't a range")
+  }
+}
+
+fn previewed(root: Node, width: Int, height: Int) -> Set<Text>? {
+  layout = try tiling.arrange(root, Screen { width, height }, root.id)
+  Set.of(all_nodes(root).filter(node => layout.folds.has(node.id)).map(node => node.name))
+}
+
+// Returns what's folded after one line of the report, and checks its names against the outline.
+fn after_change(root: Node, change: Str, take folded: Set<Text>) -> Set<Text>? {
+  if change == "Nothing is folded." { return Set() }
+  if change.strip_prefix("Too small. The panes need at least ") is some(size) {
+    [width, height] = size.trim_suffix(".").split_text("×").map(number) else panic("it's a size")
+    expect previewed(root, width, height) is not none
+    expect previewed(root, width - 1, ample) is none and previewed(root, ample, height - 1) is none
+    return none
+  }
+
+  [title, name, rest] = change.split('"').list() else panic("{change} names no split")
+  split = all_nodes(root).first_where(node => node.name == name) else panic("there's no {name}")
+  :group(kind, parts) = split.content else panic("{name} is a pane")
+  expect title == if kind is :row { "Row " } else { "Column " }
+  if folded.swap_remove(name) {
+    expect rest == " opens again."
+  } else {
+    expect rest == " folds: " + parts.map(part => part.name).join(", ")
+    folded.add(name)
+  }
+
+  folded
+}
+
+fn read_report(root: Node, lines: [Str]) -> List<Stretch> {
+  var stretches = List<Stretch>(), folded = Set<Text>()
+  for written in lines {
+    (widths, change) = (written[..14], written[14..])
+    if not widths.is_blank() {
+      (from, to) = read_widths(widths)
+      stretches.push(Stretch { from, to, folded: none })
+    }
+
+    after = after_change(root, change, folded)
+    stretches[stretches.size - 1].folded = after
+    folded = after else Set()
+  }
+
+  stretches
+}
+
+test "the text gives exactly the widths where the preview changes, and what folds there" (
+  recipe: Recipe,
+  rows: u8,
+) {
+  root = recipe.build()
+  height = 4 + rows % 16
+  var seen = List<Stretch>()
+  for width in reverse 1..=ample {
+    folded = previewed(root, width, height)
+    if seen.size > 0 and seen[seen.size - 1].folded == folded {
+      seen[seen.size - 1].from = width
+    } else {
+      seen.push(Stretch { from: width, to: width, folded })
+    }
+  }
+
+  report = text(root, height)
+  expect report.starts_with("Breakpoints of \"root\" at a height of {height}\n\n")
+  expect read_report(root, report.lines()[2..]) == seen
 }
