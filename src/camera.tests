@@ -1,10 +1,13 @@
-import ./outlines { Recipe, pane, row, tabs }
+import ./outlines { Recipe, all_nodes, pane, row, tabs }
 import ./tree
 
 fn sized(width: Int, height: Int) -> Screen { Screen { width, height } }
 
-fn scaled_boxes(root: tree.Node, screen: Screen, frame: Screen) -> List<Edges> {
-  Camera.scaled.boxes(tiling.arrange(root, screen, root.id) else panic("it fits"), frame)
+// `choice` picks the selection, counting down the outline.
+fn scaled_boxes(root: tree.Node, screen: Screen, frame: Screen, choice: u8 = 0) -> List<Edges> {
+  nodes = all_nodes(root)
+  selected = nodes[choice % nodes.size].id
+  Camera.scaled.boxes(tiling.arrange(root, screen, selected) else panic("it fits"), frame)
 }
 
 test "a screen is scaled down by its tighter axis, and never up" {
@@ -27,9 +30,10 @@ test "scaled boxes stay in the frame, and still leave no gap" (
   columns: u8,
   rows: u8,
   extra: u16,
+  choice: u8,
 ) {
   frame = sized(1 + columns % 60, 1 + rows % 30)
-  boxes = scaled_boxes(recipe.build(), sized(10 + Int(extra), 6 + extra / 7), frame)
+  boxes = scaled_boxes(recipe.build(), sized(10 + Int(extra), 6 + extra / 7), frame, choice)
   right = boxes.map(box => box.right).max() else 0
   bottom = boxes.map(box => box.bottom).max() else 0
   expect right < frame.width and bottom < frame.height

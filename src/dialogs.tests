@@ -28,3 +28,25 @@ test "any size can be typed" {
   expect screen_after("g65535x65535\r").contains("65535×65535 · 0 folded")
   expect screen_after("g0x9\r").contains("Type a size such as")
 }
+
+test "Esc closes any dialog, and changes nothing" {
+  var editor = Editor()
+  _ = editor.press(each("g30", "b", "?", "\rname"))
+  expect editor.app.dialog is not none
+  _ = editor.press("\x1b")
+  expect editor.app.dialog is none and editor.app.screen.width == 120
+  expect not editor.app.has_unsaved_edits()
+}
+
+test "accepting the details as they are isn't an edit" {
+  var editor = Editor()
+  _ = editor.press("n\r\r")
+  expect editor.app.dialog is none and editor.app.past.is_empty()
+}
+
+test "a group's name and share are typed, and it keeps what it holds" {
+  var editor = Editor()
+  before = editor.app.root.content
+  _ = editor.press("\r{clear}Wall{down}{clear}7\r")
+  expect editor.app.root == Node { id: 0, name: "Wall", share: 7, content: before }
+}

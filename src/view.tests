@@ -1,3 +1,4 @@
+import ./outlines { Recipe, all_nodes }
 import ./typing { Editor, down, left, right, screen_after }
 
 test "the outline is beside the preview" {
@@ -40,6 +41,56 @@ test "at actual size, the preview can be panned, and follows the selection" {
   expect editor.press("\x1b[1;2C\x1b[1;2B").contains("actual size from 10,5")
   expect editor.press("p").contains("actual size from 61,8")
   expect editor.press("z").contains("scaled")
+}
+
+// The keys are Shift and an arrow.
+table Pan | keys: Str   | columns: Int | rows: Int {
+  up      | "\x1b[1;2A" | 0            | -5
+  down    | "\x1b[1;2B" | 0            | 5
+  right   | "\x1b[1;2C" | 10           | 0
+  left    | "\x1b[1;2D" | -10          | 0
+}
+
+type Move = pan(Pan) | select(u8)
+type Moves = List<Move> where it.size <= 8
+
+test "whatever is selected or panned to, that's the part of the preview on the screen" (
+  recipe: Recipe,
+  moves: Moves,
+  width: u8,
+  height: u8,
+) {
+  root = recipe.build()
+  nodes = all_nodes(root)
+  screen = Screen { width: 40 + width % 40, height: 9 + height % 20 }
+
+  // This terminal leaves the preview 35 columns from the 25th, and 8 rows from the first.
+  var editor = Editor(60, 10), x = 0, y = 0
+  editor.app = App.new(root)
+  editor.app.screen = screen
+  _ = editor.press("z")
+  for move in moves {
+    before = editor.app.selected
+    if move is :select(choice) { editor.app.select(nodes[choice % nodes.size].id) }
+    shown = editor.press(if move is :pan(pan) { pan.keys } else { "" }).lines()
+
+    selection = editor.app.selection()
+    layout = tiling.arrange(root, screen, selection.id) else panic("every pane fits")
+    if move is :pan(pan) {
+      (x, y) = (x + pan.columns, y + pan.rows)
+    } else if selection.id != before {
+      tiles = layout.tiles.filter(tile => selection.holds(tile.id))
+      x = tiles.map(tile => tile.rect.left).min() else panic("the selection is on show")
+      y = tiles.map(tile => tile.rect.top).min() else panic("the selection is on show")
+    }
+
+    (x, y) = (x.clamp(0, screen.width - 35), y.clamp(0, screen.height - 8))
+    var frame = tui.Frame.new((35, 8))
+    preview.paint(edit frame, layout, :actual(x, y), selection)
+    for row, line in frame.text().lines() {
+      expect shown[row + 1].pad_end(60).char_list()[25..] == line.pad_end(35).char_list()
+    }
+  }
 }
 
 test "any terminal size can be drawn" {
