@@ -21,6 +21,10 @@ test "what's saved opens as it was" (recipe: Recipe, name: Name) {
   expect decode(encode(root)) == root
 }
 
+test "so does an outline with any names and numbers" (root: Node) {
+  expect decode(encode(root)) == renumbered(root)
+}
+
 test "the deepest outline that edits allow can be saved, and a deeper file is refused" {
   var root = pane("a", 1, 1)
   for _ in 0..editing.max_nesting { root = row("R", [root]) }
