@@ -105,7 +105,6 @@ fn dissolve(edit root: Node, path: [Size]) -> Id {
     change_children(edit root, parent, children => {
       spec before = children
       children = children[..at] + inner + children[at + 1..]
-      prove before == before[..at] + [before[at]] + before[at + 1..]
       prove every id: Id {
         id_count_in(children, id)
           == id_count_in(before, id) - id_count(before[at], id) + id_count_in(inner, id)
@@ -195,7 +194,6 @@ fn highest_id(node: Node) -> Id {
   :group(_, children) = node.content else return node.id
   var highest = node.id
   for at, child in children {
-    invariant highest >= node.id
     invariant every id: Id {
       if id > highest { id_count_in(children[..at], id) == 0 }
     }

@@ -107,7 +107,6 @@ pub fn folds_for(root: Node, screen: Screen) -> Folds? {
       }
     }
   } by {
-    prove would_do(root, :width, screen.width, level, Set(), lesser)
     adds_the_rest(root, level, Set(), folds, lesser)
   }
 
@@ -149,9 +148,6 @@ fn fold_until_it_fits(
   var smallest = 0
   loop {
     decreases open_splits(root, folds)
-    invariant is_subset(old folds, folds)
-    invariant if lists_all(old folded, old folds) { lists_all(folded, folds) }
-    invariant if least(root, axis, old folds, false) < size { identical(folds, old folds) }
     invariant every level: Int {
       every lesser: Folds {
         if would_do(root, axis, size, level, old folds, lesser) { is_subset(folds, lesser) }
@@ -216,11 +212,6 @@ fn next_to_fold(root: Node, axis: Axis, size: Int, folds: Folds, edit smallest: 
   splits = candidates(root, axis, folds, false, 1).sorted_by(split => split.importance)
   at = splits.find_where(split => split.span > size) else splits.size
   prove are_cramped(splits, size, choices)
-  prove every split in splits {
-    if split.span > size {
-      at < splits.size and splits[at].importance <= split.importance
-    }
-  }
 
   for passed in splits[..at] { smallest = max(smallest, passed.span) }
   splits.get(at)
