@@ -236,6 +236,7 @@ spec fn found_at(root: Node, path: [Size]) -> Node {
   found_at(children[min(at, children.size - 1)], path[1..])
 }
 
+// Following a longer path is following its start, and then its last step.
 proof fn one_step_further(root: Node, path: [Size], at: Size) {
   claim found_at(root, path + [at]) == found_at(found_at(root, path), [at])
 }

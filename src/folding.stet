@@ -133,9 +133,7 @@ fn fold_until_it_fits(
 ) -> Int {
   claim if each_pane_fits(root, axis, size) { least(root, axis, folds, false) < size }
   claim least(root, :width, folds, false) <= least(root, :width, old folds, false)
-
   claim if least(root, axis, old folds, false) < size { identical(folds, old folds) }
-
   claim if lists_all(old folded, old folds) { lists_all(folded, folds) }
 
   // Whatever had folded before, no split folds if those that are less important would be enough.
@@ -177,24 +175,6 @@ fn fold_until_it_fits(
   }
 }
 
-spec fn lists_all(folded: [Split], folds: Folds) -> Bool {
-  every id in folds { folded.any(split => split.id == id) }
-}
-
-// `lesser` adds the splits below a level to `folds`, and that's enough to fit along the axis.
-spec fn would_do(
-  root: Node,
-  axis: Axis,
-  size: Int,
-  level: Int,
-  folds: Folds,
-  lesser: Folds,
-) -> Bool {
-  is_subset(folds, lesser)
-    and adds_all_below(root, level, folds, lesser)
-    and least(root, axis, lesser, false) < size
-}
-
 // Returns the least important eligible split. Raises `smallest` to the size that's needed by the
 // splits that it passes over.
 fn next_to_fold(root: Node, axis: Axis, size: Int, folds: Folds, edit smallest: Int) -> Split? {
@@ -212,19 +192,8 @@ fn next_to_fold(root: Node, axis: Axis, size: Int, folds: Folds, edit smallest: 
   splits = candidates(root, axis, folds, false, 1).sorted_by(split => split.importance)
   at = splits.find_where(split => split.span > size) else splits.size
   prove are_cramped(splits, size, choices)
-
   for passed in splits[..at] { smallest = max(smallest, passed.span) }
   splits.get(at)
-}
-
-spec fn stands_for(split: Split, node: Node) -> Bool {
-  node.id == split.id and every level: Int { is_below(node, level) == (split.importance < level) }
-}
-
-// The splits that are cramped on a screen of this size are exactly these nodes.
-spec fn are_cramped(splits: [Split], size: Int, nodes: [Node]) -> Bool {
-  nodes.all(node => splits.any(split => split.span > size and stands_for(split, node)))
-    and splits.all(split => split.span <= size or nodes.any(node => stands_for(split, node)))
 }
 
 // Lists the splits in a node that take room along the axis by being open. Inner and lower ones come

@@ -24,8 +24,7 @@ Options is cli.Cli { layout as "LAYOUT", report as "REPORT" }
 // How long the program has to finish after a signal such as SIGTERM.
 const time_to_stop = 5s
 
-// The layout is written only if its file is as it was last seen, and the report only after a check
-// of what it would replace. Nothing else changes a file.
+// Only these functions change a file or quit, so their claims hold for the whole program.
 claim never uses files except [files.read, Files.save_layout, Files.save_report]
 claim never uses ui.quit except [serve_request]
 
@@ -66,6 +65,7 @@ fn save(edit state: State) -> Bool {
 }
 
 fn serve_request(edit state: State) {
+  // A plain `quit` comes from `ask_to_quit`, or from the user's choice to discard.
   claim before ui.quit() { old state.app.request == :quit or save returned true }
 
   request = state.app.request.take() else return

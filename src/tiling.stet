@@ -122,7 +122,6 @@ pub fn arrange(root: Node, screen: Screen, selected: Id) -> Layout? {
 
   claim if result is some(layout) { is_on_show(root, layout.folds, selected, layout.tiles) }
   claim if result is some(layout) { is_within_reach(root, layout.tiles) }
-
   claim terminates
 
   folds = try folding.folds_for(root, screen)

@@ -1,5 +1,34 @@
-// Lemmas for the claims of folding.stet.
+// Lemmas for the claims of folding.stet, and the terms that only its helpers use.
 part of folding
+
+spec fn lists_all(folded: [Split], folds: Folds) -> Bool {
+  every id in folds { folded.any(split => split.id == id) }
+}
+
+// `lesser` adds the splits below a level to `folds`, and that's enough to fit along the axis.
+spec fn would_do(
+  root: Node,
+  axis: Axis,
+  size: Int,
+  level: Int,
+  folds: Folds,
+  lesser: Folds,
+) -> Bool {
+  is_subset(folds, lesser)
+    and adds_all_below(root, level, folds, lesser)
+    and least(root, axis, lesser, false) < size
+}
+
+// The record has the node's id and importance.
+spec fn stands_for(split: Split, node: Node) -> Bool {
+  node.id == split.id and every level: Int { is_below(node, level) == (split.importance < level) }
+}
+
+// The splits that are cramped on a screen of this size are exactly these nodes.
+spec fn are_cramped(splits: [Split], size: Int, nodes: [Node]) -> Bool {
+  nodes.all(node => splits.any(split => split.span > size and stands_for(split, node)))
+    and splits.all(split => split.span <= size or nodes.any(node => stands_for(split, node)))
+}
 
 proof fn folding_costs_no_width(
   node: Node,
