@@ -53,16 +53,33 @@ Sizes are in cells, from 1 to 65,535. Shares and importances go from 0 to 65,535
 NOTES.md has the finer rules.
 
 ## What's proved
-These hold for the layout that's worked out for any outline and screen size (`arrange` in src/tiling.stet):
+**The layout,** as it's worked out for any outline, screen size and selection (`arrange` in src/tiling.stet). These proofs stop at the list of tiles, before anything is painted.
 - Panes and borders cover the screen exactly. Each cell belongs to one pane with its top and left borders, or to one line of tabs, apart from the last row and column, which are the outer border.
 - Each pane that's showing has at least its minimum size inside its borders.
-- The selected pane is showing, however much has folded. This relies on no group having that pane's id, which is only tested.
+- When an open split is showing, so is every part of it. Tabs, or a folded split, show a tab for each part, and the part with the selection is in front.
+- Every pane is showing, or else it or a group that it's in has a tab in the layout. On a line that's too short, some tabs are painted as a count.
+- The selected pane is showing, however much has folded. That needs unique ids, which the editor is proved to keep from opening a file through every edit, undo and redo.
 - The screen is called too small exactly when some pane, with a border round it, wouldn't fit by itself.
+- Working it out always ends. That doesn't say how soon.
+
+**Which splits fold** (src/folding.stet), for both width and height.
+- Nothing folds if everything fits.
+- The split that's picked to fold next is a least important one of those that are eligible, as NOTES.md defines that.
+- No split folds if folding all the less important ones would be enough. That holds for height too when others have already had to fold for width.
+- Every fold that's kept saves room: with that one open, the outline would need more width or more height.
+
+**Saving** (src/main.stet and src/storage.stet). These proofs are about the calls that the program makes, and not about what a disk does with them.
+- A save marks the edits as saved only if writing that outline succeeded. "Save and quit" quits only if both files were written.
+- Asking to quit with unsaved edits opens the question, and doesn't quit. That `q` and the answers are wired to the right requests is only tested.
+- Only saving changes a file. The layout is written by a call that first compares the file with what the program last saw there. The report is written only after its file was found to be missing, empty or to start as a report does. Another program could still write between the check and the save.
 
 ## What's only tested
-- Which splits fold: the least important eligible one first, and none that has room or gains nothing. This is checked on generated outlines, against a separate measure.
-- That spare space follows the shares, and that the tabs on show lead to every pane.
-- That the report matches the preview at every width.
-- Painting and scaling, the keys, edits and undo, and saving and opening.
+- Which of two equally important splits folds, that width is settled before height, and which needless folds open again. Generated outlines are compared with a slow model, across screen sizes.
+- That a split's parts are in order and get their shares, and which tab is in front when none has the selection.
+- That the report's text gives exactly the widths where the preview changes, and the right names. It's read back and compared with the preview at every width.
+- Painting, with any selection and panned to any place, and scaling.
+- That what's saved opens as it was.
+- That another program's change is replaced only by a second save, and that no run of edits, failed saves and quitting drops an edit unasked. That Ctrl-C and signals print unsaved edits.
+- The keys and dialogs, what each edit does, that it loses no pane and leaves something selected, and undo.
 
-It isn't proved that working out a layout always finishes. Arithmetic and indexes that aren't proved safe are checked at run time.
+The proofs don't rule out a panic. Arithmetic and indexes that aren't proved safe are checked at run time, and so are the ranges of numbers, the rule for names, and that no group is empty.
