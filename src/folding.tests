@@ -47,6 +47,18 @@ test "a less important split stays folded though the next would be enough alone"
   expect folded(row("R", [row("A", pair("a", 1)), wide]), 85, 6) == "A B"
 }
 
+test "so does a row that folded to save a line of tabs" {
+  root = column("R", [tabs("T", [row("A", pair("a", 1))]), column("B", pair("b", 9))])
+  expect folded(root, 40, 17) == "" and folded(root, 40, 16) == "A"
+  expect folded(root, 40, 15) == "A B"
+}
+
+test "a row that folded for width stays folded when a more important one folds for height" {
+  root = row("R", [row("A", pair("a", 1)), tabs("T", [row("B", pair("b", 9))])])
+  expect folded(root, 40, 7) == "A"
+  expect folded(root, 40, 6) == "A B"
+}
+
 test "of equals, the inner split folds first, and then the lower one" {
   root = row("R", [row("A", pair("a", 1)), row("B", pair("b", 1))])
   expect folded(root, 40, 6) == "B"
