@@ -205,12 +205,40 @@ test "folds follow the rules on every screen" (recipe: Recipe) {
   }
 }
 
-// What follows is a slow model of the rules in NOTES.md, which says exactly what should fold.
-
 fn room(node: Node, axis: Axis, folds: Folds) -> Int {
   (width, height) = inside(node, folds)
   2 + if axis is :width { width } else { height }
 }
+
+// Checks that folding a split wouldn't save any room along the axis. It may be folded already.
+fn check_no_gain(root: Node, id: Id, axis: Axis, folds: Folds) {
+  expect room(root, axis, folds.union(Set.of([id]))) >= room(root, axis, folds)
+}
+
+test "as the screen shrinks, a split opens again only if its fold no longer helps" (
+  recipe: Recipe,
+) {
+  root = recipe.build()
+  (width, height) = inside(root, Set())
+  var wider = Set<Id>()
+  for columns in reverse 10..=width + 2 {
+    for_width = folds_for(root, Screen { width: columns, height: 999 }) else panic("it fits")
+    for id in wider { check_no_gain(root, id, :width, for_width) }
+    wider = for_width
+
+    var taller = for_width
+    for rows in reverse 3..=height + 3 {
+      folds = folds_for(root, Screen { width: columns, height: rows }) else break
+      for id in taller {
+        check_no_gain(root, id, if for_width.has(id) { :width } else { :height }, folds)
+      }
+
+      taller = folds
+    }
+  }
+}
+
+// What follows is a slow model of the rules in NOTES.md, which says exactly what should fold.
 
 fn is_eligible(root: Node, split: Node, axis: Axis, size: Int, folds: Folds) -> Bool {
   is_tab = all_nodes(root).any(parent => {
