@@ -16,7 +16,7 @@
 ## Other rules
 - Of two equally important splits, the inner one folds first, or else the one lower in the outline.
 - Width is settled before height.
-- A less important split that folded first stays folded, while that saves any room, even if the next fold would have been enough alone.
+- A less important split that folded first stays folded, even if the next fold would have been enough alone. It opens again only if its fold no longer saves any room in the direction that it folded for.
 - Neighbors share one border, which is one cell thick.
 - Tabs are drawn on a pane's top border. Above a row or a column they take a line of their own. Tabs that are directly inside tabs join the same line.
 - The tab in front is the one with the selection, or else the most important, or else the first.

@@ -6,8 +6,8 @@ import ./measure {
 }
 import ./tree { Axis, Id, Node, Weight, is_below }
 
-// `span` is the screen that the split needs, along the axis being folded, together with the
-// neighbors that it competes with. The split is cramped if the screen is smaller than that.
+// `axis` is the one that the split would fold for. `span` is the screen that it needs along that,
+// together with the neighbors that it competes with. It's cramped if the screen is any smaller.
 data Split { id: Id, axis: Axis, importance: Weight, span: Int }
 
 // The splits in a node that are eligible to fold: they take room along the axis by being open, and
@@ -100,6 +100,11 @@ pub fn folds_for(root: Node, screen: Screen) -> Folds? {
   width = screen_needed(root, :width, folds)
   open_needless(root, folded, Screen { width, height: Int.max_value() }, edit folds)
 
+  // A row that has opened again may yet fold for height.
+  spec tried = folded
+  folded.retain(split => folds.has(split.id))
+  prove lists_all(folded, folds) by { still_listed(tried, folds) }
+
   prove every level: Int {
     every lesser: Folds {
       if adds_all_below(root, level, Set(), lesser) and fits(root, lesser, screen) {
@@ -111,7 +116,8 @@ pub fn folds_for(root: Node, screen: Screen) -> Folds? {
   }
 
   _ = fold_until_it_fits(root, :height, screen.height, edit folds, edit folded)
-  open_needless(root, folded, Screen { width, height: screen.height }, edit folds)
+  height = screen_needed(root, :height, folds)
+  open_needless(root, folded, Screen { width, height }, edit folds)
   folds
 }
 
@@ -255,8 +261,8 @@ fn candidates(node: Node, axis: Axis, folds: Folds, is_tab: Bool, beside: Int) -
     splits.append(candidates(child, axis, folds, along is none, beside_child))
   }
 
-  if along is some(own_axis) and (own_axis == axis or has_tab_line) {
-    splits.push(Split { id: node.id, axis: own_axis, importance: node.importance(), span })
+  if along == axis or has_tab_line {
+    splits.push(Split { id: node.id, axis, importance: node.importance(), span })
   }
 
   splits
@@ -265,7 +271,7 @@ fn candidates(node: Node, axis: Axis, folds: Folds, is_tab: Bool, beside: Int) -
 // Opens the splits whose folds gain nothing, as when a row sits above a wider pane. That can't be
 // told before folding, since two rows of equal width save nothing until both have folded.
 //
-// `limit` has the width that folding reached, and not the screen's. Otherwise a less important row
+// `limit` is the size that folding reached, and not the screen's. Otherwise a less important split
 // would open in the room that a more important one had made.
 fn open_needless(root: Node, folded: [Split], limit: Screen, edit folds: Folds) {
   claim is_subset(folds, old folds)
@@ -307,16 +313,11 @@ fn open_needless(root: Node, folded: [Split], limit: Screen, edit folds: Folds) 
 fn try_to_open(root: Node, split: Split, limit: Screen, edit folds: Folds) {
   if not folds.has(split.id) { return }
 
-  // A column stays folded if that saves any height, for the same reason as a row does for width.
-  max_height = if split.axis is :height {
-    screen_needed(root, :height, folds)
-  } else {
-    limit.height
-  }
-
+  // A fold for height can leave width to spare, which a row that folded for width mustn't take.
   opened = without(folds, split.id)
-  if screen_needed(root, :width, opened) <= limit.width
-      and screen_needed(root, :height, opened) <= max_height {
+  if screen_needed(root, split.axis, opened) <= screen_needed(root, split.axis, folds)
+      and screen_needed(root, :width, opened) <= limit.width
+      and screen_needed(root, :height, opened) <= limit.height {
     folds = opened
   }
 }

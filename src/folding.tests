@@ -59,6 +59,12 @@ test "a row that folded for width stays folded when a more important one folds f
   expect folded(root, 40, 6) == "A B"
 }
 
+test "a row that folded for width doesn't open if a more important one must then stay folded" {
+  inner = row("B", [row("A", [pane("a", 4, 1), pane("b", 2, 1)]), pane("c", 2, 1, 2)])
+  upper = column("D", [row("C", [inner, pane("d", 8, 1, 3)]), pane("e", 2, 1, 4)])
+  expect folded(column("E", [upper, pane("f", 2, 1, 5)]), 20, 4) == "E D C B A"
+}
+
 test "of equals, the inner split folds first, and then the lower one" {
   root = row("R", [row("A", pair("a", 1)), row("B", pair("b", 1))])
   expect folded(root, 40, 6) == "B"
@@ -271,15 +277,15 @@ fn fold_in_turn(root: Node, axis: Axis, size: Int, edit order: List<Node>) {
   }
 }
 
-// A split opens again if it fits the limit, and a column only if it also costs no height.
-fn open_for_free(root: Node, limit: Screen, edit order: List<Node>) {
+// A split opens again if it fits the limit, and costs no room along the axis that it folded for.
+fn open_for_free(root: Node, limit: Screen, for_width: Folds, edit order: List<Node>) {
   loop {
     count = order.size
     for at in reverse 0..count {
       opened = ids_of(order[..at] + order[at + 1..])
-      costs_height = room(root, :height, opened) > room(root, :height, ids_of(order))
-      is_column = order[at].content is :group(:column, _)
-      if fits(root, opened, limit) and not (is_column and costs_height) { _ = order.remove(at) }
+      axis: Axis = if for_width.has(order[at].id) { :width } else { :height }
+      costs_room = room(root, axis, opened) > room(root, axis, ids_of(order))
+      if fits(root, opened, limit) and not costs_room { _ = order.remove(at) }
     }
 
     if order.size == count { return }
@@ -290,9 +296,11 @@ fn model_folds(root: Node, screen: Screen) -> Folds? {
   var order = List<Node>()
   fold_in_turn(root, :width, screen.width, edit order)
   width = room(root, :width, ids_of(order))
-  open_for_free(root, Screen { width, height: Int.max_value() }, edit order)
+  open_for_free(root, Screen { width, height: Int.max_value() }, ids_of(order), edit order)
+  for_width = ids_of(order)
   fold_in_turn(root, :height, screen.height, edit order)
-  open_for_free(root, Screen { width, height: screen.height }, edit order)
+  height = room(root, :height, ids_of(order))
+  open_for_free(root, Screen { width, height }, for_width, edit order)
   if fits(root, ids_of(order), screen) { ids_of(order) } else { none }
 }
 

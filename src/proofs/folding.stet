@@ -5,6 +5,14 @@ spec fn lists_all(folded: [Split], folds: Folds) -> Bool {
   every id in folds { folded.any(split => split.id == id) }
 }
 
+proof fn still_listed(folded: [Split], folds: Folds) {
+  claim every id in folds {
+    if folded.any(split => split.id == id) {
+      folded.filter(split => folds.has(split.id)).any(split => split.id == id)
+    }
+  }
+}
+
 // `lesser` adds the splits below a level to `folds`, and that's enough to fit along the axis.
 spec fn would_do(
   root: Node,
