@@ -129,10 +129,12 @@ fn inside(node: Node, folds: Folds) -> (Int, Int) {
   }
 
   is_open = is_open_split(node, folds)
-  widths = children.map(child => inside(child, folds).0)
-  heights = children.map(child => {
-    inside(child, folds).1 + if not is_open and is_open_split(child, folds) { 1 } else { 0 }
-  })
+  var widths = List<Int>(), heights = List<Int>()
+  for child in children {
+    (width, height) = inside(child, folds)
+    widths.push(width)
+    heights.push(height + if not is_open and is_open_split(child, folds) { 1 } else { 0 })
+  }
 
   dividers = children.size - 1
   (
