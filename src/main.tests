@@ -139,6 +139,15 @@ test "whichever write of a save fails, q asks unless the file has what's on the 
   }
 }
 
+test "whichever write of a save fails, the next save goes through" {
+  var sitting = Sitting()
+  Fs.failing_changes = [each(0..20)]
+  sitting.press("as")
+  Fs.failing_changes = []
+  sitting.press("as")
+  expect sitting.state.app.notice is some(:news(_)) and saved_names().has("Pane 2")
+}
+
 // A save makes fewer calls of the disk than this.
 type DiskCall = Int where 0 <= it < 40
 type Answer = save | discard | go_back
