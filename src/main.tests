@@ -168,8 +168,6 @@ data Watcher {
   written: Text,
   // Whether a save has been refused for what's in that file now.
   is_warned: Bool = false,
-  // After a write that failed late, the program may take its own file for another's.
-  has_disk_failed: Bool = false,
 }
 
 fn file(name: Str) -> Text { Fs.files.get(name)?.utf8() else "" }
@@ -198,10 +196,8 @@ fn Sitting.save_by(edit self, key: Str, failing: DiskCall?, edit watcher: Watche
       is_warning = reason.contains("Save again to replace it")
       expect failing is not none or is_warning or report.starts_with("theirs")
       if is_warning {
-        expect not watcher.is_warned and (layout.starts_with("theirs") or watcher.has_disk_failed)
+        expect not watcher.is_warned and layout.starts_with("theirs")
         watcher.is_warned = true
-      } else if failing is not none {
-        watcher.has_disk_failed = true
       }
 
       false
@@ -210,6 +206,17 @@ fn Sitting.save_by(edit self, key: Str, failing: DiskCall?, edit watcher: Watche
 }
 
 test "no edit is dropped unasked, and no other program's file replaced" (moves: Moves) {
+  play(moves)
+}
+
+// Few of a save's calls come after the file is replaced, so generated moves seldom fail those.
+test "nor after a save that fails at any call, and then another that fails or is refused" {
+  next = each(Move.undo, Move.others_write_layout, Move.save(0), Move.save(12))
+  play([:add_pane, :save(each(0..40)), :add_pane, next, :save(none)])
+}
+
+// Makes the moves, and then saves and quits.
+fn play(moves: [Move]) {
   var sitting = Sitting()
   var watcher = Watcher { written: sitting.outline() }
   for at, move in moves + [Move.quit(:save, none)] {
