@@ -24,7 +24,7 @@
 - A group is never empty: removing or moving its last part removes it too. The last pane can't be removed.
 - Names needn't be unique. They can't be blank or have control characters.
 - The report is for the preview's height when it's saved. The preview's size isn't saved.
-- If something else has changed the layout's file, a save is refused once, and the next replaces it. The same happens after a save that replaced the file and then failed.
+- If something else has changed the layout's file, a save is refused once, and the next replaces it.
 - After a save of the layout fails, quitting asks until one succeeds, even if the edits were undone.
 - A file is replaced by the report only if it's empty or is a report.
 - Ctrl-C or a signal saves nothing. It prints the layout on standard output if that has unsaved edits.

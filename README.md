@@ -71,7 +71,7 @@ NOTES.md has the finer rules.
 **Saving** (src/main.stet and src/storage.stet). These proofs are about the calls that the program makes, and not about what a disk does with them.
 - A save marks the edits as saved only if writing that outline succeeded. "Save and quit" quits only if both files were written.
 - Asking to quit with unsaved edits opens the question, and doesn't quit. That `q` and the answers are wired to the right requests is only tested.
-- Only saving changes a file. The layout is written by a call that first compares the file with what the program last saw there. The report is written only after its file was found to be missing, empty or to start as a report does. Another program could still write between the check and the save.
+- Only saving changes a file. The layout is written by a call that first compares the file with what the program last saw there, or last tried to save. The report is written only after its file was found to be missing, empty or to start as a report does. Another program could still write between the check and the save.
 
 ## What's only tested
 - Which of two equally important splits folds, that width is settled before height, and which needless folds open again. Generated outlines are compared with a slow model, across screen sizes.

@@ -7,8 +7,14 @@ import ./tree { Node }
 
 pub data Failure { message: Text }
 
-// `known` is what the layout's file held when it was last read or written.
-pub type Files { layout: Path, report: Path, known: Snapshot }
+pub type Files {
+  layout: Path,
+  report: Path,
+  // What the layout's file held when it was last read or written.
+  known: Snapshot,
+  // What it may hold instead, since a save can fail after it has replaced the file.
+  attempted: Snapshot? = none,
+}
 
 pub fn Files.open(layout: Path, report_path: Path) -> Files {
   check_replaceable(report_path)
@@ -26,7 +32,7 @@ pub fn Files.outline(self) -> Node? {
 pub fn Files.save_layout(edit self, root: Node) {
   claim never uses files except [files.read, Snapshot.replace_if_unchanged]
   claim before Snapshot.replace_if_unchanged(seen, path, _) {
-    seen == old @known and path == old @layout
+    (seen == old @known or seen == old @attempted) and path == old @layout
   }
 
   claim if succeeds {
@@ -35,9 +41,16 @@ pub fn Files.save_layout(edit self, root: Node) {
     }
   }
 
+  if @attempted is some(ours) and read_layout(@layout) == ours { @known = ours }
+  @attempted = none
+
   bytes = layout_file.encode(root).into_bytes()
   @known.replace_if_unchanged(@layout, bytes) catch e {
-    if e.reason is not :changed { fail Failure { message: "Not saved: {e}" } }
+    if e.reason is not :changed {
+      @attempted = Snapshot { bytes }
+      fail Failure { message: "Not saved: {e}" }
+    }
+
     @known = read_layout(@layout)
     fail Failure {
       message: "Not saved: something else has changed {@layout.display()}. Save again to replace it.",
