@@ -16,8 +16,8 @@ fn wait_for(terminal: net.Conn, edit screen: tui.Pane, text: Str) {
   }
 }
 
-// Runs the program on layout.json. Each step types some keys, and waits for some text.
-fn edit_layout(steps: [(Str, Str)]) {
+// Starts the program on layout.json.
+fn start() -> exec.Child {
   program = settings.program("PROGRAM") else panic("PROGRAM isn't set")
   options = exec.Start {
     input: :terminal,
@@ -29,19 +29,50 @@ fn edit_layout(steps: [(Str, Str)]) {
 
   :started(child) =
     exec.start("{program} layout.json report.txt", options) else panic("it didn't start")
-  terminal = Exec.stream(child, :input) else panic("it has no terminal")
+  child
+}
+
+// Each step types some keys, and waits for some text.
+fn play(terminal: net.Conn, steps: [(Str, Str)]) {
   var screen = tui.Pane.new(80, 24, 0)
   wait_for(terminal, edit screen, "120×36")
   for (keys, text) in steps {
     terminal.add(keys.bytes)
     wait_for(terminal, edit screen, text)
   }
+}
 
+// The program can't end while the terminal's buffer is full.
+fn read_to_end(terminal: net.Conn) -> List<u8> {
+  var output = List<u8>()
+  while tasks.limit_waits(10s, () => terminal.next()) is some(piece) { output.extend(piece) }
+  output
+}
+
+fn edit_layout(steps: [(Str, Str)]) {
+  child = start()
+  terminal = Exec.stream(child, :input) else panic("it has no terminal")
+  play(terminal, steps)
   terminal.add("q".bytes)
-
-  // Read to the end, since it can't end while the terminal's buffer is full.
-  while tasks.limit_waits(10s, () => terminal.next()) is not none {}
+  _ = read_to_end(terminal)
   if not exec.wait_for_end(child) is :exited(0) { panic("it didn't end cleanly") }
+}
+
+// Adds a pane to a layout whose report takes minutes, presses a key, and then sends SIGTERM.
+fn expect_clean_stop(key: Str) {
+  io.save("layout.json", grid(7, 0))
+  child = start()
+  terminal = Exec.stream(child, :input) else panic("it has no terminal")
+  play(terminal, [("a", "unsaved"), (key, "")])
+  _ = tasks.sleep(2s)
+  if Exec.signal(child, :term, false) is not :done { panic("it wasn't running") }
+  output = read_to_end(terminal)
+  _ = exec.wait_for_end(child)
+
+  added = `"name": "Pane 1"`
+  if not output.contains(added) and not io.read("layout.json").contains(added) {
+    panic("the edit was lost after {key}")
+  }
 }
 
 // Returns rows and columns of three, this many levels deep. `number` varies the panes.
@@ -74,4 +105,6 @@ fn main() {
   io.save("layout.json", grid(5, 0))
   edit_layout([("g65535x65535\r", "65535×65535 · 0 folded"), ("z", "actual size"), ("2s", saved)])
   expect_report("at least 29×5")
+
+  expect_clean_stop("b")
 }
