@@ -22,6 +22,7 @@ fn start() -> exec.Child {
   options = exec.Start {
     input: :terminal,
     output: :terminal,
+    error: :terminal,
     rows: 24,
     columns: 80,
     input_permit: exec.any_input(),
@@ -68,6 +69,7 @@ fn expect_clean_stop(key: Str) {
   if Exec.signal(child, :term, false) is not :done { panic("it wasn't running") }
   output = read_to_end(terminal)
   _ = exec.wait_for_end(child)
+  if output.contains("grace period") { panic("it had to be killed after {key}") }
 
   added = `"name": "Pane 1"`
   if not output.contains(added) and not io.read("layout.json").contains(added) {
@@ -106,5 +108,6 @@ fn main() {
   edit_layout([("g65535x65535\r", "65535×65535 · 0 folded"), ("z", "actual size"), ("2s", saved)])
   expect_report("at least 29×5")
 
-  expect_clean_stop("b")
+  // These are all the keys that work out a report.
+  for key in ["s", "[", "]", "b"] { expect_clean_stop(key) }
 }
