@@ -1,8 +1,9 @@
-// The state of the editor, and what the user can do to it. Nothing here uses a port.
+// The state of the editor, and what the user can do to it. Nothing here uses a file or the screen.
+import cores
 import ./details { Form, Number }
 import ./editing { Edit }
 import ./measure { Screen }
-import ./report
+import ./report { Band }
 import ./tiling { Layout, has_pane, shows_pane }
 import ./tree { Id, Node, Pane, has_unique_ids, max_number }
 
@@ -110,20 +111,24 @@ pub fn App.resize_by(edit self, columns: Int, rows: Int) {
 
 // Narrows the screen just enough to change the layout.
 pub fn App.narrow_to_change(edit self) {
-  band = report.bands(@root, @screen.height).first_where(each => each.from <= @screen.width)
+  bands = @bands() else return
+  band = bands.first_where(each => each.from <= @screen.width)
     else return @refuse("Nothing changes on a narrower screen.")
   @screen.width = band.from - 1
 }
 
 // Widens the screen just enough to change the layout.
 pub fn App.widen_to_change(edit self) {
-  band = report.bands(@root, @screen.height)
-      .last_where(each => @screen.width < each.from <= max_number)
+  bands = @bands() else return
+  band = bands.last_where(each => @screen.width < each.from <= max_number)
     else return @refuse("Nothing changes on a wider screen.")
   @screen.width = band.from
 }
 
-pub fn App.report(self) -> Text { report.text(@root, @screen.height) }
+// These two are slow for a large outline, so they run where a signal can stop them. Then they
+// return none, and the program is about to end.
+fn App.bands(self) -> List<Band>? { cores.compute(() => report.bands(@root, @screen.height)) }
+pub fn App.report(self) -> Text? { cores.compute(() => report.text(@root, @screen.height)) }
 
 pub fn App.toggle_zoom(edit self) {
   @zoom = if @zoom is :scaled { :following } else { :scaled }

@@ -101,7 +101,7 @@ fn act(edit app: App, action: Action) {
     :move_in => app.apply(:move_in)
     :undo => app.undo()
     :redo => app.redo()
-    :show_report => app.dialog = :report(app.report())
+    :show_report => if app.report() is some(text) { app.dialog = :report(text) }
     :save => app.request = :save
     :show_help => app.dialog = :help
     :quit => app.ask_to_quit()

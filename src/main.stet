@@ -55,7 +55,8 @@ fn save(edit state: State) -> Bool {
   }
 
   app.saved = app.root
-  state.files.save_report(app.report()) catch e {
+  report = app.report() else return false
+  state.files.save_report(report) catch e {
     app.refuse("Saved the layout, but not the report: {e.message}")
     return false
   }

@@ -59,13 +59,14 @@ fn edit_layout(steps: [(Str, Str)]) {
   if not exec.wait_for_end(child) is :exited(0) { panic("it didn't end cleanly") }
 }
 
-// Adds a pane to a layout whose report takes minutes, presses a key, and then sends SIGTERM.
+// Adds a pane to 729, whose report takes longer than a signal allows. Presses a key, and sends
+// SIGTERM.
 fn expect_clean_stop(key: Str) {
-  io.save("layout.json", grid(7, 0))
+  io.save("layout.json", grid(6, 0))
   child = start()
   terminal = Exec.stream(child, :input) else panic("it has no terminal")
   play(terminal, [("a", "unsaved"), (key, "")])
-  _ = tasks.sleep(2s)
+  _ = tasks.sleep(500ms)
   if Exec.signal(child, :term, false) is not :done { panic("it wasn't running") }
   output = read_to_end(terminal)
   _ = exec.wait_for_end(child)
