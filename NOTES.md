@@ -26,5 +26,5 @@
 - The report is for the preview's height when it's saved. The preview's size isn't saved.
 - If something else has changed the layout's file, a save is refused once, and the next replaces it.
 - After a save of the layout fails, quitting asks until one succeeds, even if the edits were undone.
-- A file is replaced by the report only if it's empty or is a report.
+- A file is replaced by the report only if it's empty or is a report. Pipes and devices are refused, apart from /dev/null.
 - Ctrl-C or a signal saves nothing. It prints the layout on standard output if that has unsaved edits.

@@ -93,11 +93,11 @@ test "a file that isn't a layout, or isn't a report, is left alone" {
 }
 
 test "a device isn't read as a report, but the report can be thrown away" {
+  Env.arguments = ["layout.json", "/dev/null"]
+  expect run(["s", "q"]) == 0 and Stdout.out.contains("Saved the layout, and the report")
   Fs.files["/dev/tty"] = []
   Env.arguments = ["layout.json", "/dev/tty"]
   expect run(["sq"]) == 1 and Log.lines.any(line => line.contains("/dev/tty isn't a report"))
-  Env.arguments = ["layout.json", "/dev/null"]
-  expect run(["s", "q"]) == 0 and Stdout.out.contains("Saved the layout, and the report")
 }
 
 test "the report doesn't replace the layout if they have one name" {

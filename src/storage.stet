@@ -84,12 +84,18 @@ fn check_replaceable(path: Path) {
       }
   }
 
+  not_a_report = Failure { message: "{path.display()} isn't a report, so it won't be replaced" }
+
+  // Reading a pipe or a terminal might never end.
+  found = io.stat(path) catch e { fail Failure { message: "can't read {e}" } }
+  if found is some(stat) and stat.kind is not :file and path.display() != "/dev/null" {
+    fail not_a_report
+  }
+
   contents = io.read(path) catch e {
     if e.reason is :missing { return }
     fail Failure { message: "can't read {e}" }
   }
 
-  if not contents.is_empty() and not contents.starts_with(report.heading) {
-    fail Failure { message: "{path.display()} isn't a report, so it won't be replaced" }
-  }
+  if not contents.is_empty() and not contents.starts_with(report.heading) { fail not_a_report }
 }
