@@ -34,3 +34,7 @@ test "a size is a width, and perhaps a height" {
   expect parse_screen("30", current) == Screen { width: 30, height: 2 }
   expect parse_screen(each("", "0x5", "5x65536", "1x2x3", "wide"), current) fails Invalid { .. }
 }
+
+test "a height with no width isn't taken for a width" {
+  expect parse_screen("x40", Screen { width: 1, height: 2 }) fails Invalid { .. }
+}
