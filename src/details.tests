@@ -38,3 +38,16 @@ test "a size is a width, and perhaps a height" {
 test "a height with no width isn't taken for a width" {
   expect parse_screen("x40", Screen { width: 1, height: 2 }) fails Invalid { .. }
 }
+
+test "of all short texts, only a width, or a width and then a height, is a size" {
+  pieces: List<Text> = ["", "3", "x", "×", " "]
+  typed = List.filled_by(5, _ => pieces[each(0..5)]).join("")
+  size = parse_screen(typed, Screen { width: 1, height: 2 }) catch _ { return }
+  (width, height) = (size.width, size.height)
+  expect if height == 2 {
+    typed.trim() == "{width}"
+  } else {
+    typed.words().list().join(" ") == "{width} {height}"
+      or typed.replace(" ", "").replace("×", "x") == "{width}x{height}"
+  }
+}
