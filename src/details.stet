@@ -74,8 +74,9 @@ pub fn Form.applied_to(self, take node: Node) -> Node {
 
 // Reads a size such as 120x36, or just a width, which keeps the height.
 pub fn parse_screen(text: Str, current: Screen) -> Screen {
-  spaced = text.lower_ascii().replace("×", " ").replace("x", " ")
-  (width, height) = match spaced.words().list() {
+  plain = text.lower_ascii().replace("×", "x")
+  numbers = if plain.has('x') { plain.split('x').list() } else { plain.words().list() }
+  (width, height) = match numbers {
     [columns] => (parse_length(columns), current.height)
     [columns, rows] => (parse_length(columns), parse_length(rows))
     else => fail invalid_screen()
@@ -85,7 +86,7 @@ pub fn parse_screen(text: Str, current: Screen) -> Screen {
 }
 
 fn parse_length(text: Str) -> Int {
-  Length.of(text.to_int() else fail invalid_screen()) else fail invalid_screen()
+  Length.of(text.trim().to_int() else fail invalid_screen()) else fail invalid_screen()
 }
 
 fn invalid_screen() -> Invalid {
