@@ -1,3 +1,4 @@
+import ./editing { Edit }
 import ./sample
 import ./typing { Editor, screen_after }
 
@@ -8,6 +9,39 @@ test "no two actions share a key" {
 test "an edit shows in the outline and the preview at once" {
   screen = screen_after("4jjjta")
   expect screen.contains("Tabs 1") and screen.contains("[Pane 1]")
+}
+
+table EditKey    | key: Str | change: Edit {
+  add_pane       | "a"      | :add_pane
+  wrap_in_row    | "r"      | :wrap(:row)
+  wrap_in_column | "c"      | :wrap(:column)
+  wrap_in_tabs   | "t"      | :wrap(:tabs)
+  next_kind      | " "      | :next_kind
+  dissolve       | "d"      | :dissolve
+  remove         | "x"      | :remove
+  move_down      | "J"      | :move_down
+  move_up        | "K"      | :move_up
+  move_out       | "<"      | :move_out
+  move_in        | ">"      | :move_in
+}
+
+test "each key makes the edit that the help gives for it" {
+  var editor = Editor()
+  _ = editor.press("jjjjj")  // Hosts can be edited in every way, each with a different result.
+  expected = each(EditKey.all)
+  edited = editing.apply(editor.app.root, editor.app.selected, expected.change)
+  _ = editor.press(expected.key)
+  expect (editor.app.root, editor.app.selected) == edited
+}
+
+test "no key but s marks an edit as saved" {
+  var editor = Editor()
+  _ = editor.press("a")
+  editor.session.send_event(
+    :key(each(Action.all.filter(action => action is not :save)).key, :plain)
+  )
+  _ = editor.press("")
+  expect editor.app.saved == sample.dashboard()
 }
 
 test "a refused edit says why, until the next key" {
@@ -53,6 +87,11 @@ test "[ and ] step through the widths where the layout changes" {
   expect editor.press("[").contains("Nothing changes on a narrower screen.")
   for width in [42, 71, 98, 111] { expect editor.press("]").contains("{width}×36 · ") }
   expect editor.press("]").contains("Nothing changes on a wider screen.")
+}
+
+test "they follow the height that's chosen" {
+  expect screen_after("g120x13\r[").contains("Nothing changes on a narrower screen.")
+  expect screen_after("g50x13\r]").contains("Nothing changes on a wider screen.")
 }
 
 test "b shows the report for the outline as it is now" {

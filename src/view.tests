@@ -14,6 +14,11 @@ test "the preview follows the chosen size" {
   expect screen_after("4.").contains("330×90")
 }
 
+test "the outline says which splits are folded" {
+  marked = screen_after(",").lines()[1..].filter(line => line.contains("folded"))
+  expect marked.map(line => line.words().first()) == ["Hosts"]
+}
+
 test "a screen that no fold can fit says what's needed" {
   screen = screen_after("1,,,,,,,,,,")
   expect screen.contains("1×24 · too small") and screen.contains("42×14")
