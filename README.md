@@ -48,7 +48,7 @@ If dashboard.json doesn't exist yet, you start from a sample. Here it is after p
     42 to 70      Row "Dashboard" folds: Main, Side
     1 to 41       Too small. The panes need at least 42×14.
 
-Sizes are in cells, from 1 to 65,535. Shares and importances go from 0 to 65,535, and a higher importance folds later. Groups nest up to 127 deep. A preview that's larger than the terminal is scaled down, and each pane is labeled with its true size. The report takes under a second for 300 panes, and about 45 seconds for 1,000.
+Sizes are in cells, from 1 to 65,535. Shares and importances go from 0 to 65,535, and a higher importance folds later. Groups nest up to 127 deep. A preview that's larger than the terminal is scaled down, and each pane is labeled with its true size. The report takes under a second for 300 panes, and about 45 seconds for 1,000. `s`, `b`, `[` and `]` each wait for it.
 
 NOTES.md has the finer rules.
 
@@ -66,20 +66,21 @@ NOTES.md has the finer rules.
 - Nothing folds if everything fits.
 - The split that's picked to fold next is a least important one of those that are eligible, as NOTES.md defines that.
 - No split folds if folding all the less important ones would be enough. That holds for height too when others have already had to fold for width.
-- Every fold that's kept saves room: with that one open, the outline would need more width or more height.
+- Every fold that's kept saves room: with that one open, the outline would need more width or more height. That it's room in a direction that was short is only tested.
 
 **Saving** (src/main.stet and src/storage.stet). These proofs are about the calls that the program makes, and not about what a disk does with them.
-- A save marks the edits as saved only if writing that outline succeeded. "Save and quit" quits only if both files were written.
+- A save marks the edits as saved only if writing that outline succeeded. "Save and quit" quits only if both files were written. That no other key marks them as saved, and that the report written is the right one, are only tested.
 - Asking to quit with unsaved edits opens the question, and doesn't quit. That `q` and the answers are wired to the right requests is only tested.
 - Only saving changes a file. The layout is written by a call that first compares the file with what the program last saw there, or last tried to save. The report is written only after its file was found to be missing, empty or to start as a report does. Another program could still write between the check and the save.
 
 ## What's only tested
 - Which of two equally important splits folds, that width is settled before height, and which needless folds open again. Generated outlines are compared with a slow model, across screen sizes.
+- That a split stays folded as the screen shrinks, for as long as its fold helps.
 - That a split's parts are in order and get their shares, and which tab is in front when none has the selection.
 - That the report's text gives exactly the widths where the preview changes, and the right names. It's read back and compared with the preview at every width.
 - Painting, with any selection and panned to any place, and scaling.
 - That what's saved opens as it was.
-- That another program's change is replaced only by a second save, and that no run of edits, failed saves and quitting drops an edit unasked. That Ctrl-C and signals print unsaved edits.
+- That another program's change is replaced only by a second save, and that no run of edits, failed saves and quitting drops an edit unasked. That a failed save isn't later taken for another program's change. That Ctrl-C and signals print unsaved edits, and that a signal doesn't wait for a long report.
 - The keys and dialogs, what each edit does, that it loses no pane and leaves something selected, and undo.
 
 The proofs don't rule out a panic. Arithmetic and indexes that aren't proved safe are checked at run time, and so are the ranges of numbers, the rule for names, and that no group is empty.
