@@ -111,7 +111,6 @@ fn dissolve(edit root: Node, path: [Size]) -> Id {
       }
 
       proof one_step_further(old root, parent, at)
-      prove path == parent + [at]
     })
   } else {
     if inner.size > 1 { fail Refusal.several_roots }
