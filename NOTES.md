@@ -4,7 +4,7 @@
 - **How important is a split?** The spec gives an importance to each pane, and then folds "the least important split". Here a split is as important as its most important pane, so a split never folds before one inside it that would help. It can't be given an importance of its own.
 - **Which splits are "eligible"?** Here, those that are cramped, and whose folding saves room in the direction that's short: rows for width, and columns for height. A row also folds for height if that saves a line of tabs. A split is cramped if it doesn't fit in what its neighbors leave it.
 - **Does a minimum size include the border?** Here it doesn't: it's the room inside.
-- **Should a less important split open again once a more important fold has left room for it?** Here it doesn't, so that the folds on show are always in order of importance. Opening it would show more panes.
+- **Should a less important split open again once a more important fold has left room for it?** Here it doesn't, since the more important split would then seem to have folded first. Opening it would show more panes.
 - **Does "no pane is drawn below its minimum size" allow a scaled preview?** Here it does. A screen that's larger than the terminal starts scaled down, with each pane labeled with its true size, and `z` shows it cell for cell.
 - **Should closing the terminal keep unsaved edits?** Here they're lost, since they're printed to a terminal that has gone. Keeping them would take a recovery file, and the program may touch only the two files that it's given.
 - **How large and deep can a dashboard be?** Here it's taken to have up to a few hundred panes, a few groups deep. The report's time grows with the cube of the number of panes. Names are indented out of sight beyond about 12 levels on a terminal of 80 columns.
