@@ -1,6 +1,9 @@
 # Notes
 
 ## Open questions about the spec
+- **Does undoing or redoing a change to a screen make that screen current?** Here it doesn't, so that undo never takes the preview to another screen. The current screen stays current, at whatever size it then has. One that comes back isn't current until it's chosen.
+
+## Decided by the owner
 - **How important is a split?** The spec gives an importance to each pane, and then folds "the least important split". Here a split is as important as its most important pane, so a split never folds before one inside it that would help. It can't be given an importance of its own.
 - **Which splits are "eligible"?** Here, those that are cramped, and whose folding saves room in the direction that's short: rows for width, and columns for height. A row also folds for height if that saves a line of tabs. A split is cramped if it doesn't fit in what its neighbors leave it.
 - **Does a minimum size include the border?** Here it doesn't: it's the room inside.
@@ -16,6 +19,8 @@
 4. I can reach every pane, however much has folded. The preview gives up only if a pane wouldn't fit on that screen even by itself.
 5. The report lists exactly the widths where the preview changes.
 6. What I save opens again as it was. Quitting never drops my edits unasked, and saving never replaces a file that the program didn't expect.
+7. A screen passes exactly when it fits and every pane that it requires is in view, whatever I've selected or am previewing. The verdict on show and the report agree, after every edit.
+8. No edit, undo, save or reopening drops a requirement of a pane and screen that remain, unless I release it, or moves one to another pane.
 
 ## Other rules
 - Of two equally important splits, the inner one folds first, or else the one lower in the outline.
@@ -26,8 +31,16 @@
 - The tab in front is the one with the selection, or else the most important, or else the first.
 - Each part of a split gets its minimum and then its share of what's spare, to within a cell. If all the shares are 0, they count as equal.
 - A group is never empty: removing or moving its last part removes it too. The last pane can't be removed.
-- Names needn't be unique. They can't be blank or have control characters.
-- The report is for the preview's height when it's saved. The preview's size isn't saved.
+- Names can't be blank or have control characters, and spaces around a typed one are dropped. Those of panes and groups needn't be unique. Screens' names must differ, if only by a capital letter.
+- A layout has up to nine screens, in the order added, and opens on the first. Changes to screens and requirements are edits.
+- The screen last chosen, added or edited is current, until the preview's size changes otherwise or the screen goes. A key that leaves the size as it was doesn't end that. When the current screen goes, the preview keeps its size.
+- With no screens, `1` to `4` pick fixed sizes. Any other number with no screen says so.
+- A requirement belongs to a pane, and never to a group or a name. It goes with the pane or the screen, and returns on undo. A new pane is required nowhere, even in a group whose panes all are.
+- A pane is in view on a screen if it's drawn at that size when no selection brings a tab forward. On a screen that's too small, none is. Requirements never change folding, or which tab is in front.
+- Every screen's number and verdict stay on show on a terminal of 80×24, even behind a dialog.
+- The report's breakpoints are for the preview's height when it's saved, and each screen's block is for that screen's own size. The preview's size isn't saved.
+- The width that a failing screen is told is the least greater one that passes. A still wider screen may fail again.
+- A layout with no screens is saved with no mention of them, in either file.
 - If something else has changed the layout's file, a save is refused once, and the next replaces it.
 - After a save of the layout fails, quitting asks until one succeeds, even if the edits were undone.
 - A file is replaced by the report only if it's empty or is a report. Pipes and devices are refused, apart from /dev/null.
