@@ -112,6 +112,12 @@ pub fn Node.rows(self, depth: Size = 0) -> List<Row> {
   rows
 }
 
+// Lists the ids of the panes in this node, from top to bottom.
+pub fn Node.pane_ids(self) -> List<Id> {
+  :group(_, children) = @content else return [@id]
+  children.flat_map(child => child.pane_ids())
+}
+
 // Numbers the nodes from top to bottom, starting at `next`.
 pub fn Node.renumber(edit self, edit next: Id) {
   claim next > old next

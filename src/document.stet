@@ -1,0 +1,69 @@
+// All that a layout's file holds: an outline, and the screens that it has to serve.
+import ./editing { Edit }
+import ./measure { Screen }
+import ./tree { Id, Name, Node, has_unique_ids }
+
+// There's a digit to choose each by.
+pub const max_screens = 9
+
+// A screen keeps its id when it's renamed, or when one before it is removed.
+pub type ScreenId = Int
+
+// `required` has the ids of the panes that have to be in view on it.
+pub data NamedScreen { id: ScreenId, name: Name, size: Screen, required: Set<Id> = Set() }
+
+pub table Refusal  | message: Str {
+  too_many_screens | "A layout can't have more than nine screens."
+  name_taken       | "Another screen has that name."
+}
+
+pub type Document { pub readonly root: Node, pub readonly screens: List<NamedScreen> = [] }
+  claim has_unique_ids(@root)
+
+pub fn Document.new(take root: Node) -> Document {
+  proved require has_unique_ids(root)
+
+  Document { root }
+}
+
+// Edits the selected node, and returns what to select next.
+pub fn Document.apply(edit self, selected: Id, change: Edit) -> Id {
+  (root, next) = editing.apply(@root, selected, change)
+
+  // A new pane may be given the id of one that was removed, and mustn't inherit its requirements.
+  remaining = Set.of(root.pane_ids())
+  for edit screen in @screens { screen.required.retain_all(remaining) }
+  @root = root
+  next
+}
+
+// Gives a node's name and numbers to the one that has the same id.
+pub fn Document.put(edit self, node: Node) { editing.put(edit @root, node) }
+
+pub fn Document.check_room_for_screen(self) {
+  if @screens.size >= max_screens { fail Refusal.too_many_screens }
+}
+
+pub fn Document.add_screen(edit self, name: Name, size: Screen) {
+  @check_room_for_screen()
+  if @screens.any(screen => screen.name == name) { fail Refusal.name_taken }
+  id = (@screens.last()?.id else 0) + 1
+  @screens.push(NamedScreen { id, name, size })
+}
+
+pub fn Document.change_screen(edit self, at: Size, name: Name, size: Screen) {
+  if name != @screens[at].name and @screens.any(screen => screen.name == name) {
+    fail Refusal.name_taken
+  }
+
+  (@screens[at].name, @screens[at].size) = (name, size)
+}
+
+pub fn Document.remove_screen(edit self, at: Size) { _ = @screens.remove(at) }
+
+// Has a screen require all the panes in a node, or releases them if it required them all.
+pub fn Document.toggle_required(edit self, at: Size, node: Node) {
+  panes = Set.of(node.pane_ids())
+  edit required = @screens[at].required
+  if required.has_all(panes) { required.remove_all(panes) } else { required.add_all(panes) }
+}
