@@ -1,11 +1,12 @@
 // The state of the editor, and what the user can do to it. Nothing here uses a file or the screen.
 import cores
 import ./details { Form, Number }
+import ./document { Document }
 import ./editing { Edit }
 import ./measure { Screen }
 import ./report { Band }
 import ./tiling { Layout, has_pane, shows_pane }
-import ./tree { Id, Node, Pane, has_unique_ids, max_number }
+import ./tree { Id, Node, Pane, max_number }
 
 pub table Preset | screen: Screen {
   small          | Screen { width: 80, height: 24 }
@@ -23,14 +24,13 @@ pub type Dialog = help | details(Form) | size(typed: Text) | report(Text) | unsa
 // What the user has asked for that only main can do.
 pub type Request = save | save_and_quit | quit
 
-// An outline to go back to, and what was selected in it.
-pub type Version { root: Node, selected: Id }
-  claim has_unique_ids(@root)
+// A document to go back to, and what was selected in it.
+pub type Version { document: Document, selected: Id }
 
 pub type App {
-  pub readonly root: Node,
-  // The outline as it was opened or last saved, or none if a save has failed since.
-  pub saved: Node?,
+  pub readonly document: Document,
+  // The document as it was opened or last saved, or none if a save has failed since.
+  pub saved: Document?,
   pub readonly selected: Id,
   pub screen: Screen = Preset.laptop.screen,
   pub zoom: Zoom = :scaled,
@@ -40,18 +40,15 @@ pub type App {
   pub readonly past: List<Frozen<Version>> = [],
   undone: List<Frozen<Version>> = [],
 }
-  claim has_unique_ids(@root)
 
-pub fn App.new(take root: Node) -> App {
-  proved require has_unique_ids(root)
-
-  App { selected: root.id, saved: root, root }
+pub fn App.new(take opened: Document) -> App {
+  App { selected: opened.root.id, saved: opened, document: opened }
 }
 
-pub fn App.has_unsaved_edits(self) -> Bool { @root != @saved }
+pub fn App.has_unsaved_edits(self) -> Bool { @document != @saved }
 
 pub fn App.ask_to_quit(edit self) {
-  claim if @saved != @root { @dialog is some(:unsaved) and @request == old @request }
+  claim if @saved != @document { @dialog is some(:unsaved) and @request == old @request }
 
   if @has_unsaved_edits() { @dialog = :unsaved } else { @request = :quit }
 }
@@ -59,25 +56,26 @@ pub fn App.ask_to_quit(edit self) {
 pub fn App.layout(self) -> Layout? {
   // Whichever pane is selected, it's showing.
   claim every pane: Pane {
-    if result is some(layout) and has_pane(@root, @selected, pane) {
+    if result is some(layout) and has_pane(@document.root, @selected, pane) {
       shows_pane(layout.tiles, @selected)
     }
   }
 
   prove every pane: Pane {
-    if has_pane(@root, @selected, pane) { tiling.is_pane_id(@root, @selected) }
+    if has_pane(@document.root, @selected, pane) { tiling.is_pane_id(@document.root, @selected) }
   } by {
-    tiling.pane_is_counted(@root, @selected, pane)
+    tiling.pane_is_counted(@document.root, @selected, pane)
   }
 
-  tiling.arrange(@root, @screen, @selected)
+  tiling.arrange(@document.root, @screen, @selected)
 }
 
 pub fn App.selected_row(self) -> Size {
-  @root.rows().find_where(row => row.node.id == @selected) else panic("the selection exists")
+  @document.root.rows().find_where(row => row.node.id == @selected)
+    else panic("the selection exists")
 }
 
-pub fn App.selection(self) -> read Node { @root.rows()[@selected_row()].node }
+pub fn App.selection(self) -> read Node { @document.root.rows()[@selected_row()].node }
 
 pub fn App.select(edit self, id: Id) {
   if id == @selected { return }
@@ -88,13 +86,13 @@ pub fn App.select(edit self, id: Id) {
 
 // Does nothing beyond the first or last row.
 pub fn App.select_row(edit self, at: Int) {
-  id = @root.rows().get(at)?.node.id else return
+  id = @document.root.rows().get(at)?.node.id else return
   @select(id)
 }
 
 // Selects the next pane down the outline, or up it if `step` is -1, and goes round at the ends.
 pub fn App.select_next_pane(edit self, step: Int) {
-  rows = @root.rows()
+  rows = @document.root.rows()
   var at = (@selected_row() + step).floor_mod(rows.size)
   while rows[at].node.content is :group(_, _) { at = (at + step).floor_mod(rows.size) }
   id = rows[at].node.id
@@ -127,19 +125,22 @@ pub fn App.widen_to_change(edit self) {
 
 // These two are slow for a large outline, so they run where a signal can stop them. Then they
 // return none, and the program is about to end.
-fn App.bands(self) -> List<Band>? { cores.compute(() => report.bands(@root, @screen.height)) }
-pub fn App.report(self) -> Text? { cores.compute(() => report.text(@root, @screen.height)) }
+fn App.bands(self) -> List<Band>? {
+  cores.compute(() => report.bands(@document.root, @screen.height))
+}
+
+pub fn App.report(self) -> Text? {
+  cores.compute(() => report.text(@document.root, @screen.height))
+}
 
 pub fn App.toggle_zoom(edit self) {
   @zoom = if @zoom is :scaled { :following } else { :scaled }
 }
 
 pub fn App.apply(edit self, change: Edit) {
-  (root, selected) = editing.apply(@root, @selected, change) catch refusal {
-    return @refuse(refusal.message)
-  }
-
-  @record(Version { root, selected })
+  var draft = copy @document
+  selected = draft.apply(@selected, change) catch refusal { return @refuse(refusal.message) }
+  @record(draft, selected)
 }
 
 pub fn App.adjust(edit self, number: Number, step: Int) {
@@ -162,15 +163,15 @@ pub fn App.submit_size(edit self, typed: Str) {
 pub fn App.close_dialog(edit self) { (@dialog, @notice) = (none, none) }
 
 fn App.put(edit self, node: Node) {
-  var root = copy @root
-  editing.put(edit root, node)
-  @record(Version { root, selected: @selected })
+  var draft = copy @document
+  draft.put(node)
+  @record(draft, @selected)
 }
 
-// Every change to the outline comes through here, so that it can be undone.
-fn App.record(edit self, take next: Version) {
-  if next.root == @root { return }
-  previous = @switch_to(next)
+// Every change to the document comes through here, so that it can be undone.
+fn App.record(edit self, take edited: Document, selected: Id) {
+  if edited == @document { return }
+  previous = @switch_to(Version { document: edited, selected })
   @past.push(previous)
   @undone.clear()
 }
@@ -189,7 +190,7 @@ pub fn App.redo(edit self) {
 
 // Returns the version that it replaces.
 fn App.switch_to(edit self, take next: Version) -> Frozen<Version> {
-  previous = Version { root: replace(edit @root, take next.root), selected: @selected }
+  previous = Version { document: replace(edit @document, take next.document), selected: @selected }
   @select(next.selected)
   Frozen.of(previous)
 }

@@ -46,7 +46,7 @@ test "accepting the details as they are isn't an edit" {
 
 test "a group's name and share are typed, and it keeps what it holds" {
   var editor = Editor()
-  before = editor.app.root.content
+  before = editor.app.document.root.content
   _ = editor.press("\r{clear}Wall{down}{clear}7\r")
-  expect editor.app.root == Node { id: 0, name: "Wall", share: 7, content: before }
+  expect editor.app.document.root == Node { id: 0, name: "Wall", share: 7, content: before }
 }

@@ -1,3 +1,4 @@
+import ./document { Document }
 import ./editing { Edit }
 import ./sample
 import ./typing { Editor, screen_after }
@@ -29,9 +30,9 @@ test "each key makes the edit that the help gives for it" {
   var editor = Editor()
   _ = editor.press("jjjjj")  // Hosts can be edited in every way, each with a different result.
   expected = each(EditKey.all)
-  edited = editing.apply(editor.app.root, editor.app.selected, expected.change)
+  edited = editing.apply(editor.app.document.root, editor.app.selected, expected.change)
   _ = editor.press(expected.key)
-  expect (editor.app.root, editor.app.selected) == edited
+  expect (editor.app.document.root, editor.app.selected) == edited
 }
 
 test "no key but s marks an edit as saved" {
@@ -41,7 +42,7 @@ test "no key but s marks an edit as saved" {
     :key(each(Action.all.filter(action => action is not :save)).key, :plain)
   )
   _ = editor.press("")
-  expect editor.app.saved == sample.dashboard()
+  expect editor.app.saved == Document.new(sample.dashboard())
 }
 
 test "a refused edit says why, until the next key" {
@@ -52,12 +53,12 @@ test "a refused edit says why, until the next key" {
 test "undo goes back through the edits, and redo forward until there's a new one" {
   var editor = Editor()
   _ = editor.press("jjxac")
-  edited = copy editor.app.root
+  edited = copy editor.app.document.root
   _ = editor.press("uuu")
-  expect editor.app.root == sample.dashboard() and editor.app.selection().name == "Charts"
+  expect editor.app.document.root == sample.dashboard() and editor.app.selection().name == "Charts"
   expect editor.press("u").contains("nothing to undo")
   _ = editor.press("UUU")
-  expect editor.app.root == edited
+  expect editor.app.document.root == edited
   expect editor.press("uaU").contains("nothing to redo")
 }
 
@@ -71,7 +72,7 @@ test "whatever keys are pressed, undo restores the outline" (actions: List<Actio
   }
 
   _ = editor.press("u".repeat(editor.app.past.size))
-  expect editor.app.root == sample.dashboard()
+  expect editor.app.document.root == sample.dashboard()
 }
 
 test "the help fits a small terminal, and takes the keys while it's open" {

@@ -1,46 +1,112 @@
-// An outline as JSON. It has no ids, so that it's easy to write by hand and to compare.
+// A document as JSON. It has no ids, so that it's easy to write by hand and to compare.
 import json { Json }
+import system
+import ./document { Document, NamedScreen }
+import ./measure { Screen }
 import ./tree { Length, Name, Node, Pane, Weight }
 
+// Only the top entry has `screens`.
 pub type Entry = pane(PaneEntry) | row(GroupEntry) | column(GroupEntry) | tabs(GroupEntry)
 
 pub data PaneEntry {
+  screens: List<ScreenEntry> = [],
   name: Name,
   min_width: Length,
   min_height: Length,
   share: Weight,
   importance: Weight,
+  // The names of the screens that require it.
+  required_on: List<Name> = [],
 }
 
-pub data GroupEntry { name: Name, share: Weight, children: Entries }
+pub data GroupEntry {
+  screens: List<ScreenEntry> = [],
+  name: Name,
+  share: Weight,
+  children: Entries,
+}
+
 pub type Entries = List<Entry> where it.size > 0, "can't be empty"
+pub data ScreenEntry { name: Name, width: Length, height: Length }
 
 pub Entry is Json {
   tag = :member("type")
   is_saved = true
 }
 
-pub fn encode(root: Node) -> Text {
-  written = json.encode_deep(entry_of(root)) catch _ { panic("edits stop at max_nesting") }
+// Empty lists are left out, so a layout with no screens is written as it was before there were any.
+pub PaneEntry is Json { omits_defaults = true }
+pub GroupEntry is Json { omits_defaults = true }
+
+pub fn encode(edited: Document) -> Text {
+  screens = edited.screens.map(screen => {
+    ScreenEntry { name: screen.name, width: screen.size.width, height: screen.size.height }
+  })
+
+  var top = entry_of(edited.root, edited.screens)
+  match edit top {
+    :pane(pane) => pane.screens = screens
+    :row(group) | :column(group) | :tabs(group) => group.screens = screens
+  }
+
+  written = json.encode_deep(top) catch _ { panic("edits stop at max_nesting") }
   json.pretty(written) + "\n"
 }
 
 // A field that isn't known is refused, since the next save would drop it.
-pub fn decode(source: [u8]) -> Node {
-  claim if succeeds { tree.has_unique_ids(result) }
-
-  var root = node_of(json.decode_saved<Entry>(source)), next = 0
+pub fn decode(source: [u8]) -> Document {
+  top = json.decode_saved<Entry>(source)
+  var root = node_of(top), next = 0
   root.renumber(edit next)
-  root
+
+  var opened = Document.new(root)
+  for at, screen in screens_of(top) {
+    opened.add_screen(screen.name, Screen { width: screen.width, height: screen.height }) catch e {
+      fail json.Error { path: "screens[{at}]", reason: system.unquoted_line(e.message) }
+    }
+  }
+
+  add_requirements(edit opened, top, root)
+  opened
 }
 
-fn entry_of(node: Node) -> Entry {
-  match node.content {
+fn screens_of(entry: Entry) -> [ScreenEntry] {
+  match entry {
+    :pane(pane) => pane.screens
+    :row(group) | :column(group) | :tabs(group) => group.screens
+  }
+}
+
+// `node` is the one that was made from the entry.
+fn add_requirements(edit opened: Document, entry: Entry, node: Node) {
+  match entry {
+    :pane(pane) => for name in Set.of(pane.required_on) {
+      at = opened.screens.find_where(screen => screen.name == name)
+        else fail json.Error { path: "required_on", reason: "there's no screen named {name}" }
+      opened.toggle_required(at, node)
+    }
+    :row(group) | :column(group) | :tabs(group) => {
+      :group(_, children) = node.content else panic("a group's entry makes a group")
+      for at, child in group.children {
+        if not screens_of(child).is_empty() {
+          fail json.Error { path: "screens", reason: "can only be in the top entry" }
+        }
+
+        add_requirements(edit opened, child, children[at])
+      }
+    }
+  }
+}
+
+fn entry_of(node: Node, screens: [NamedScreen]) -> Entry {
+  Node { id, name, share, content } = node
+  match content {
     :pane(Pane { min_width, min_height, importance }) => {
-      :pane(PaneEntry { name: node.name, min_width, min_height, share: node.share, importance })
+      required_on = screens.filter(screen => screen.required.has(id)).map(screen => screen.name)
+      :pane(PaneEntry { name, min_width, min_height, share, importance, required_on })
     }
     :group(kind, children) => {
-      group = GroupEntry { name: node.name, share: node.share, children: children.map(entry_of) }
+      group = GroupEntry { name, share, children: children.map(child => entry_of(child, screens)) }
       match kind {
         :row => :row(group)
         :column => :column(group)
@@ -52,7 +118,7 @@ fn entry_of(node: Node) -> Entry {
 
 fn node_of(entry: Entry) -> Node {
   match entry {
-    :pane(PaneEntry { name, min_width, min_height, share, importance }) => {
+    :pane(PaneEntry { name, min_width, min_height, share, importance, .. }) => {
       Node { id: 0, name, share, content: :pane(Pane { min_width, min_height, importance }) }
     }
     :row(group) => group_of(:row, group)

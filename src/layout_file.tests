@@ -1,37 +1,43 @@
 import ./editing
-import ./outlines { Recipe, pane, row }
+import ./outlines { Recipe, all_nodes, pane, row }
 
 const one_pane = `{"type":"pane","name":"a","min_width":2,"min_height":3,"share":5,"importance":4}`
 
-fn renumbered(take root: Node) -> Node {
+fn renumbered(take root: Node) -> Document {
   var next = 0
   root.renumber(edit next)
-  root
+  Document.new(root)
 }
 
 test "a file names each node's type and numbers" {
   source = `{"type":"row","name":"R","share":1,"children":[` + one_pane + "]}"
-  root = renumbered(row("R", [pane("a", 2, 3, 4, 5)]))
-  expect decode(source) == root
-  expect encode(root) == json.pretty(source) + "\n"
+  opened = renumbered(row("R", [pane("a", 2, 3, 4, 5)]))
+  expect decode(source) == opened
+  expect encode(opened) == json.pretty(source) + "\n"
 }
 
 test "what's saved opens as it was" (recipe: Recipe, name: Name) {
-  root = renumbered(Node { ..recipe.build(), name })
-  expect decode(encode(root)) == root
+  edited = renumbered(Node { ..recipe.build(), name })
+  expect decode(encode(edited)) == edited
 }
 
 test "so does an outline with any names and numbers" (root: Node) {
-  expect decode(encode(root)) == renumbered(root)
+  edited = renumbered(root)
+  expect decode(encode(edited)) == edited
 }
 
 test "the deepest outline that edits allow can be saved, and a deeper file is refused" {
   var root = pane("a", 1, 1)
   for _ in 0..editing.max_nesting { root = row("R", [root]) }
-  expect decode(encode(root)) == renumbered(root)
+  var deepest = renumbered(root)
+  expect decode(encode(deepest)) == deepest
   expect decode(
-    `{"type":"row","name":"R","share":1,"children":[` + encode(root) + "]}"
+    `{"type":"row","name":"R","share":1,"children":[` + encode(deepest) + "]}"
   ) fails json.Error { .. }
+
+  deepest.add_screen("Wall", Screen { width: 9, height: 9 })
+  deepest.toggle_required(0, deepest.root)
+  expect decode(encode(deepest)) == deepest
 }
 
 test "a file that breaks a rule is refused, with the place" {
@@ -48,4 +54,73 @@ test "a file that breaks a rule is refused, with the place" {
   }
 
   expect decode(each("", "[]", one_pane.replace("}", `,"color":1}`))) fails json.Error { .. }
+}
+
+const wall = `{"name":"Wall","width":240,"height":67}`
+
+// Returns a file that has these screens, and one pane that's required on those that are named.
+fn with_screens(screens: [Text], required_on: Str = `"Wall"`) -> Text {
+  one_pane
+    .replace("}", `,"required_on":[` + required_on + "]}")
+    .replace(`"name"`, `"screens":[` + screens.join(",") + `],"name"`)
+}
+
+test "a file lists its screens at the top, and each pane names those that require it" {
+  var edited = renumbered(pane("a", 2, 3, 4, 5))
+  edited.add_screen("Wall", Screen { width: 240, height: 67 })
+  edited.toggle_required(0, edited.root)
+  expect encode(edited) == json.pretty(with_screens([wall])) + "\n"
+  expect decode(with_screens([wall], each(`"Wall"`, `"Wall","Wall"`))) == edited
+}
+
+// Returns the place of the fault for which a file is refused.
+fn fault_in(source: Str) -> Text? {
+  _ = decode(source) catch e { return e.path }
+  none
+}
+
+test "a file whose screens break a rule is refused, with the place" {
+  ten = List.filled_by(10, at => wall.replace("Wall", "{at}"))
+  expect decode(with_screens(ten[..9], "")).screens.size == 9
+  expect fault_in(with_screens(ten, "")) == "screens[9]"
+  expect fault_in(with_screens([wall, wall])) == "screens[1]"
+  expect fault_in(with_screens([wall], `"wall"`)) == "required_on"
+  expect fault_in(with_screens([])) == "required_on"
+  expect fault_in(with_screens([wall.replace("240", "0")])) == "screens[0].width"
+  expect fault_in(with_screens([wall.replace("67", "65536")])) == "screens[0].height"
+  expect fault_in(with_screens([wall.replace("Wall", each(" ", `\u001b`))])) == "screens[0].name"
+  expect fault_in(with_screens([wall.replace("}", `,"color":1}`)])) == "screens[0].color"
+}
+
+test "only the top entry has screens, and only a pane can be required" {
+  group = `{"type":"row","name":"R","share":1,"children":[`
+  expect decode(group + with_screens([wall], "") + "]}") fails json.Error { .. }
+  expect decode(
+    group + one_pane + `],"screens":[` + wall + `],"required_on":["Wall"]}`
+  ) fails json.Error { .. }
+}
+
+test "screens open as they were saved, and require the panes in the same places" (
+  recipe: Recipe,
+  screens: List<(Name, Length, Length, List<u8>)>,
+) {
+  // A file doesn't keep these ids, and the names don't tell the panes apart.
+  var edited = Document.new(recipe.build())
+  nodes = all_nodes(edited.root)
+  for node in nodes { edited.put(Node { ..node, name: "same" }) }
+  for (name, width, height, choices) in screens {
+    edited.add_screen(name, Screen { width, height }) catch _ { continue }
+    for choice in choices {
+      edited.toggle_required(edited.screens.size - 1, nodes[choice % nodes.size])
+    }
+  }
+
+  opened = decode(encode(edited))
+  expect opened.root == renumbered(edited.root).root and opened.screens.size == edited.screens.size
+  for at, screen in opened.screens {
+    was = edited.screens[at]
+    expect screen.name == was.name and screen.size == was.size
+    expect all_nodes(opened.root).map(node => screen.required.has(node.id))
+      == nodes.map(node => was.required.has(node.id))
+  }
 }

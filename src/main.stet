@@ -8,6 +8,7 @@ import system
 import terminal
 import extra/term_ui as ui
 import ./app { App }
+import ./document { Document }
 import ./layout_file
 import ./sample
 import ./storage { Files }
@@ -32,14 +33,14 @@ data State { app: App, files: Files }
 
 fn load(layout: Path, report: Path) -> State {
   files = Files.open(layout, report)
-  State { app: App.new(files.outline() else sample.dashboard()), files }
+  State { app: App.new(files.document() else Document.new(sample.dashboard())), files }
 }
 
 // Returns whether both files were saved, and tells the user either way.
 fn save(edit state: State) -> Bool {
-  claim state.app.root == old state.app.root
+  claim state.app.document == old state.app.document
   claim if not state.app.has_unsaved_edits() {
-    any Files.save_layout(_, root) returned _ { root == state.app.root }
+    any Files.save_layout(_, written) returned _ { written == state.app.document }
   }
 
   claim if result {
@@ -47,14 +48,14 @@ fn save(edit state: State) -> Bool {
   }
 
   edit app = state.app
-  state.files.save_layout(app.root) catch e {
+  state.files.save_layout(app.document) catch e {
     // A save can fail after it has replaced the file, so what that holds is no longer known.
     app.saved = none
     app.refuse(e.message)
     return false
   }
 
-  app.saved = app.root
+  app.saved = app.document
   report = app.report() else return false
   state.files.save_report(report) catch e {
     app.refuse("Saved the layout, but not the report: {e.message}")
@@ -112,7 +113,7 @@ fn main() -> u8 {
 
   // The user wasn't asked, so neither replace the file nor drop the edits.
   if state.app.has_unsaved_edits() {
-    Console.print(layout_file.encode(state.app.root).trim_end())
+    Console.print(layout_file.encode(state.app.document).trim_end())
     Log.line("panes: interrupted, so the unsaved layout is printed above")
   }
 

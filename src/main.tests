@@ -46,7 +46,7 @@ fn run(keys: [Str]) -> u8 {
 }
 
 fn saved_names() -> List<Text> {
-  layout_file.decode(Fs.files["layout.json"]).rows().map(row => row.node.name)
+  layout_file.decode(Fs.files["layout.json"]).root.rows().map(row => row.node.name)
 }
 
 test "s saves the tree and the report, and the next run carries on from them" {
@@ -76,7 +76,7 @@ test "a signal prints unsaved edits, as a layout that opens" {
   Signals.after(2s, each(:term, :hup))
   _ = run(["a"])
   printed = Stdout.out[Stdout.out.find_bytes("\{\n") else panic("nothing was printed")..]
-  expect layout_file.decode(printed).rows().any(row => row.node.name == "Pane 1")
+  expect layout_file.decode(printed).root.rows().any(row => row.node.name == "Pane 1")
   expect Fs.files.is_empty()
 }
 
@@ -109,9 +109,9 @@ test "the report doesn't replace the layout if they have one name" {
 test "another program's change is replaced only by a second save" {
   var files = Files.open("layout.json", "report.txt")
   Fs.files["layout.json"] = copy "theirs".bytes
-  expect files.save_layout(sample.dashboard()) fails storage.Failure { .. }
+  expect files.save_layout(Document.new(sample.dashboard())) fails storage.Failure { .. }
   expect Fs.files["layout.json"] == "theirs"
-  files.save_layout(sample.dashboard())
+  files.save_layout(Document.new(sample.dashboard()))
   expect saved_names().has("Traffic")
 }
 
@@ -141,7 +141,7 @@ test "whichever write of a save fails, q asks unless the file has what's on the 
   sitting.press("as")
   sitting.press(each("q", "uq"))
   if sitting.session.has_quit() {
-    expect Fs.files["layout.json"] == layout_file.encode(sitting.state.app.root)
+    expect Fs.files["layout.json"] == layout_file.encode(sitting.state.app.document)
   } else {
     expect sitting.state.app.dialog is some(:unsaved)
   }
@@ -179,7 +179,7 @@ data Watcher {
 }
 
 fn file(name: Str) -> Text { Fs.files.get(name)?.utf8() else "" }
-fn Sitting.outline(self) -> Text { layout_file.encode(@state.app.root) }
+fn Sitting.outline(self) -> Text { layout_file.encode(@state.app.document) }
 
 // Presses a key that saves, and checks what it replaced. Returns whether it said that it had saved.
 fn Sitting.save_by(edit self, key: Str, failing: DiskCall?, edit watcher: Watcher) -> Bool {

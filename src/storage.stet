@@ -1,9 +1,9 @@
 // The layout's file and the report's.
 import file_changes { Snapshot }
 import io
+import ./document { Document }
 import ./layout_file
 import ./report
-import ./tree { Node }
 
 pub data Failure { message: Text }
 
@@ -22,14 +22,14 @@ pub fn Files.open(layout: Path, report_path: Path) -> Files {
 }
 
 // Returns none if the file doesn't exist yet.
-pub fn Files.outline(self) -> Node? {
+pub fn Files.document(self) -> Document? {
   layout_file.decode(try @known.bytes) catch e {
     fail Failure { message: "{@layout.display()} isn't a layout: {e}" }
   }
 }
 
 // If something else has changed the file, this fails once, and the next call replaces it.
-pub fn Files.save_layout(edit self, root: Node) {
+pub fn Files.save_layout(edit self, edited: Document) {
   claim never uses files except [files.read, Snapshot.replace_if_unchanged]
   claim before Snapshot.replace_if_unchanged(seen, path, _) {
     (seen == old @known or seen == old @attempted) and path == old @layout
@@ -37,14 +37,14 @@ pub fn Files.save_layout(edit self, root: Node) {
 
   claim if succeeds {
     any Snapshot.replace_if_unchanged(_, _, written) returned _ {
-      written == layout_file.encode(root).bytes
+      written == layout_file.encode(edited).bytes
     }
   }
 
   if @attempted is some(ours) and read_layout(@layout) == ours { @known = ours }
   @attempted = none
 
-  bytes = layout_file.encode(root).into_bytes()
+  bytes = layout_file.encode(edited).into_bytes()
   @known.replace_if_unchanged(@layout, bytes) catch e {
     if e.reason is not :changed {
       @attempted = Snapshot { bytes }

@@ -1,6 +1,7 @@
 // Runs the view with no terminal, for the other tests.
 import extra/term_ui as ui
 import ./app { App }
+import ./document { Document }
 import ./sample
 import ./view
 
@@ -11,7 +12,11 @@ pub const right = "\x1b[C"
 pub data Editor { app: App, session: ui.Session }
 
 pub fn Editor.new(columns: Int = 100, rows: Int = 30) -> Editor {
-  var editor = Editor { app: App.new(sample.dashboard()), session: ui.Session.new((columns, rows)) }
+  var editor = Editor {
+    app: App.new(Document.new(sample.dashboard())),
+    session: ui.Session.new((columns, rows)),
+  }
+
   _ = editor.press("")
   editor
 }

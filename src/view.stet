@@ -50,7 +50,7 @@ fn status_line(app: App) {
 }
 
 fn outline(edit app: App, folds: Folds) {
-  rows = app.root.rows()
+  rows = app.document.root.rows()
   at = ui.table_list("outline", outline_columns, rows.size, app.selected_row(), (row, column) => {
     outline_cell(rows[row], column, folds.has(rows[row].node.id))
   })
@@ -124,6 +124,6 @@ fn heading(layout: Layout, lens: Camera, room: Screen) -> Text {
 
 fn too_small(app: App) {
   ui.label("{app.screen} · too small", style: Style { bold: true, color: :red })
-  smallest = measure.smallest_screen(app.root)
+  smallest = measure.smallest_screen(app.document.root)
   ui.text("\nEven one pane at a time, this layout needs a screen of {smallest}.")
 }

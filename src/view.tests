@@ -1,3 +1,4 @@
+import ./document { Document }
 import ./outlines { Recipe, all_nodes }
 import ./typing { Editor, down, left, right, screen_after }
 
@@ -71,7 +72,7 @@ test "whatever is selected or panned to, that's the part of the preview on the s
 
   // This terminal leaves the preview 35 columns from the 25th, and 8 rows from the first.
   var editor = Editor(60, 10), x = 0, y = 0
-  editor.app = App.new(root)
+  editor.app = App.new(Document.new(root))
   editor.app.screen = screen
   _ = editor.press("z")
   for move in moves {
