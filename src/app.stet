@@ -1,7 +1,7 @@
 // The state of the editor, and what the user can do to it. Nothing here uses a file or the screen.
 import cores
-import ./details { Form, Number }
-import ./document { Document }
+import ./details { Form, Number, ScreenForm }
+import ./document { Document, ScreenId }
 import ./editing { Edit }
 import ./measure { Screen }
 import ./report { Band }
@@ -19,7 +19,15 @@ pub table Preset | screen: Screen {
 pub type Zoom = scaled | following | panned(left: Int, top: Int)
 
 pub type Notice = news(Text) | problem(Text)
-pub type Dialog = help | details(Form) | size(typed: Text) | report(Text) | unsaved
+
+pub type Dialog =
+  | help
+  | details(Form)
+  | size(typed: Text)
+  | screens(selected: Size)
+  | screen_details(ScreenForm)
+  | report(Text)
+  | unsaved
 
 // What the user has asked for that only main can do.
 pub type Request = save | save_and_quit | quit
@@ -32,7 +40,9 @@ pub type App {
   // The document as it was opened or last saved, or none if a save has failed since.
   pub saved: Document?,
   pub readonly selected: Id,
-  pub screen: Screen = Preset.laptop.screen,
+  // The preview's size, which is the current screen's if there is one.
+  pub readonly screen: Screen = Preset.laptop.screen,
+  current: ScreenId? = none,
   pub zoom: Zoom = :scaled,
   pub notice: Notice? = none,
   pub dialog: Dialog? = none,
@@ -42,7 +52,9 @@ pub type App {
 }
 
 pub fn App.new(take opened: Document) -> App {
-  App { selected: opened.root.id, saved: opened, document: opened }
+  var app = App { selected: opened.root.id, saved: opened, document: opened }
+  if not opened.screens.is_empty() { app.choose_screen(0) }
+  app
 }
 
 pub fn App.has_unsaved_edits(self) -> Bool { @document != @saved }
@@ -99,12 +111,37 @@ pub fn App.select_next_pane(edit self, step: Int) {
   @select(id)
 }
 
+// Returns the current screen's place in the list.
+pub fn App.current_screen(self) -> Size? {
+  @document.screens.find_where(screen => screen.id == @current)
+}
+
+fn App.choose_screen(edit self, at: Size) {
+  (@current, @screen) = (@document.screens[at].id, @document.screens[at].size)
+}
+
+// Previews the screen with this number, or the preset if the layout has no screens.
+pub fn App.choose_number(edit self, number: Int) {
+  at = number - 1
+  if @document.screens.get(at) is not none { return @choose_screen(at) }
+  if @document.screens.is_empty() and Preset.all.get(at) is some(preset) {
+    return @resize_to(preset.screen)
+  }
+
+  @refuse("There's no screen {number}. S lists the screens.")
+}
+
+// Changes the preview's size, and not any screen's.
+pub fn App.resize_to(edit self, size: Screen) {
+  if size != @screen { (@current, @screen) = (none, size) }
+}
+
 // The size stops at the ends of its range, as a slider does.
 pub fn App.resize_by(edit self, columns: Int, rows: Int) {
-  @screen = Screen {
+  @resize_to(Screen {
     width: (@screen.width + columns).clamp(1, max_number),
     height: (@screen.height + rows).clamp(1, max_number),
-  }
+  })
 }
 
 // Narrows the screen just enough to change the layout.
@@ -112,7 +149,7 @@ pub fn App.narrow_to_change(edit self) {
   bands = @bands() else return
   band = bands.first_where(each => each.from <= @screen.width)
     else return @refuse("Nothing changes on a narrower screen.")
-  @screen.width = band.from - 1
+  @resize_to(Screen { ..@screen, width: band.from - 1 })
 }
 
 // Widens the screen just enough to change the layout.
@@ -120,7 +157,7 @@ pub fn App.widen_to_change(edit self) {
   bands = @bands() else return
   band = bands.last_where(each => @screen.width < each.from <= max_number)
     else return @refuse("Nothing changes on a wider screen.")
-  @screen.width = band.from
+  @resize_to(Screen { ..@screen, width: band.from })
 }
 
 // These two are slow for a large outline, so they run where a signal can stop them. Then they
@@ -156,8 +193,53 @@ pub fn App.submit_details(edit self, form: Form) {
 }
 
 pub fn App.submit_size(edit self, typed: Str) {
-  @screen = details.parse_screen(typed, @screen) catch e { return @refuse(e.message) }
+  size = details.parse_screen(typed, @screen) catch e { return @refuse(e.message) }
+  @resize_to(size)
   @close_dialog()
+}
+
+pub fn App.list_screens(edit self, selected: Size) {
+  (@dialog, @notice) = (:screens(selected), none)
+}
+
+pub fn App.ask_for_new_screen(edit self) {
+  @document.check_room_for_screen() catch e { return @refuse(e.message) }
+  (@dialog, @notice) = (:screen_details(ScreenForm { at: none, name: "", size: "{@screen}" }), none)
+}
+
+pub fn App.ask_to_change_screen(edit self, at: Size) {
+  screen = @document.screens[at]
+  form = ScreenForm { at, name: screen.name, size: "{screen.size}" }
+  (@dialog, @notice) = (:screen_details(form), none)
+}
+
+// Goes back to the list, unless what was typed is refused.
+pub fn App.submit_screen(edit self, form: ScreenForm) {
+  var draft = copy @document
+  offered = if form.at is some(at) { draft.screens[at].size } else { @screen }
+  name = details.parse_name(form.name) catch e { return @refuse(e.message) }
+  size = details.parse_screen(form.size, offered) catch e { return @refuse(e.message) }
+  place = form.at else draft.screens.size
+  {
+    if form.at is none {
+      draft.add_screen(name, size)
+    } else {
+      draft.change_screen(place, name, size)
+    }
+  } catch e {
+    return @refuse(e.message)
+  }
+
+  @record(draft, @selected)
+  @choose_screen(place)
+  @list_screens(place)
+}
+
+pub fn App.remove_screen(edit self, at: Size) {
+  var draft = copy @document
+  draft.remove_screen(at)
+  @record(draft, @selected)
+  @notice = none
 }
 
 pub fn App.close_dialog(edit self) { (@dialog, @notice) = (none, none) }
@@ -192,6 +274,9 @@ pub fn App.redo(edit self) {
 fn App.switch_to(edit self, take next: Version) -> Frozen<Version> {
   previous = Version { document: replace(edit @document, take next.document), selected: @selected }
   @select(next.selected)
+
+  // The current screen may have been resized, or have gone. A new one could then be given its id.
+  if @current_screen() is some(at) { @choose_screen(at) } else { @current = none }
   Frozen.of(previous)
 }
 

@@ -1,4 +1,4 @@
-// A node's name and numbers, and the checks on what the user types for them.
+// The names and numbers of nodes and screens, and the checks on what the user types for them.
 import unicode
 import ./measure { Screen }
 import ./tree { Length, Name, Node, Pane, max_number }
@@ -62,14 +62,20 @@ pub fn Form.new(node: Node) -> Form {
 
 // Returns the node that the form was made from, with the details that were typed.
 pub fn Form.applied_to(self, take node: Node) -> Node {
-  node.name = Name.of(unicode.trim(@name))
-    else fail Invalid { message: "A name can't be blank or have control characters." }
-
+  node.name = parse_name(@name)
   for entry in @entries {
     set(edit node, entry.number, entry.text.trim().to_int() else fail out_of_range(entry.number))
   }
 
   node
+}
+
+// A screen's details as they're being typed. `at` is its place in the list, or none if it's new.
+pub data ScreenForm { at: Size?, name: Text, size: Text }
+
+pub fn parse_name(text: Str) -> Name {
+  Name.of(unicode.trim(text))
+    else fail Invalid { message: "A name can't be blank or have control characters." }
 }
 
 // Reads a size such as 120x36, or just a width, which keeps the height.

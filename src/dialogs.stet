@@ -2,8 +2,14 @@
 import extra/term_ui as ui
 import extra/tui { Style }
 import ./app { App }
-import ./details { Form }
+import ./details { Form, ScreenForm }
 import ./keys { Action }
+
+const screen_columns = [
+  ui.TableColumn { title: "Key", width: :fit },
+  ui.TableColumn { title: "Name" },
+  ui.TableColumn { title: "Size", width: :fit, align: :right },
+]
 
 pub fn show(edit app: App) {
   dialog = app.dialog else return
@@ -11,6 +17,8 @@ pub fn show(edit app: App) {
     :help => help(edit app)
     :details(form) => ask_details(edit app, form)
     :size(typed) => ask_size(edit app, typed)
+    :screens(selected) => list_screens(edit app, selected)
+    :screen_details(form) => ask_screen_details(edit app, form)
     :report(text) => show_report(edit app, text)
     :unsaved => ask_to_save(edit app)
   }
@@ -35,6 +43,51 @@ fn ask_size(edit app: App, take typed: Text) {
     app.dialog = :size(typed)
     if is_submitted { app.submit_size(typed) }
     if ui.is_pressed(:escape) { app.close_dialog() }
+  })
+}
+
+fn list_screens(edit app: App, selected: Size) {
+  ui.dialog("screens", "Screens", () => {
+    screens = app.document.screens
+    at = ui.table_list(
+      "screens",
+      screen_columns,
+      screens.size,
+      selected,
+      height: :fixed(screens.size + 1),
+      (row, column) => match column {
+        0 => ui.label("{row + 1}")
+        1 => ui.label(screens[row].name)
+        else => ui.label("{screens[row].size}", align: :right)
+      },
+    )
+
+    if at != selected { app.list_screens(at) }
+    if ui.is_pressed(:char('a'), help: "add") { app.ask_for_new_screen() }
+    if screens.is_empty() {
+      ui.label("There are none yet.")
+    } else {
+      if ui.is_pressed(:enter, help: "edit") { app.ask_to_change_screen(at) }
+      if ui.is_pressed(:char('x'), help: "remove") { app.remove_screen(at) }
+    }
+
+    if ui.is_pressed(:escape, help: "close")
+        or ui.is_pressed(:char('q'))
+        or ui.is_pressed(:char('S')) {
+      app.close_dialog()
+    }
+
+    ui.key_help()
+  })
+}
+
+fn ask_screen_details(edit app: App, take form: ScreenForm) {
+  ui.dialog("screen details", "Screen (Enter accepts, Esc cancels)", () => {
+    var is_submitted = field("Name", edit form.name)
+    if field("Size", edit form.size) { is_submitted = true }
+    app.dialog = :screen_details(form)
+    if is_submitted { app.submit_screen(form) }
+    if ui.is_pressed(:escape) { app.list_screens(form.at else app.current_screen() else 0) }
   })
 }
 

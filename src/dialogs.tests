@@ -1,8 +1,6 @@
 import ./outlines { pane }
 import ./tree { Node }
-import ./typing { Editor, down, screen_after }
-
-const clear = "\x15"
+import ./typing { Editor, clear, down, screen_after }
 
 test "a pane's details are typed, and undone in one step" {
   var editor = Editor()
@@ -31,7 +29,7 @@ test "any size can be typed" {
 
 test "Esc closes any dialog, and changes nothing" {
   var editor = Editor()
-  _ = editor.press(each("g30", "b", "?", "\rname"))
+  _ = editor.press(each("g30", "S", "b", "?", "\rname"))
   expect editor.app.dialog is not none
   _ = editor.press("\x1b")
   expect editor.app.dialog is none and editor.app.screen.width == 120

@@ -1,7 +1,7 @@
 // What each key does. The help is made from the same table.
 import extra/term_ui as ui
 import extra/tui { Key }
-import ./app { App, Preset }
+import ./app { App }
 import ./details { Form }
 
 // A key with no `label` is described by the row above it.
@@ -18,10 +18,16 @@ pub table Action   | key: Key   | label: Str | help: Str {
   widen_to_change  | :char(']') | ""         | ""
   shorter          | :char('-') | "- +"      | "screen height by 1"
   taller           | :char('+') | ""         | ""
-  small            | :char('1') | "1 2 3 4"  | "small, laptop, desktop, wall"
-  laptop           | :char('2') | ""         | ""
-  desktop          | :char('3') | ""         | ""
-  wall             | :char('4') | ""         | ""
+  screen_1         | :char('1') | "1 to 9"   | "a screen, or else a preset"
+  screen_2         | :char('2') | ""         | ""
+  screen_3         | :char('3') | ""         | ""
+  screen_4         | :char('4') | ""         | ""
+  screen_5         | :char('5') | ""         | ""
+  screen_6         | :char('6') | ""         | ""
+  screen_7         | :char('7') | ""         | ""
+  screen_8         | :char('8') | ""         | ""
+  screen_9         | :char('9') | ""         | ""
+  list_screens     | :char('S') | "S"        | "add, edit or remove screens"
   type_size        | :char('g') | "g"        | "type a screen size"
   zoom             | :char('z') | "z"        | "zoom; then Shift-arrows pan"
   details          | :enter     | "Enter"    | "type a name and numbers"
@@ -73,10 +79,16 @@ fn act(edit app: App, action: Action) {
     :widen_to_change => app.widen_to_change()
     :shorter => app.resize_by(0, -1)
     :taller => app.resize_by(0, 1)
-    :small => app.screen = Preset.small.screen
-    :laptop => app.screen = Preset.laptop.screen
-    :desktop => app.screen = Preset.desktop.screen
-    :wall => app.screen = Preset.wall.screen
+    :screen_1 => app.choose_number(1)
+    :screen_2 => app.choose_number(2)
+    :screen_3 => app.choose_number(3)
+    :screen_4 => app.choose_number(4)
+    :screen_5 => app.choose_number(5)
+    :screen_6 => app.choose_number(6)
+    :screen_7 => app.choose_number(7)
+    :screen_8 => app.choose_number(8)
+    :screen_9 => app.choose_number(9)
+    :list_screens => app.list_screens(app.current_screen() else 0)
     :type_size => app.dialog = :size("")
     :zoom => app.toggle_zoom()
     :details => app.dialog = :details(Form(app.selection()))

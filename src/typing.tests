@@ -5,6 +5,9 @@ import ./document { Document }
 import ./sample
 import ./view
 
+pub const clear = "\x15"
+pub const escape = "\x1b"
+pub const up = "\x1b[A"
 pub const down = "\x1b[B"
 pub const left = "\x1b[D"
 pub const right = "\x1b[C"
@@ -31,3 +34,6 @@ pub fn screen_after(keys: Str) -> Text {
   var editor = Editor()
   editor.press(keys)
 }
+
+// Returns the keys that add a screen, and close the list.
+pub fn add_screen(name: Str, size: Str) -> Text { "Sa{name}\t{clear}{size}\r{escape}" }

@@ -29,6 +29,7 @@ pub fn show(edit app: App) {
     })
 
     ui.column(width: :fill, () => {
+      if not app.document.screens.is_empty() { screen_title(app) }
       if layout is some(shown) { preview_of(edit app, shown) } else { too_small(app) }
     })
   }))
@@ -76,6 +77,11 @@ fn outline_cell(row: Row, column: Size, is_folded: Bool) {
     // A group's importance comes from its panes.
     else => ui.label("{node.importance()}", style: Style { ..style, dim: is_group }, align: :right)
   }
+}
+
+fn screen_title(app: App) {
+  at = app.current_screen() else return ui.label("No screen is current.", style: muted)
+  ui.label(app.document.screens[at].name, style: Style { bold: true })
 }
 
 fn preview_of(edit app: App, layout: Layout) {

@@ -31,7 +31,7 @@ test "selecting a pane brings its tab to the front" {
 
 test "n and p go round all the panes on the smallest screen" {
   var editor = Editor(140, 30)
-  editor.app.screen = Screen { width: 42, height: 14 }
+  editor.app.resize_to(Screen { width: 42, height: 14 })
   for name in [
     "Traffic", "Latency", "CPU", "Memory", "Disk", "Logs", "Deploys", "Alerts", "On call",
   ] {
@@ -73,7 +73,7 @@ test "whatever is selected or panned to, that's the part of the preview on the s
   // This terminal leaves the preview 35 columns from the 25th, and 8 rows from the first.
   var editor = Editor(60, 10), x = 0, y = 0
   editor.app = App.new(Document.new(root))
-  editor.app.screen = screen
+  editor.app.resize_to(screen)
   _ = editor.press("z")
   for move in moves {
     before = editor.app.selected
