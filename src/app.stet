@@ -7,6 +7,7 @@ import ./measure { Screen }
 import ./report { Band }
 import ./tiling { Layout, has_pane, shows_pane }
 import ./tree { Id, Node, Pane, max_number }
+import ./verdicts { Verdict }
 
 pub table Preset | screen: Screen {
   small          | Screen { width: 80, height: 24 }
@@ -39,6 +40,8 @@ pub type App {
   pub readonly document: Document,
   // The document as it was opened or last saved, or none if a save has failed since.
   pub saved: Document?,
+  // One for each screen. They're kept, since the view runs several times for each key.
+  pub readonly verdicts: List<Verdict>,
   pub readonly selected: Id,
   // The preview's size, which is the current screen's if there is one.
   pub readonly screen: Screen = Preset.laptop.screen,
@@ -52,7 +55,13 @@ pub type App {
 }
 
 pub fn App.new(take opened: Document) -> App {
-  var app = App { selected: opened.root.id, saved: opened, document: opened }
+  var app = App {
+    selected: opened.root.id,
+    saved: opened,
+    verdicts: verdicts.judge_all(opened),
+    document: opened,
+  }
+
   if not opened.screens.is_empty() { app.choose_screen(0) }
   app
 }
@@ -242,6 +251,14 @@ pub fn App.remove_screen(edit self, at: Size) {
   @notice = none
 }
 
+pub fn App.toggle_required(edit self) {
+  at = @current_screen()
+    else return @refuse("No screen is current. Choose one by its number, or add one with S.")
+  var draft = copy @document
+  draft.toggle_required(at, @selection())
+  @record(draft, @selected)
+}
+
 pub fn App.close_dialog(edit self) { (@dialog, @notice) = (none, none) }
 
 fn App.put(edit self, node: Node) {
@@ -273,6 +290,7 @@ pub fn App.redo(edit self) {
 // Returns the version that it replaces.
 fn App.switch_to(edit self, take next: Version) -> Frozen<Version> {
   previous = Version { document: replace(edit @document, take next.document), selected: @selected }
+  @verdicts = verdicts.judge_all(@document)
   @select(next.selected)
 
   // The current screen may have been resized, or have gone. A new one could then be given its id.

@@ -4,11 +4,13 @@ import extra/tui { Style }
 import ./app { App }
 import ./details { Form, ScreenForm }
 import ./keys { Action }
+import ./marks
 
 const screen_columns = [
   ui.TableColumn { title: "Key", width: :fit },
   ui.TableColumn { title: "Name" },
   ui.TableColumn { title: "Size", width: :fit, align: :right },
+  ui.TableColumn { title: "Verdict", width: :fit },
 ]
 
 pub fn show(edit app: App) {
@@ -58,7 +60,8 @@ fn list_screens(edit app: App, selected: Size) {
       (row, column) => match column {
         0 => ui.label("{row + 1}")
         1 => ui.label(screens[row].name)
-        else => ui.label("{screens[row].size}", align: :right)
+        2 => ui.label("{screens[row].size}", align: :right)
+        else => ui.label(app.verdicts[row].word())
       },
     )
 
@@ -131,6 +134,7 @@ fn help(edit app: App) {
       }
     })
 
+    ui.label(marks.legend, style: Style { dim: true })
     if is_dismissed() or ui.is_pressed(:char('?')) { app.close_dialog() }
   })
 }

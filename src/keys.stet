@@ -28,6 +28,7 @@ pub table Action   | key: Key   | label: Str | help: Str {
   screen_8         | :char('8') | ""         | ""
   screen_9         | :char('9') | ""         | ""
   list_screens     | :char('S') | "S"        | "add, edit or remove screens"
+  toggle_required  | :char('m') | "m"        | "require or release panes"
   type_size        | :char('g') | "g"        | "type a screen size"
   zoom             | :char('z') | "z"        | "zoom; then Shift-arrows pan"
   details          | :enter     | "Enter"    | "type a name and numbers"
@@ -89,6 +90,7 @@ fn act(edit app: App, action: Action) {
     :screen_8 => app.choose_number(8)
     :screen_9 => app.choose_number(9)
     :list_screens => app.list_screens(app.current_screen() else 0)
+    :toggle_required => app.toggle_required()
     :type_size => app.dialog = :size("")
     :zoom => app.toggle_zoom()
     :details => app.dialog = :details(Form(app.selection()))

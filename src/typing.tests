@@ -37,3 +37,21 @@ pub fn screen_after(keys: Str) -> Text {
 
 // Returns the keys that add a screen, and close the list.
 pub fn add_screen(name: Str, size: Str) -> Text { "Sa{name}\t{clear}{size}\r{escape}" }
+
+// Selects the first line of the outline that has this name.
+pub fn Editor.select(edit self, name: Str) {
+  at = @app.document.root.rows().find_where(row => row.node.name == name)
+    else panic("there's no {name}")
+  @app.select_row(at)
+  _ = @press("")
+}
+
+// Presses m on each of these lines, and returns what the screen then shows.
+pub fn Editor.toggle(edit self, names: [Str]) -> Text {
+  for name in names {
+    @select(name)
+    _ = @press("m")
+  }
+
+  @press("")
+}

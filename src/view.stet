@@ -1,14 +1,15 @@
 // The screen: the outline, the preview beside it, and a line of hints.
 import extra/term_ui as ui
-import extra/tui { Style }
+import extra/tui { Run, Style }
 import ./app { App }
 import ./camera { Camera }
 import ./dialogs
 import ./keys
+import ./marks
 import ./measure { Folds, Screen }
 import ./preview
 import ./tiling { Layout }
-import ./tree { Row }
+import ./tree { Node, Row }
 
 const outline_columns = [
   ui.TableColumn { title: "Name" },
@@ -23,6 +24,7 @@ const muted = Style { dim: true }
 // This runs again after every key, so the state changes only inside a handler.
 pub fn show(edit app: App) {
   layout = app.layout()
+  if not app.verdicts.is_empty() { verdict_line(app) }
   ui.with_size((columns, _) => ui.row(height: :fill, gap: 1, () => {
     ui.column(width: :fixed(min(columns * 2 / 5, 40)), () => {
       outline(edit app, layout?.folds else Set())
@@ -39,6 +41,12 @@ pub fn show(edit app: App) {
   dialogs.show(edit app)
 }
 
+fn verdict_line(app: App) {
+  ui.with_size(height: :fixed(1), (columns, _) => {
+    ui.styled_text(marks.verdict_line(app.document.screens, app.verdicts, columns), wraps: false)
+  })
+}
+
 fn status_line(app: App) {
   match app.notice {
     some(:news(text)) => ui.label(text, style: Style { color: :green })
@@ -53,18 +61,32 @@ fn status_line(app: App) {
 fn outline(edit app: App, folds: Folds) {
   rows = app.document.root.rows()
   at = ui.table_list("outline", outline_columns, rows.size, app.selected_row(), (row, column) => {
-    outline_cell(rows[row], column, folds.has(rows[row].node.id))
+    node = rows[row].node
+    outline_cell(rows[row], column, folds.has(node.id), mark_for(app, node))
   })
 
   app.select_row(at)
 }
 
-fn outline_cell(row: Row, column: Size, is_folded: Bool) {
+fn mark_for(app: App, node: Node) -> Run {
+  at = app.current_screen() else return Run { text: "" }
+  mark = marks.of_node(node, app.document.screens[at], app.verdicts[at])
+  Run { text: "{mark.symbol} ", style: mark.style }
+}
+
+fn outline_cell(row: Row, column: Size, is_folded: Bool, mark: Run) {
   node = row.node
   is_group = node.content is :group(_, _)
   style = Style { color: if is_folded { preview.fold_color } else { :usual } }
   match column {
-    0 => ui.label(" ".repeat(row.depth) + node.name, style: Style { ..style, bold: is_group })
+    0 => {
+      name = Run {
+        text: " ".repeat(row.depth) + node.name,
+        style: Style { ..style, bold: is_group },
+      }
+
+      ui.styled_text([mark, name], wraps: false)
+    }
     1 => {
       text = match node.content {
         :pane(pane) => "{pane.min_width}×{pane.min_height}"
@@ -81,7 +103,7 @@ fn outline_cell(row: Row, column: Size, is_folded: Bool) {
 
 fn screen_title(app: App) {
   at = app.current_screen() else return ui.label("No screen is current.", style: muted)
-  ui.label(app.document.screens[at].name, style: Style { bold: true })
+  ui.label("{app.document.screens[at].name} {app.verdicts[at].word()}", style: Style { bold: true })
 }
 
 fn preview_of(edit app: App, layout: Layout) {

@@ -1,0 +1,29 @@
+// What's in view on a screen, and whether that's all that the screen requires.
+import ./document { Document }
+import ./measure { Screen }
+import ./tiling { Tile }
+import ./tree { Id, Node }
+
+// `in_view` has the inside size of each pane that's in view. It's empty if the screen is too small.
+pub data Verdict { passes: Bool, in_view: Map<Id, Screen> }
+
+pub fn judge(root: Node, size: Screen, required: Set<Id>) -> Verdict {
+  // The top node is inside no tab, so selecting it brings none forward.
+  layout = tiling.arrange(root, size, root.id) else return Verdict { passes: false, in_view: Map() }
+  var in_view = Map<Id, Screen>()
+  for tile in layout.tiles {
+    if tile.pane is not none {
+      in_view[tile.id] = Screen { width: tile.rect.width - 1, height: tile.rect.height - 1 }
+    }
+  }
+
+  Verdict { passes: required.all(id => in_view.has(id)), in_view }
+}
+
+pub fn judge_all(edited: Document) -> List<Verdict> {
+  edited.screens.map(screen => judge(edited.root, screen.size, screen.required))
+}
+
+pub fn Verdict.word(self) -> Str {
+  if @passes { "passes" } else { "fails" }
+}

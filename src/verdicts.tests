@@ -1,0 +1,54 @@
+import ./folding
+import ./measure { Folds }
+import ./outlines { Recipe, all_nodes, column, id, pane, row, tabs }
+
+fn ids(names: [Str]) -> Set<Id> { Set.of(names.map(name => id(name))) }
+
+test "a screen passes if it fits, and what it requires is drawn" {
+  root = row("R", [pane("a", 4, 1), tabs("T", [pane("b", 4, 1), pane("c", 4, 1, 2)])])
+  wide = Screen { width: 11, height: 3 }
+  expect judge(root, wide, ids(["a", "c"])).passes and not judge(root, wide, ids(["b"])).passes
+  narrow = Screen { ..wide, width: 10 }
+  expect judge(root, narrow, ids(["c"])).passes and not judge(root, narrow, ids(["a", "c"])).passes
+  expect not judge(root, Screen { ..wide, width: 5 }, Set()).passes
+}
+
+test "a line of tabs isn't a pane in view" {
+  root = tabs("T", [column("C", [pane("a", 1, 1)]), pane("b", 1, 1)])
+  expect judge(root, Screen { width: 9, height: 7 }, Set()).in_view
+    == Map.of_pairs([(id("a"), Screen { width: 7, height: 4 })])
+}
+
+// What follows is a slow model of the ticket's words, which doesn't work out any tiles.
+
+fn top_importance(node: Node) -> Int {
+  all_nodes(node).map(each => if each.content is :pane(p) { p.importance } else { 0 }).max() else 0
+}
+
+// A pane is drawn unless it's in a tab that isn't the first of the most important ones.
+fn is_drawn(root: Node, folds: Folds, pane_id: Id) -> Bool {
+  all_nodes(root).filter(node => node.holds(pane_id)).all(node => {
+    :group(kind, parts) = node.content else return true
+    front = parts.first_where(part => top_importance(part) == top_importance(node))
+    (kind is not :tabs and not folds.has(node.id)) or front?.holds(pane_id) == true
+  })
+}
+
+test "the panes in view and the verdict are the model's, on every screen" (
+  recipe: Recipe,
+  choices: List<u8>,
+) {
+  root = recipe.build()
+  panes = all_nodes(root).filter(node => node.content is :pane(_)).map(node => node.id)
+  required = Set.of(choices.first_items(3).map(choice => panes[choice % panes.size]))
+  for width in 3..50 by 3 {
+    for height in 2..20 by 2 {
+      size = Screen { width, height }
+      folds = folding.folds_for(root, size)
+      drawn = panes.filter(each => folds is some(chosen) and is_drawn(root, chosen, each))
+      verdict = judge(root, size, required)
+      expect verdict.in_view.keys() == drawn
+      expect verdict.passes == (folds is not none and required.all(each => drawn.has(each)))
+    }
+  }
+}
