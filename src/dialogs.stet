@@ -13,7 +13,8 @@ const screen_columns = [
   ui.TableColumn { title: "Verdict", width: :fit },
 ]
 
-pub fn show(edit app: App) {
+// `rows` is the room between the line of verdicts and the status line.
+pub fn show(edit app: App, rows: Size) {
   dialog = app.dialog else return
   match dialog {
     :help => help(edit app)
@@ -21,7 +22,7 @@ pub fn show(edit app: App) {
     :size(typed) => ask_size(edit app, typed)
     :screens(selected) => list_screens(edit app, selected)
     :screen_details(form) => ask_screen_details(edit app, form)
-    :report(text) => show_report(edit app, text)
+    :report(text) => show_report(edit app, text, rows)
     :unsaved => ask_to_save(edit app)
   }
 }
@@ -118,11 +119,19 @@ fn ask_to_save(edit app: App) {
   })
 }
 
-fn show_report(edit app: App, text: Str) {
-  ui.dialog("report", "Report (Esc closes)", width: :fixed(80), () => {
-    ui.text(text.trim_end())
-    if is_dismissed() or ui.is_pressed(:char('b')) { app.close_dialog() }
-  })
+fn show_report(edit app: App, text: Str, rows: Size) {
+  // A long report mustn't cover the line of verdicts.
+  height: ui.Length = if app.verdicts.is_empty() { :fit } else { :at_most(rows) }
+  ui.dialog(
+    "report",
+    "Report (PgUp and PgDn scroll, Esc closes)",
+    width: :fixed(80),
+    height: height,
+    () => {
+      ui.text(text.trim_end())
+      if is_dismissed() or ui.is_pressed(:char('b')) { app.close_dialog() }
+    },
+  )
 }
 
 fn help(edit app: App) {

@@ -1,7 +1,7 @@
 import ./document { Document }
 import ./editing { Edit }
 import ./sample
-import ./typing { Editor, screen_after }
+import ./typing { Editor, add_screen, screen_after }
 
 test "no two actions share a key" {
   expect Action.all.all(action => Action.all.count(other => other.key == action.key) == 1)
@@ -97,4 +97,13 @@ test "they follow the height that's chosen" {
 
 test "b shows the report for the outline as it is now" {
   expect screen_after("nWb").contains("99 to 110     Row \"Hosts\" folds")
+}
+
+test "b goes on to each screen's block, which paging brings into view" {
+  var editor = Editor(80, 24)
+  for number in 1..=9 { _ = editor.press(add_screen("S{number}", "94x36")) }
+  first = editor.press("b")
+  expect first.contains("Screen \"S1\" (94×36) passes.") and not first.contains("Screen \"S9\"")
+  last = editor.press("\x1b[6~".repeat(3))
+  expect last.contains("Screen \"S9\" (94×36) passes.") and last.starts_with("1✓ S1  2✓ S2")
 }

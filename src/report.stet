@@ -1,7 +1,9 @@
-// The widths at which a layout changes.
+// The widths at which a layout changes, and what's in view on each of its screens.
+import ./document { Document, NamedScreen }
 import ./folding
 import ./measure { Folds, Screen }
 import ./tree { Node }
+import ./verdicts
 
 // Every report starts with this.
 pub const heading = "Breakpoints of"
@@ -24,7 +26,13 @@ pub fn bands(root: Node, height: Int) -> List<Band> {
   found
 }
 
-pub fn text(root: Node, height: Int) -> Text {
+// `height` is the one to give the breakpoints for.
+pub fn text(edited: Document, height: Int) -> Text {
+  blocks = edited.screens.map(screen => "\n" + screen_block(edited.root, screen))
+  breakpoints(edited.root, height) + blocks.join("")
+}
+
+fn breakpoints(root: Node, height: Int) -> Text {
   var lines: List<Text> = ["{heading} \"{root.name}\" at a height of {height}", ""]
   found = bands(root, height)
   for at, band in found {
@@ -41,8 +49,12 @@ pub fn text(root: Node, height: Int) -> Text {
   }
 
   widths = if found.last() is some(last) { range(1, last.from - 1) } else { "Any width" }
-  lines.push(line(widths, "Too small. The panes need at least {measure.smallest_screen(root)}."))
+  lines.push(line(widths, too_small(root)))
   lines.join("\n") + "\n"
+}
+
+fn too_small(root: Node) -> Text {
+  "Too small. The panes need at least {measure.smallest_screen(root)}."
 }
 
 fn range(low: Int, high: Int) -> Text {
@@ -67,4 +79,30 @@ fn changes(root: Node, before: Folds, after: Folds) -> List<Text> {
   }
 
   found
+}
+
+fn screen_block(root: Node, screen: NamedScreen) -> Text {
+  verdict = verdicts.judge(root, screen.size, screen.required)
+  var lines: List<Text> = ["Screen \"{screen.name}\" ({screen.size}) {verdict.word()}."]
+  if verdict.in_view.is_empty() {
+    lines.push(too_small(root))
+  } else {
+    panes = root.rows().filter(row => row.node.content is :pane(_))
+    in_view = panes.filter_map(row => "{row.node.name} {try verdict.in_view.get(row.node.id)}")
+    behind = panes.filter(row => not verdict.in_view.has(row.node.id)).map(row => {
+      row.node.name + if screen.required.has(row.node.id) { " (required)" } else { "" }
+    })
+
+    lines.push("In view: {in_view.join(", ")}")
+    if not behind.is_empty() { lines.push("Behind tabs: {behind.join(", ")}") }
+  }
+
+  if not verdict.passes {
+    lines.push(match verdicts.width_to_pass(root, screen) {
+      some(width) => "It would pass at a width of {width}."
+      none => "No wider screen would pass."
+    })
+  }
+
+  lines.join("\n  ") + "\n"
 }

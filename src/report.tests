@@ -3,7 +3,7 @@ import ./sample
 import ./tiling
 
 test "the report names each change, from wide to narrow" {
-  expect text(sample.dashboard(), 36) == """
+  expect breakpoints(sample.dashboard(), 36) == """
     Breakpoints of "Dashboard" at a height of 36
 
     111 and up    Nothing is folded.
@@ -17,19 +17,20 @@ test "the report names each change, from wide to narrow" {
 
 test "it includes what folds for height, and says if no width will do" {
   root = column("C", [pane("a", 3, 3), pane("b", 3, 3)])
-  expect text(root, 5).contains("5 and up      Column \"C\" folds: a, b\n1 to 4 ")
-  expect text(root, 4).ends_with("\n\nAny width     Too small. The panes need at least 5×5.\n")
+  expect breakpoints(root, 5).contains("5 and up      Column \"C\" folds: a, b\n1 to 4 ")
+  expect breakpoints(root, 4)
+    .ends_with("\n\nAny width     Too small. The panes need at least 5×5.\n")
 }
 
 test "it says when a split opens again" {
   root = row("R", [row("A", [pane("a", 1, 1), pane("b", 1, 1)]), pane("c", 9, 1, 5)])
-  expect text(root, 9)
+  expect breakpoints(root, 9)
     .contains("11 to 12      Row \"R\" folds: A, c\n              Row \"A\" opens again.")
 }
 
 test "a change that lasts for one width is listed by that width" {
   left = column("C", [row("A", [pane("a", 1, 1), pane("b", 1, 1)]), pane("w", 2, 1)])
-  expect text(row("R", [left, pane("c", 1, 1, 5)]), 9)
+  expect breakpoints(row("R", [left, pane("c", 1, 1, 5)]), 9)
     .contains("\n6             Row \"A\" folds: a, b\n4 to 5 ")
 }
 
@@ -129,7 +130,15 @@ test "the text gives exactly the widths where the preview changes, and what fold
     }
   }
 
-  report = text(root, height)
+  report = breakpoints(root, height)
   expect report.starts_with("Breakpoints of \"root\" at a height of {height}\n\n")
   expect read_report(root, report.lines()[2..]) == seen
+}
+
+test "a screen's block follows the breakpoints, and lists no tabs if it has none" {
+  var edited = Document.new(row("R", [pane("b", 3, 1), pane("a", 2, 1)]))
+  expect text(edited, 9) == breakpoints(edited.root, 9)
+  edited.add_screen("Tiny", Screen { width: 8, height: 4 })
+  expect text(edited, 9)
+    == breakpoints(edited.root, 9) + "\nScreen \"Tiny\" (8×4) passes.\n  In view: b 3×2, a 2×2\n"
 }

@@ -1,8 +1,9 @@
 // What's in view on a screen, and whether that's all that the screen requires.
-import ./document { Document }
+import ./document { Document, NamedScreen }
+import ./folding
 import ./measure { Screen }
 import ./tiling { Tile }
-import ./tree { Id, Node }
+import ./tree { Id, Node, max_number }
 
 // `in_view` has the inside size of each pane that's in view. It's empty if the screen is too small.
 pub data Verdict { passes: Bool, in_view: Map<Id, Screen> }
@@ -26,4 +27,19 @@ pub fn judge_all(edited: Document) -> List<Verdict> {
 
 pub fn Verdict.word(self) -> Str {
   if @passes { "passes" } else { "fails" }
+}
+
+// Returns the least greater width at which a screen that fails would pass. A pane that's in view at
+// one width may not be at a greater one, so this tries each width at which the folds can change.
+pub fn width_to_pass(root: Node, screen: NamedScreen) -> Int? {
+  narrowest = measure.smallest_screen(root).width
+  var found: Int? = none, width = min(measure.screen_needed(root, :width, Set()), max_number)
+  while width >= narrowest {
+    from = max(folding.same_down_to(root, width), narrowest)
+    if from <= screen.size.width { break }
+    if judge(root, Screen { ..screen.size, width: from }, screen.required).passes { found = from }
+    width = from - 1
+  }
+
+  found
 }

@@ -25,7 +25,9 @@ const muted = Style { dim: true }
 pub fn show(edit app: App) {
   layout = app.layout()
   if not app.verdicts.is_empty() { verdict_line(app) }
-  ui.with_size((columns, _) => ui.row(height: :fill, gap: 1, () => {
+  var room: Size = 0
+  ui.with_size((columns, rows) => ui.row(height: :fill, gap: 1, () => {
+    room = rows
     ui.column(width: :fixed(min(columns * 2 / 5, 40)), () => {
       outline(edit app, layout?.folds else Set())
     })
@@ -38,7 +40,7 @@ pub fn show(edit app: App) {
 
   status_line(app)
   keys.handle(edit app)
-  dialogs.show(edit app)
+  dialogs.show(edit app, room)
 }
 
 fn verdict_line(app: App) {
