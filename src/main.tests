@@ -2,6 +2,7 @@
 import sockets { FakeSignals }
 import system { FakeDisk, FakeEnv, FakeLog, FakeStdin, FakeStdout }
 import unix { FakeTerminal }
+import ./typing { add_screen, clear, escape, left, up }
 
 with Env = FakeEnv { vars: Map(), arguments: ["layout.json", "report.txt"] },
   Fs, Disk, FileInfo, FileControl = FakeDisk.new(),
@@ -85,6 +86,21 @@ test "Ctrl-C prints unsaved edits, and leaves the file alone" {
   expect Stdout.out.contains(`"name": "Pane 1"`) and not saved_names().has("Pane 1")
 }
 
+test "Ctrl-C prints a change to the screens or their requirements too" {
+  expect run([add_screen("Wall", "240x67"), "\x03"]) == 130
+    and Stdout.out.contains(`"name": "Wall"`)
+  expect run([add_screen("Wall", "240x67"), "s", "m", "\x03"]) == 130
+  expect Stdout.out.contains(`"required_on"`) and not file("layout.json").contains("required_on")
+}
+
+test "a file whose screens break a rule is left alone" {
+  expect run([add_screen("A", "9x9"), add_screen("B", "9x9"), "sq"]) == 0
+  damaged = file("layout.json").replace(`"B"`, `"A"`)
+  Fs.files["layout.json"] = copy damaged.bytes
+  expect run(["sq"]) == 1 and file("layout.json") == damaged
+  expect Log.lines.any(line => line.contains("isn't a layout") and line.contains("has that name"))
+}
+
 test "a file that isn't a layout, or isn't a report, is left alone" {
   name = each("layout.json", "report.txt")
   Fs.files[name] = copy "shopping list".bytes
@@ -119,19 +135,23 @@ test "another program's change is replaced only by a second save" {
 
 data Sitting { state: State, session: ui.Session }
 
-fn Sitting.new() -> Sitting {
+fn Sitting.new(rows: Int = 6) -> Sitting {
   var sitting = Sitting {
     state: load("layout.json", "report.txt"),
-    session: ui.Session.new((80, 6)),
+    session: ui.Session.new((80, rows)),
   }
 
   sitting.press("")
   sitting
 }
 
-fn Sitting.press(edit self, keys: Str) {
+fn Sitting.press(edit self, keys: Str) { _ = @shown_after(keys) }
+
+fn Sitting.shown_after(edit self, keys: Str) -> Text {
   @session.send_keys(keys, uses_alt: false)
-  _ = @session.render((edit provider) => with ui.View = edit provider { handle_event(edit @state) })
+  @session
+    .render((edit provider) => with ui.View = edit provider { handle_event(edit @state) })
+    .text()
 }
 
 test "whichever write of a save fails, q asks unless the file has what's on the screen" {
@@ -261,4 +281,180 @@ fn play(moves: [Move]) {
 
     expect not sitting.session.has_quit()
   }
+}
+
+// What follows are the cases of the ticket that added screens, on a terminal of 80×24.
+
+// Selects the first line of the outline that has this name, and presses the keys.
+fn Sitting.press_on(edit self, name: Str, keys: Str) {
+  at = @state.app.document.root.rows().find_where(row => row.node.name == name)
+  @state.app.select_row(at else panic("there's no {name}"))
+  @press(keys)
+}
+
+fn Sitting.verdicts(edit self) -> Text { @shown_after("").lines()[0] }
+
+fn Sitting.saved_report(edit self) -> Text {
+  @press("s")
+  file("report.txt")
+}
+
+// Lists the panes that a screen requires, each with the group that it's in.
+fn Sitting.required_on(self, at: Size) -> Text {
+  required = @state.app.document.screens[at].required
+  names = @state.app.document.root.rows().flat_map(row => {
+    :group(_, parts) = row.node.content else return List<Text>()
+    parts.filter(part => required.has(part.id)).map(part => "{row.node.name}/{part.name}")
+  })
+
+  expect names.size == required.size
+  names.join(" ")
+}
+
+fn with_wall_and_laptop() -> Sitting {
+  var sitting = Sitting(24)
+  sitting.press(add_screen("Wall", "240x67") + add_screen("Laptop", "94x36"))
+  for number in ["1", "2"] {
+    sitting.press_on("Charts", "{number}m")
+    sitting.press_on("Alerts", "m")
+  }
+
+  sitting
+}
+
+test "a laptop fails for a pane behind a tab, even while that's selected" {
+  var sitting = with_wall_and_laptop()
+  expect sitting.verdicts() == "1✓ Wall  2✗ Laptop"
+  sitting.press_on("Latency", "")
+  expect sitting.shown_after("").contains("[Latency]")
+    and sitting.verdicts() == "1✓ Wall  2✗ Laptop"
+  expect sitting.saved_report() == """
+    Breakpoints of "Dashboard" at a height of 36
+
+    111 and up    Nothing is folded.
+    98 to 110     Row "Hosts" folds: CPU, Memory, Disk
+    71 to 97      Row "Charts" folds: Traffic, Latency
+    42 to 70      Row "Dashboard" folds: Main, Side
+    1 to 41       Too small. The panes need at least 42×14.
+
+    Screen "Wall" (240×67) passes.
+      In view: Traffic 108×30, Latency 67×30, CPU 58×16, Memory 58×16, Disk 58×16, Logs 176×17, Alerts 61×43, On call 61×21
+      Behind tabs: Deploys
+
+    Screen "Laptop" (94×36) fails.
+      In view: Traffic 57×14, CPU 57×9, Logs 57×9, Alerts 34×22, On call 34×11
+      Behind tabs: Latency (required), Memory, Disk, Deploys
+      It would pass at a width of 98.
+
+    """
+}
+
+test "a verdict follows each edit while another screen is previewed" {
+  var sitting = with_wall_and_laptop()
+  sitting.press_on("Latency", "1www")
+  expect sitting.verdicts() == "1✓ Wall  2✗ Laptop"
+  expect sitting.saved_report().ends_with("  It would pass at a width of 95.\n")
+  expect sitting.shown_after("w").contains("240×67 · ")
+    and sitting.verdicts() == "1✓ Wall  2✓ Laptop"
+  expect sitting.shown_after("u").contains("240×67 · ")
+    and sitting.verdicts() == "1✓ Wall  2✗ Laptop"
+}
+
+test "a requirement follows its pane and not its name, through saving, removing and undo" {
+  var sitting = with_wall_and_laptop()
+  sitting.press_on("Memory", "\r{clear}Latency\r")
+  sitting.press_on("Latency", "tsq")
+  expect sitting.session.has_quit()
+
+  sitting = Sitting(24)
+  shown = sitting.shown_after("")
+  expect shown.contains("Wall passes") and shown.contains("240×67 · ")
+  at = each(0, 1)
+  expect sitting.required_on(at) == "Charts/Traffic Tabs 1/Latency Side/Alerts"
+  sitting.press_on("Latency", "x")
+  expect sitting.verdicts() == "1✓ Wall  2✓ Laptop"
+  sitting.press("u")
+  expect sitting.required_on(at) == "Charts/Traffic Tabs 1/Latency Side/Alerts"
+  sitting.press("xa")
+  expect sitting.required_on(at) == "Charts/Traffic Side/Alerts"
+}
+
+test "two tabs of one group can't both be in view at any width" {
+  var sitting = Sitting(24)
+  sitting.press(add_screen("Wall", "240x67"))
+  sitting.press_on("Logs", "m")
+  sitting.press_on("History", "m")
+  expect sitting.required_on(0) == "History/Logs History/Deploys"
+  expect sitting.saved_report()
+    .ends_with("  Behind tabs: Deploys (required)\n  No wider screen would pass.\n")
+  sitting.press("m")
+  expect sitting.required_on(0) == "" and sitting.verdicts() == "1✓ Wall"
+}
+
+test "a screen that's too small fails, though it requires nothing" {
+  var sitting = Sitting(24)
+  sitting.press(add_screen("Phone", "40x36"))
+  too_small = "fails.\n  Too small. The panes need at least 42×14.\n"
+  expect sitting.saved_report()
+    .ends_with("\n\nScreen \"Phone\" (40×36) {too_small}  It would pass at a width of 42.\n")
+  sitting.press_on("Alerts", "m")
+  expect sitting.saved_report().ends_with("{too_small}  It would pass at a width of 71.\n")
+  sitting.press("S\r\t{clear}120x13\r{escape}")
+  expect sitting.saved_report().ends_with("(120×13) {too_small}  No wider screen would pass.\n")
+}
+
+test "refusals and resizing the preview leave nothing to save, but a requirement does" {
+  var sitting = Sitting(24)
+  sitting.press(add_screen("Wall", "240x67") + "s")
+  expect sitting.shown_after("SaWall\r").contains("Another screen has that name.")
+  expect sitting.shown_after("{clear}\r").contains("A name can't be blank")
+  expect sitting.shown_after("New\t{clear}0x67\r").contains("numbers from 1 to 65535")
+  expect sitting.shown_after("{escape}{escape}2").contains("There's no screen 2.")
+  expect sitting.shown_after(left).contains("239×67 · ")
+  expect sitting.shown_after("m").contains("No screen is current. Choose")
+  expect sitting.shown_after("S").contains("240×67")
+
+  requires = each(false, true)
+  sitting.press(escape + if requires { "1mq" } else { "q" })
+  expect sitting.session.has_quit() == not requires
+  expect (sitting.state.app.dialog is some(:unsaved)) == requires
+}
+
+test "nine screens fit, and removing one moves the rest up with their requirements" {
+  var sitting = Sitting(24)
+  for at, name in [
+    "Deploys", "Traffic", "Latency", "CPU", "Memory", "Disk", "Logs", "Alerts", "On call",
+  ] {
+    sitting.press(add_screen("S{at + 1}", "94x36"))
+    sitting.press_on(name, "m")
+  }
+
+  nine = "1✗ S1  2✓ S2  3✗ S3  4✓ S4  5✗ S5  6✗ S6  7✓ S7  8✓ S8  9✓ S9"
+  expect sitting.shown_after("Sa").contains("more than nine screens") and sitting.verdicts() == nine
+  sitting.press("{up.repeat(8)}x{escape}")
+  expect sitting.verdicts() == "1✓ S2  2✗ S3  3✓ S4  4✗ S5  5✗ S6  6✓ S7  7✓ S8  8✓ S9"
+  expect sitting.shown_after("1").contains("S2 passes")
+    and sitting.required_on(0) == "Charts/Traffic"
+  sitting.press("u")
+  expect sitting.verdicts() == nine and sitting.required_on(0) == "History/Deploys"
+  for number in 1..=9 {
+    expect sitting.shown_after("{number}")
+      .contains(" S{number} {if nine.contains("{number}✓") { "passes" } else { "fails" }}")
+  }
+}
+
+test "once the last screen has gone, both files are as if there had been none" {
+  var untouched = Sitting(24)
+  untouched.press("s")
+  files = copy Fs.files
+  expect not file("layout.json").contains("screens")
+    and not file("layout.json").contains("required")
+  Fs.files.clear()
+
+  var sitting = Sitting(24)
+  sitting.press(add_screen("Wall", "240x67"))
+  sitting.press_on("Traffic", "mSx{escape}")
+  expect sitting.shown_after("1").contains("80×24 · ")
+  sitting.press("2s")
+  expect Fs.files == files
 }
