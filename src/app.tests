@@ -1,4 +1,6 @@
 // The user's screens, tested by pressing keys.
+import ./layout_file
+import ./outlines { all_nodes }
 import ./sample
 import ./typing { Editor, add_screen, clear, down, escape, left, right, screen_after, up }
 
@@ -111,4 +113,116 @@ test "a layout opens on its first screen" {
   var editor = with_two_screens()
   editor.app = App.new(editor.app.document)
   expect editor.previewed() == "Wall 240×67" and not editor.app.has_unsaved_edits()
+}
+
+// What follows makes any run of edits, and compares the requirements with a model that knows
+// nothing of ids. It goes by names, which these moves keep unique.
+
+type Move =
+  | edit_outline(Edit)
+  | toggle
+  | rename
+  | widen_pane
+  | add_screen(u8)
+  | change_screen(u8)
+  | remove_screen
+  | undo
+  | redo
+  | reopen
+
+// Before its move, a step chooses a line of the outline and a screen.
+data Step { line: u8, screen: u8, move: Move }
+type Steps = List<Step> where it.size <= 30
+
+// The names of the panes that each screen requires.
+type Model = List<Set<Text>>
+
+fn pane_names(node: Node) -> Set<Text> {
+  Set.of(all_nodes(node).filter(each => each.content is :pane(_)).map(each => each.name))
+}
+
+fn requirements(app: App) -> Model {
+  app.document.screens.map(screen => {
+    nodes = all_nodes(app.document.root).filter(node => screen.required.has(node.id))
+    expect nodes.size == screen.required.size
+    Set.of(nodes.map(node => node.name))
+  })
+}
+
+fn toggle(edit app: App, edit model: Model) {
+  names = pane_names(app.selection())
+  app.toggle_required()
+  edit required = model[app.current_screen() else return]
+  required = if required.has_all(names) {
+    required.difference(names)
+  } else {
+    required.union(names)
+  }
+}
+
+// Makes a move that's at most one edit. `name` hasn't been used yet.
+fn make_edit(edit app: App, edit model: Model, move: Move, name: Str) {
+  at = app.current_screen()
+  match move {
+    :edit_outline(change) => app.apply(change)
+    :toggle => toggle(edit app, edit model)
+    :rename => {
+      form = Form(app.selection())
+      app.submit_details(Form { ..form, name })
+      for edit required in model {
+        if required.swap_remove(form.name) { required.add(name) }
+      }
+    }
+    :widen_pane => app.adjust(:min_width, 20)
+    :add_screen(width) => {
+      app.submit_screen(ScreenForm { at: none, name, size: "{30 + width % 100}x30" })
+      if model.size < 9 { model.push(Set()) }
+    }
+    :change_screen(height) => if at is not none {
+      app.submit_screen(ScreenForm { at, name, size: "100x{10 + height % 30}" })
+    }
+    :remove_screen => if at is some(place) {
+      app.remove_screen(place)
+      _ = model.remove(place)
+    }
+    :undo | :redo | :reopen => panic("that isn't an edit")
+  }
+
+  remaining = pane_names(app.document.root)
+  for edit required in model { required.retain_all(remaining) }
+}
+
+test "no run of edits drops or moves a requirement, or leaves a verdict that isn't the report's" (
+  steps: Steps,
+) {
+  var editor = with_two_screens()
+  _ = editor.toggle(["Charts", "Side"])
+  var app = take editor.app, model = requirements(app), past = List<Model>(), undone = List<Model>()
+  for count, step in steps {
+    app.select_row(step.line % app.document.root.rows().size)
+    app.choose_number(1 + step.screen % max(model.size, 1))
+    match step.move {
+      :undo => {
+        app.undo()
+        if past.pop() is some(earlier) { undone.push(replace(edit model, earlier)) }
+      }
+      :redo => {
+        app.redo()
+        if undone.pop() is some(later) { past.push(replace(edit model, later)) }
+      }
+      :reopen => {
+        app = App.new(layout_file.decode(layout_file.encode(app.document)))
+        (past, undone) = ([], [])
+      }
+      else => {
+        before = copy model
+        make_edit(edit app, edit model, step.move, "n{count}")
+        if app.past.size > past.size { (past, undone) = (past + [before], []) }
+      }
+    }
+
+    expect requirements(app) == model
+    headings = report.text(app.document, 36).lines().filter(line => line.starts_with("Screen "))
+    expect headings.map(line => line.ends_with("passes.")) == app.verdicts.map(each => each.passes)
+  }
 }
