@@ -175,7 +175,7 @@ fn App.bands(self) -> List<Band>? {
   cores.compute(() => report.bands(@document.root, @screen.height))
 }
 
-pub fn App.report(self) -> Text? { cores.compute(() => report.text(@document, @screen.height)) }
+pub fn App.report(self) -> Text? { report.text(@document, @screen.height) }
 
 pub fn App.toggle_zoom(edit self) {
   @zoom = if @zoom is :scaled { :following } else { :scaled }

@@ -222,7 +222,8 @@ test "no run of edits drops or moves a requirement, or leaves a verdict that isn
     }
 
     expect requirements(app) == model
-    headings = report.text(app.document, 36).lines().filter(line => line.starts_with("Screen "))
+    written = app.report() else panic("nothing stops it")
+    headings = written.lines().filter(line => line.starts_with("Screen "))
     expect headings.map(line => line.ends_with("passes.")) == app.verdicts.map(each => each.passes)
   }
 }

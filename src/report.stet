@@ -1,9 +1,11 @@
 // The widths at which a layout changes, and what's in view on each of its screens.
+import cores
+import tasks
 import ./document { Document, NamedScreen }
 import ./folding
 import ./measure { Folds, Screen }
 import ./tree { Node }
-import ./verdicts
+import ./verdicts { Verdict }
 
 // Every report starts with this.
 pub const heading = "Breakpoints of"
@@ -26,10 +28,14 @@ pub fn bands(root: Node, height: Int) -> List<Band> {
   found
 }
 
-// `height` is the one to give the breakpoints for.
-pub fn text(edited: Document, height: Int) -> Text {
-  blocks = edited.screens.map(screen => "\n" + screen_block(edited.root, screen))
-  breakpoints(edited.root, height) + blocks.join("")
+// `height` is the one to give the breakpoints for. This is slow for a large outline, so it runs
+// where a signal can stop it, and then returns none.
+pub fn text(edited: Document, height: Int) -> Text? {
+  (blocks, first) = tasks.all(
+    () => screen_blocks(edited),
+    () => cores.compute(() => breakpoints(edited.root, height)),
+  )
+  (try first) + (try blocks)
 }
 
 fn breakpoints(root: Node, height: Int) -> Text {
@@ -81,8 +87,26 @@ fn changes(root: Node, before: Folds, after: Folds) -> List<Text> {
   found
 }
 
-fn screen_block(root: Node, screen: NamedScreen) -> Text {
-  verdict = verdicts.judge(root, screen.size, screen.required)
+// A screen that fails can take nearly as long as the breakpoints, so the screens share the widths
+// to try, and are worked out side by side.
+fn screen_blocks(edited: Document) -> Text? {
+  found = try cores.compute(() => verdicts.judge_all(edited))
+  to_try = if found.all(verdict => verdict.passes) {
+    List<Int>()
+  } else {
+    try cores.compute(() => verdicts.widths_to_try(edited.root))
+  }
+
+  blocks = tasks.map_index(found.size, at => {
+    cores.compute(() => screen_block(edited.root, edited.screens[at], found[at], to_try))
+  })
+
+  var joined = ""
+  for block in blocks { joined += "\n" + try block }
+  joined
+}
+
+fn screen_block(root: Node, screen: NamedScreen, verdict: Verdict, to_try: [Int]) -> Text {
   var lines: List<Text> = ["Screen \"{screen.name}\" ({screen.size}) {verdict.word()}."]
   if verdict.in_view.is_empty() {
     lines.push(too_small(root))
@@ -98,7 +122,7 @@ fn screen_block(root: Node, screen: NamedScreen) -> Text {
   }
 
   if not verdict.passes {
-    lines.push(match verdicts.width_to_pass(root, screen) {
+    lines.push(match verdicts.width_to_pass(root, screen, to_try) {
       some(width) => "It would pass at a width of {width}."
       none => "No wider screen would pass."
     })

@@ -29,17 +29,25 @@ pub fn Verdict.word(self) -> Str {
   if @passes { "passes" } else { "fails" }
 }
 
-// Returns the least greater width at which a screen that fails would pass. A pane that's in view at
-// one width may not be at a greater one, so this tries each width at which the folds can change.
-pub fn width_to_pass(root: Node, screen: NamedScreen) -> Int? {
+// Lists the widths at which the folds can change, whatever the height, from the narrowest that
+// fits.
+pub fn widths_to_try(root: Node) -> List<Int> {
   narrowest = measure.smallest_screen(root).width
-  var found: Int? = none, width = min(measure.screen_needed(root, :width, Set()), max_number)
+  var found = List<Int>(), width = min(measure.screen_needed(root, :width, Set()), max_number)
   while width >= narrowest {
     from = max(folding.same_down_to(root, width), narrowest)
-    if from <= screen.size.width { break }
-    if judge(root, Screen { ..screen.size, width: from }, screen.required).passes { found = from }
+    found.push(from)
     width = from - 1
   }
 
-  found
+  found.reversed()
+}
+
+// Returns the least greater width at which a screen that fails would pass. A pane that's in view at
+// one width may not be at a greater one, so this can't bisect.
+pub fn width_to_pass(root: Node, screen: NamedScreen, to_try: [Int]) -> Int? {
+  to_try.first_where(width => {
+    width > screen.size.width
+      and judge(root, Screen { ..screen.size, width }, screen.required).passes
+  })
 }

@@ -56,21 +56,24 @@ fn screen_of(width: Int, height: Int, take required: Set<Id>) -> NamedScreen {
   NamedScreen { id: 1, name: "Screen", size: Screen { width, height }, required }
 }
 
+fn advice(root: Node, screen: NamedScreen) -> Int? {
+  width_to_pass(root, screen, widths_to_try(root))
+}
+
 test "the width to pass at is found even if a still wider screen fails" {
   // Row A needs a line for its tab while it's open, and that makes column B fold.
   upper = tabs("T", [row("A", [pane("a1", 9, 1), pane("a2", 9, 1)])])
   lower = column("B", [pane("b1", 5, 1, 0), pane("b2", 5, 1, 0)])
   root = column("R", [upper, lower])
-  expect width_to_pass(root, screen_of(5, 7, ids(["b2"]))) == 11
+  expect advice(root, screen_of(5, 7, ids(["b2"]))) == 11
   expect not judge(root, Screen { width: 21, height: 7 }, ids(["b2"])).passes
 }
 
 test "the width to pass at is 65,535 at most" {
   over = each(0, 1)
   root = row("R", [pane("a", 65_000, 1), pane("b", 532 + over, 1)])
-  expect width_to_pass(root, screen_of(9, 3, ids(["b"])))
-    == if over == 0 { some(65_535) } else { none }
-  expect width_to_pass(pane("a", 65_533 + over, 1), screen_of(9, 3, Set()))
+  expect advice(root, screen_of(9, 3, ids(["b"]))) == if over == 0 { some(65_535) } else { none }
+  expect advice(pane("a", 65_533 + over, 1), screen_of(9, 3, Set()))
     == if over == 0 { some(65_535) } else { none }
 }
 
@@ -89,7 +92,7 @@ test "the width to pass at is the one that trying every width finds" (
     if judge(root, Screen { width, height }, required).passes {
       least = width
     } else {
-      expect width_to_pass(root, screen_of(width, height, required)) == least
+      expect advice(root, screen_of(width, height, required)) == least
     }
   }
 }

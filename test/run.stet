@@ -59,10 +59,10 @@ fn edit_layout(steps: [(Str, Str)]) {
   if not exec.wait_for_end(child) is :exited(0) { panic("it didn't end cleanly") }
 }
 
-// Adds a pane to 729, whose report takes longer than a signal allows. Presses a key, and sends
+// Adds a pane to a layout whose report takes longer than a signal allows. Presses a key, and sends
 // SIGTERM.
-fn expect_clean_stop(key: Str) {
-  io.save("layout.json", grid(6, 0))
+fn expect_clean_stop(layout: Str, key: Str) {
+  io.save("layout.json", layout)
   child = start()
   terminal = Exec.stream(child, :input) else panic("it has no terminal")
   play(terminal, [("a", "unsaved"), (key, "")])
@@ -90,6 +90,17 @@ fn grid(levels: Int, number: Int) -> Text {
   "\{\"type\":\"{kind}\",\"name\":\"Grid\",\"share\":1,\"children\":[{children}]}"
 }
 
+// Gives a layout nine screens, the first of them 120×36, which each require all its panes.
+fn with_nine_screens(layout: Str) -> Text {
+  names = List.filled_by(9, at => "\"S{at + 1}\"")
+  screens = List.filled_by(
+    9,
+    at => "\{\"name\":{names[at]},\"width\":{120 - at * 10},\"height\":{36 + at * 6}}",
+  )
+  required = layout.replace(`"pane",`, "\"pane\",\"required_on\":[{names.join(",")}],")
+  "\{\"screens\":[{screens.join(",")}]," + required[1..]
+}
+
 fn expect_report(text: Str) {
   report = io.read_text("report.txt")
   if not report.contains(text) { panic("the report doesn't say {text}, but {report}") }
@@ -109,6 +120,24 @@ fn main() {
   edit_layout([("g65535x65535\r", "65535×65535 · 0 folded"), ("z", "actual size"), ("2s", saved)])
   expect_report("at least 29×5")
 
-  // These are all the keys that work out a report.
-  for key in ["s", "[", "]", "b"] { expect_clean_stop(key) }
+  // 324 panes and nine screens that fail, of which one then passes, and is saved that way.
+  quarters = List.filled_by(4, at => grid(4, at)).join(",")
+  io.save(
+    "layout.json",
+    with_nine_screens(`{"type":"row","name":"Top","share":1,"children":[` + quarters + "]}"),
+  )
+  edit_layout([
+    ("nW".repeat(10) + "9", "S9 fails"),
+    ("s", saved),
+    ("u".repeat(10) + "5", "S5 fails"),
+    ("\x1b[Hm", "5✓"),
+    ("s", saved),
+  ])
+  expect_report("Screen \"S5\" (80×60) passes.")
+  expect_report("It would pass at a width of")
+  edit_layout([("", "4✗ S4  5✓ S5  6✗ S6")])
+
+  // These are all the keys that work out a report, here on 729 panes.
+  for key in ["s", "[", "]", "b"] { expect_clean_stop(grid(6, 0), key) }
+  for key in ["s", "b"] { expect_clean_stop(with_nine_screens(grid(6, 0)), key) }
 }
