@@ -1,7 +1,7 @@
 // The state of the editor, and what the user can do to it. Nothing here uses a file or the screen.
 import cores
 import ./details { Form, Number, ScreenForm }
-import ./document { Document, ScreenId }
+import ./document { Document, NamedScreen, ScreenId }
 import ./editing { Edit }
 import ./measure { Screen }
 import ./report { Band }
@@ -53,6 +53,11 @@ pub type App {
   pub readonly past: List<Frozen<Version>> = [],
   undone: List<Frozen<Version>> = [],
 }
+  // No verdict is ever stale, or depends on the selection or the preview.
+  claim @verdicts == verdicts.judge_all(@document)
+  claim every screen in @document.screens {
+    if screen.id == @current { screen.size == @screen }
+  }
 
 pub fn App.new(take opened: Document) -> App {
   var app = App {
@@ -287,13 +292,14 @@ pub fn App.redo(edit self) {
 
 // Returns the version that it replaces.
 fn App.switch_to(edit self, take next: Version) -> Frozen<Version> {
-  previous = Version { document: replace(edit @document, take next.document), selected: @selected }
-  @verdicts = verdicts.judge_all(@document)
+  selected = @selected
   @select(next.selected)
 
   // The current screen may have been resized, or have gone. A new one could then be given its id.
-  if @current_screen() is some(at) { @choose_screen(at) } else { @current = none }
-  Frozen.of(previous)
+  current: read NamedScreen? = next.document.screens.first_where(screen => screen.id == @current)
+  (@current, @screen) = (current?.id, current?.size else @screen)
+  @verdicts = verdicts.judge_all(next.document)
+  Frozen.of(Version { document: replace(edit @document, take next.document), selected })
 }
 
 pub fn App.refuse(edit self, reason: Str) { @notice = :problem(reason) }

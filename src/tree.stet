@@ -114,8 +114,15 @@ pub fn Node.rows(self, depth: Size = 0) -> List<Row> {
 
 // Lists the ids of the panes in this node, from top to bottom.
 pub fn Node.pane_ids(self) -> List<Id> {
+  claim every id: Id { result.has(id) == has_pane_id(self, id) }
+
   :group(_, children) = @content else return [@id]
   children.flat_map(child => child.pane_ids())
+}
+
+pub spec fn has_pane_id(node: Node, id: Id) -> Bool {
+  :group(_, children) = node.content else return node.id == id
+  children.any(child => has_pane_id(child, id))
 }
 
 // Numbers the nodes from top to bottom, starting at `next`.

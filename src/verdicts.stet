@@ -1,18 +1,28 @@
 // What's in view on a screen, and whether that's all that the screen requires.
 import ./document { Document, NamedScreen }
 import ./folding
-import ./measure { Screen }
-import ./tiling { Tile }
+import ./measure { Screen, each_pane_fits }
+import ./tiling { shows_pane }
 import ./tree { Id, Node, max_number }
 
 // `in_view` has the inside size of each pane that's in view. It's empty if the screen is too small.
 pub data Verdict { passes: Bool, in_view: Map<Id, Screen> }
 
 pub fn judge(root: Node, size: Screen, required: Set<Id>) -> Verdict {
+  spec fits =
+    each_pane_fits(root, :width, size.width) and each_pane_fits(root, :height, size.height)
+  claim result.passes == (fits and every id in required { result.in_view.has(id) })
+  claim every id: Id {
+    result.in_view.has(id)
+      == (tiling.arrange(root, size, root.id) is some(drawn) and shows_pane(drawn.tiles, id))
+  }
+
   // The top node is inside no tab, so selecting it brings none forward.
   layout = tiling.arrange(root, size, root.id) else return Verdict { passes: false, in_view: Map() }
   var in_view = Map<Id, Screen>()
-  for tile in layout.tiles {
+  for at, tile in layout.tiles {
+    invariant every id: Id { in_view.has(id) == shows_pane(layout.tiles[..at], id) }
+
     if tile.pane is not none {
       in_view[tile.id] = Screen { width: tile.rect.width - 1, height: tile.rect.height - 1 }
     }
@@ -22,6 +32,11 @@ pub fn judge(root: Node, size: Screen, required: Set<Id>) -> Verdict {
 }
 
 pub fn judge_all(edited: Document) -> List<Verdict> {
+  claim result.size == edited.screens.size
+  claim every at, screen in edited.screens {
+    result[at] == judge(edited.root, screen.size, screen.required)
+  }
+
   edited.screens.map(screen => judge(edited.root, screen.size, screen.required))
 }
 
@@ -46,6 +61,11 @@ pub fn widths_to_try(root: Node) -> List<Int> {
 // Returns the least greater width at which a screen that fails would pass. A pane that's in view at
 // one width may not be at a greater one, so this can't bisect.
 pub fn width_to_pass(root: Node, screen: NamedScreen, to_try: [Int]) -> Int? {
+  claim if result is some(width) {
+    width > screen.size.width
+      and judge(root, Screen { width, height: screen.size.height }, screen.required).passes
+  }
+
   to_try.first_where(width => {
     width > screen.size.width
       and judge(root, Screen { ..screen.size, width }, screen.required).passes
