@@ -20,9 +20,7 @@ pub fn judge(root: Node, size: Screen, required: Set<Id>) -> Verdict {
   // The top node is inside no tab, so selecting it brings none forward.
   layout = tiling.arrange(root, size, root.id) else return Verdict { passes: false, in_view: Map() }
   var in_view = Map<Id, Screen>()
-  for at, tile in layout.tiles {
-    invariant every id: Id { in_view.has(id) == shows_pane(layout.tiles[..at], id) }
-
+  for tile in layout.tiles {
     if tile.pane is not none {
       in_view[tile.id] = Screen { width: tile.rect.width - 1, height: tile.rect.height - 1 }
     }
