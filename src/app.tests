@@ -109,6 +109,15 @@ test "a change to the screens is an unsaved edit, until it's undone" {
   expect not editor.app.has_unsaved_edits()
 }
 
+test "whatever is pressed in and around the list, undo restores the layout" (choices: List<u8>) {
+  keys: List<Text> = ["S", "a", "x", "m", "u", "U", "1", "3", "\r", "\t", up, down, escape, clear]
+  var editor = with_two_screens()
+  _ = editor.press("S")
+  for choice in choices.first_items(40) { _ = editor.press(keys[choice % keys.size]) }
+  _ = editor.press(escape + escape + "u".repeat(editor.app.past.size))
+  expect editor.app.document == Document.new(sample.dashboard())
+}
+
 test "a layout opens on its first screen" {
   var editor = with_two_screens()
   editor.app = App.new(editor.app.document)
