@@ -37,7 +37,7 @@
 - With no screens, `1` to `4` pick fixed sizes. Any other number with no screen says so.
 - A requirement belongs to a pane, and never to a group or a name. It goes with the pane or the screen, and returns on undo. A new pane is required nowhere, even in a group whose panes all are.
 - A pane is in view on a screen if it's drawn at that size when no selection brings a tab forward. On a screen that's too small, none is. Requirements never change folding, or which tab is in front.
-- Every screen's number and verdict stay on show on a terminal of 80×24, even behind a dialog.
+- Every screen's number and verdict stay on show on a terminal of 80×24, even while a dialog is open.
 - The report's breakpoints are for the preview's height when it's saved, and each screen's block is for that screen's own size. The preview's size isn't saved.
 - The width that a failing screen is told is the least greater one that passes. A still wider screen may fail again.
 - A layout with no screens is saved with no mention of them, in either file.

@@ -29,7 +29,10 @@ If dashboard.json doesn't exist yet, you start from a sample. Here it is after p
 | Keys | What they do |
 |-|-|
 | `↑` `↓`, `n` `p` | Select a line, or the next or previous pane. Its tab comes to the front |
-| `←` `→`, `-` `+`, `1` to `4`, `g` | Change the preview's width or height, pick a size, or type one |
+| `←` `→`, `-` `+`, `g` | Change the preview's width or height, or type a size |
+| `1` to `9` | Preview one of your screens. If you have none, `1` to `4` pick common sizes |
+| `S` | List your screens. There `a` adds one, Enter renames or resizes it, `x` removes it and Esc closes the list |
+| `m` | Require the selected pane, or a group's panes, on the current screen, or release them |
 | `[` `]` | Go to the next width at which the layout changes |
 | `z` | Switch from a scaled preview to its actual size, where Shift and an arrow pans |
 | `a`, `r` `c` `t`, `x` | Add a pane, wrap the selection in a row, a column or tabs, or remove it |
@@ -52,6 +55,49 @@ Sizes are in cells, from 1 to 65,535. Shares and importances go from 0 to 65,535
 
 NOTES.md has the finer rules.
 
+## Screens
+A layout can have up to nine named screens, and each can require panes. A screen passes if it isn't too small, and all that it requires is in view when no selection brings a tab forward. The top line gives each screen's number and verdict, and the current screen is named above the preview:
+
+    1✓ Wall  2✗ Laptop
+    Name              Min Share Imp  Laptop fails
+      Dashboard       row     1   9  94×36 · 2 folded · scaled to 49%
+       Main        column     3   9  ┌[Traffic] Latency ─────────┬ Alerts ─────────┐
+        Charts     folded     2   9  │                           │                 │
+    ✓    Traffic     36×9     2   9  │                           │                 │
+    ✗    Latency     30×9     1   7  │           57×14           │                 │
+        Hosts      folded     1   3  │         min 36×9          │                 │
+         CPU         26×6     1   3  │                           │      34×22      │
+    ·    Memory      26×6     1   2  │                           │    min 28×12    │
+
+In the outline, `✓` is a pane that the current screen requires and has in view, `✗` one that it requires and hasn't, and `·` any other that isn't in view. Changing the preview's size leaves no screen current, until you press a number.
+
+The report ends with a block for each screen:
+
+    Screen "Laptop" (94×36) fails.
+      In view: Traffic 57×14, CPU 57×9, Logs 57×9, Alerts 34×22, On call 34×11
+      Behind tabs: Latency (required), Memory, Disk, Deploys
+      It would pass at a width of 98.
+
+With 300 panes and nine screens, an edit takes up to a tenth of a second. If all nine fail, the report for `s` or `b` takes up to 2 seconds on four cores, and about twice that on one.
+
+In the layout's file, the top entry lists the screens in order, and each pane names the screens that require it:
+
+    {
+      "type": "row",
+      "screens": [
+        {"name": "Wall", "width": 240, "height": 67},
+        {"name": "Laptop", "width": 94, "height": 36}
+      ],
+      "name": "Dashboard",
+      "share": 1,
+      "children": [
+        {"type": "pane", "name": "Traffic", "min_width": 36, "min_height": 9, "share": 2, "importance": 9,
+         "required_on": ["Wall", "Laptop"]}
+      ]
+    }
+
+`screens` and `required_on` are left out when they're empty. A file is refused if it has more than nine screens, two with one name, a bad name or size, screens below the top entry, or a `required_on` that's on a group or names no screen. A version of this program from before screens refuses a file that has any.
+
 ## What's proved
 **The layout,** as it's worked out for any outline, screen size and selection (`arrange` in src/tiling.stet). These proofs stop at the list of tiles, before anything is painted.
 - Panes and borders cover the screen exactly. Each cell belongs to one pane with its top and left borders, or to one line of tabs, apart from the last row and column, which are the outer border.
@@ -68,8 +114,16 @@ NOTES.md has the finer rules.
 - No split folds if folding all the less important ones would be enough. That holds for height too when others have already had to fold for width.
 - Every fold that's kept saves room: with that one open, the outline would need more width or more height. That it's room in a direction that was short is only tested.
 
+**Screens** (src/verdicts.stet, src/document.stet and src/app.stet). These proofs stop before anything is painted, or written as text.
+- A screen passes exactly when every pane would fit on it by itself, and each pane that it requires is showing in the layout at its size, with the top of the outline selected. That this selection brings no tab forward is only tested.
+- The verdicts that the editor holds are always those of the outline and screens as they are now, whatever is selected or previewed. The preview has the current screen's size.
+- A width that's advised is greater than the screen's, and passes. That it's the least, and that none is missed, are only tested.
+- An edit of the outline's shape leaves each screen requiring what it did, less the panes that have gone. Changing a name or a number changes no requirement. These go by the panes' ids. That a pane keeps its id, and that a new pane is required nowhere, are only tested.
+- Adding, changing or removing a screen leaves the other screens as they were, and a screen that's changed keeps its requirements. Requiring or releasing changes only the given panes, on the given screen. That the keys pass the right panes and screen is only tested.
+- There are never more than nine screens, or two with one name.
+
 **Saving** (src/main.stet and src/storage.stet). These proofs are about the calls that the program makes, and not about what a disk does with them.
-- A save marks the edits as saved only if writing that outline succeeded. "Save and quit" quits only if both files were written. That no other key marks them as saved, and that the report written is the right one, are only tested.
+- A save marks the edits as saved only if writing that outline, with its screens, succeeded. "Save and quit" quits only if both files were written. That no other key marks them as saved, and that the report written is the right one, are only tested.
 - Asking to quit with unsaved edits opens the question, and doesn't quit. That `q` and the answers are wired to the right requests is only tested.
 - Only saving changes a file. The layout is written by a call that first compares the file with what the program last saw there, or last tried to save. The report is written only after its file was found to be missing, empty or to start as a report does. Another program could still write between the check and the save.
 
@@ -79,7 +133,9 @@ NOTES.md has the finer rules.
 - That a split's parts are in order and get their shares, and which tab is in front when none has the selection.
 - That the report's text gives exactly the widths where the preview changes, and the right names. It's read back and compared with the preview at every width.
 - Painting, with any selection and panned to any place, and scaling.
-- That what's saved opens as it was.
+- That what's saved opens as it was, with its screens and requirements, and that a damaged file is refused.
+- That no run of edits, undo, redo and reopening drops or moves a requirement, and that the report's verdicts are the editor's. Generated runs are compared with a model that goes by names.
+- Which screen is current, the line of verdicts, the outline's marks, and the text of each screen's block.
 - That another program's change is replaced only by a second save, and that no run of edits, failed saves and quitting drops an edit unasked. That a failed save isn't later taken for another program's change. That Ctrl-C and signals print unsaved edits, and that a signal doesn't wait for a long report.
 - The keys and dialogs, what each edit does, that it loses no pane and leaves something selected, and undo.
 
