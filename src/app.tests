@@ -201,12 +201,15 @@ fn make_edit(edit app: App, edit model: Model, move: Move, name: Str) {
   for edit required in model { required.retain_all(remaining) }
 }
 
-test "no run of edits drops or moves a requirement, or leaves a verdict that isn't the report's" (
-  steps: Steps,
-) {
-  var editor = with_two_screens()
-  _ = editor.toggle(["Charts", "Side"])
-  var app = take editor.app, model = requirements(app), past = List<Model>(), undone = List<Model>()
+// Makes the moves, and after each compares the requirements with the model's and calls `check`.
+fn play(steps: Steps, check: fn(App)) {
+  var start = Document.new(sample.dashboard())
+  for at, name in ["Wall", "Laptop"] {
+    start.add_screen(name, Screen { width: 240 - at * 146, height: 36 })
+    start.toggle_required(at, all_nodes(start.root)[1 - at])
+  }
+
+  var app = App.new(start), model = requirements(app), past = List<Model>(), undone = List<Model>()
   for count, step in steps {
     app.select_row(step.line % app.document.root.rows().size)
     app.choose_number(1 + step.screen % max(model.size, 1))
@@ -231,8 +234,18 @@ test "no run of edits drops or moves a requirement, or leaves a verdict that isn
     }
 
     expect requirements(app) == model
+    check(app)
+  }
+}
+
+test "no run of edits drops or moves a requirement" (steps: Steps) {
+  play(steps, _ => {})
+}
+
+test "after every edit, the verdicts on show are the report's" (steps: Steps) {
+  play(steps, app => {
     written = app.report() else panic("nothing stops it")
     headings = written.lines().filter(line => line.starts_with("Screen "))
     expect headings.map(line => line.ends_with("passes.")) == app.verdicts.map(each => each.passes)
-  }
+  })
 }
