@@ -1,7 +1,8 @@
 # Notes
 
 ## Open questions about the spec
-- **Does undoing or redoing a change to a screen make that screen current?** Here it doesn't, so that undo never takes the preview to another screen. The current screen stays current, at whatever size it then has. One that comes back isn't current until it's chosen.
+- **What should happen when a split that's kept open can't fit, whatever else folds?** The ticket says that it's passed over, but rules 2 and 4 forbid squeezing its panes or giving up. So here it folds after all, as a last resort, and keeps its mark. In the sample, a kept Charts folds below a width of 69.
+- **Should the splits that folded in its place then open again?** Here they don't, as a less important split doesn't. So with Hosts kept, the sample at 81×36 has Dashboard folded too, which it hasn't with nothing kept. Opening them would show more panes.
 
 ## Decided by the owner
 - **How important is a split?** The spec gives an importance to each pane, and then folds "the least important split". Here a split is as important as its most important pane, so a split never folds before one inside it that would help. It can't be given an importance of its own.
@@ -11,21 +12,26 @@
 - **Does "no pane is drawn below its minimum size" allow a scaled preview?** Here it does. A screen that's larger than the terminal starts scaled down, with each pane labeled with its true size, and `z` shows it cell for cell.
 - **Should closing the terminal keep unsaved edits?** Here they're lost, since they're printed to a terminal that has gone. Keeping them would take a recovery file, and the program may touch only the two files that it's given.
 - **How large and deep can a dashboard be?** Here it's taken to have up to a few hundred panes, a few groups deep. The report's time grows with the cube of the number of panes. Names are indented out of sight beyond about 12 levels on a terminal of 80 columns.
+- **Does undoing or redoing a change to a screen make that screen current?** Here it doesn't, so that undo never takes the preview to another screen. The current screen stays current, at whatever size it then has. One that comes back isn't current until it's chosen.
 
 ## Rules that must always hold
 1. Panes and borders cover the preview exactly, with no gap or overlap.
 2. No pane is drawn below its minimum size.
-3. When space runs short, the least important eligible split folds first, and nothing folds for no gain.
+3. When space runs short, the least important eligible split folds first, and nothing folds for no gain. One that I keep open is passed over while any other is eligible.
 4. I can reach every pane, however much has folded. The preview gives up only if a pane wouldn't fit on that screen even by itself.
 5. The report lists exactly the widths where the preview changes.
 6. What I save opens again as it was. Quitting never drops my edits unasked, and saving never replaces a file that the program didn't expect.
 7. A screen passes exactly when it fits and every pane that it requires is in view, whatever I've selected or am previewing. The verdict on show and the report agree, after every edit.
 8. No edit, undo, save or reopening drops a requirement of a pane and screen that remain, unless I release it, or moves one to another pane.
+9. A split keeps its mark through every edit, undo, save and reopening, until I release it, it becomes tabs or it goes. The mark never passes to another group.
+10. With nothing kept open, every layout folds, is judged and saves both files exactly as it did before splits could be kept open.
 
 ## Other rules
 - Of two equally important splits, the inner one folds first, or else the one lower in the outline.
 - Width is settled before height.
 - A less important split that folded first stays folded, even if the next fold would have been enough alone. It opens again only if its fold no longer saves any room in the direction that it folded for.
+- Splits that are kept open fold after all the others, and among themselves in the usual order. The mark changes no importance, and doesn't choose the tab in front, so a split that's kept open can be behind a tab.
+- Keeping and releasing are edits. A new group isn't kept open. A row that becomes a column stays kept, and a group that becomes tabs loses the mark.
 - Neighbors share one border, which is one cell thick.
 - Tabs are drawn on a pane's top border. Above a row or a column they take a line of their own. Tabs that are directly inside tabs join the same line.
 - The tab in front is the one with the selection, or else the most important, or else the first.
