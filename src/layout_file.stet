@@ -23,6 +23,8 @@ pub data GroupEntry {
   screens: List<ScreenEntry> = [],
   name: Name,
   share: Weight,
+  // Only a row or a column can be.
+  kept_open: Bool = false,
   children: Entries,
 }
 
@@ -34,7 +36,8 @@ pub Entry is Json {
   is_saved = true
 }
 
-// Empty lists are left out, so a layout with no screens is written as it was before there were any.
+// Defaults are left out, so a layout with no screens and nothing kept open is written as it was
+// before there were either.
 pub PaneEntry is Json { omits_defaults = true }
 pub GroupEntry is Json { omits_defaults = true }
 
@@ -99,14 +102,15 @@ fn add_requirements(edit opened: Document, entry: Entry, node: Node) {
 }
 
 fn entry_of(node: Node, screens: [NamedScreen]) -> Entry {
-  Node { id, name, share, content } = node
+  Node { id, name, share, content, is_kept_open } = node
   match content {
     :pane(Pane { min_width, min_height, importance }) => {
       required_on = screens.filter(screen => screen.required.has(id)).map(screen => screen.name)
       :pane(PaneEntry { name, min_width, min_height, share, importance, required_on })
     }
     :group(kind, children) => {
-      group = GroupEntry { name, share, children: children.map(child => entry_of(child, screens)) }
+      entries = children.map(child => entry_of(child, screens))
+      group = GroupEntry { name, share, kept_open: is_kept_open, children: entries }
       match kind {
         :row => :row(group)
         :column => :column(group)
@@ -128,10 +132,15 @@ fn node_of(entry: Entry) -> Node {
 }
 
 fn group_of(kind: tree.Kind, group: GroupEntry) -> Node {
+  if group.kept_open and kind is :tabs {
+    fail json.Error { path: "kept_open", reason: "can only be on a row or a column" }
+  }
+
   Node {
     id: 0,
     name: group.name,
     share: group.share,
     content: :group(kind, group.children.map(node_of)),
+    is_kept_open: group.kept_open,
   }
 }

@@ -26,6 +26,7 @@ pub fn group(kind: Kind, name: Str, take children: List<Node>) -> Node {
 pub fn row(name: Str, take children: List<Node>) -> Node { group(:row, name, children) }
 pub fn column(name: Str, take children: List<Node>) -> Node { group(:column, name, children) }
 pub fn tabs(name: Str, take children: List<Node>) -> Node { group(:tabs, name, children) }
+pub fn kept(take split: Node) -> Node { Node { ..split, is_kept_open: true } }
 
 // Returns a node and all that's inside it, in the outline's order.
 pub fn all_nodes(node: Node) -> List<Node> {

@@ -15,7 +15,13 @@ fn is_name(text: Str) -> Bool {
   not text.is_blank() and text.chars.all(char => not char.is_unsafe_to_print())
 }
 
-pub data Node { id: Id, name: Name, share: Weight = 1, content: Content }
+pub data Node {
+  id: Id,
+  name: Name,
+  share: Weight = 1,
+  content: Content,
+  is_kept_open: Bool = false,
+} where not is_kept_open or content is :group(:row | :column, _)
 
 pub type Content = pane(Pane) | group(kind: Kind, children: Children)
 pub type Children = List<Node> where it.size > 0
