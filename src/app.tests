@@ -249,3 +249,68 @@ test "after every edit, the verdicts on show are the report's" (steps: Steps) {
     expect headings.map(line => line.ends_with("passes.")) == app.verdicts.map(each => each.passes)
   })
 }
+
+// What follows does the same for the splits that are kept open, with a model of their names.
+
+type OutlineMove = edit_outline(Edit) | keep_open | rename | undo | redo | reopen
+
+// Before its move, a step chooses a line of the outline.
+type OutlineSteps = List<(u8, OutlineMove)> where it.size <= 30
+
+fn names_where(root: Node, is_wanted: fn(Node) -> Bool) -> Set<Text> {
+  Set.of(all_nodes(root).filter(node => is_wanted(node)).map(node => node.name))
+}
+
+// Makes a move that's at most one edit. `name` hasn't been used yet.
+fn edit_with_marks(edit app: App, edit kept: Set<Text>, move: OutlineMove, name: Str) {
+  form = Form(app.selection())
+  match move {
+    :keep_open | :edit_outline(:toggle_kept_open) => {
+      app.apply(:toggle_kept_open)
+      if not kept.swap_remove(form.name) { kept.add(form.name) }
+    }
+    :edit_outline(change) => app.apply(change)
+    :rename => {
+      app.submit_details(Form { ..form, name })
+      if kept.swap_remove(form.name) { kept.add(name) }
+    }
+    :undo | :redo | :reopen => panic("that isn't an edit")
+  }
+
+  kept.retain_all(names_where(app.document.root, node => node.content is :group(:row | :column, _)))
+}
+
+test "no run of edits drops a split's mark, or moves it to another group" (steps: OutlineSteps) {
+  var start = Document.new(sample.dashboard())
+  var kept = Set<Text>(), past = List<Set<Text>>(), undone = List<Set<Text>>()
+  for split in all_nodes(start.root).filter(node => node.name is "Main" | "Hosts") {
+    _ = start.apply(split.id, :toggle_kept_open)
+    kept.add(split.name)
+  }
+
+  var app = App.new(start)
+  for count, (line, move) in steps {
+    app.select_row(line % app.document.root.rows().size)
+    match move {
+      :undo => {
+        app.undo()
+        if past.pop() is some(earlier) { undone.push(replace(edit kept, earlier)) }
+      }
+      :redo => {
+        app.redo()
+        if undone.pop() is some(later) { past.push(replace(edit kept, later)) }
+      }
+      :reopen => {
+        app = App.new(layout_file.decode(layout_file.encode(app.document)))
+        (past, undone) = ([], [])
+      }
+      else => {
+        before = copy kept
+        edit_with_marks(edit app, edit kept, move, "n{count}")
+        if app.past.size > past.size { (past, undone) = (past + [before], []) }
+      }
+    }
+
+    expect names_where(app.document.root, node => node.is_kept_open) == kept
+  }
+}

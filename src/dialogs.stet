@@ -144,6 +144,7 @@ fn help(edit app: App) {
     })
 
     ui.label(marks.legend, style: Style { dim: true })
+    ui.label(marks.kept_open_legend, style: Style { dim: true })
     if is_dismissed() or ui.is_pressed(:char('?')) { app.close_dialog() }
   })
 }

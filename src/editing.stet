@@ -8,6 +8,7 @@ pub type Edit =
   | add_pane
   | wrap(Kind)
   | next_kind
+  | toggle_kept_open
   | dissolve
   | remove
   | move_up
@@ -18,6 +19,8 @@ pub type Edit =
 pub table Refusal | message: Str {
   last_pane       | "A layout needs at least one pane."
   not_a_group     | "Select a row, a column or tabs for that."
+  kept_pane       | "A pane never folds, so only a row or a column can be kept open."
+  kept_tabs       | "Tabs show one part at a time, so only a row or a column can be kept open."
   several_roots   | "The top group can dissolve only if it holds one thing."
   at_the_end      | "It can't move any further that way."
   no_group_beside | "There's no group beside it to move into."
@@ -35,6 +38,7 @@ pub fn apply(root: Node, selected: Id, change: Edit) -> (Node, Id) {
     :add_pane => next = add_pane(edit draft, path)
     :wrap(kind) => next = wrap(edit draft, path, kind)
     :next_kind => next_kind(edit draft, path)
+    :toggle_kept_open => toggle_kept_open(edit draft, path)
     :dissolve => next = dissolve(edit draft, path)
     :remove => next = remove(edit draft, path)
     :move_up => move_by(edit draft, path, -1)
@@ -93,7 +97,18 @@ fn next_kind(edit root: Node, path: [Size]) {
 
   :group(kind, children) = node_at(root, path).content else fail Refusal.not_a_group
   next = Kind.all[(Int(kind) + 1) % Kind.all.size]
-  change_at(edit root, path, node => node.content = :group(next, children))
+  change_at(edit root, path, node => {
+    if next is :tabs { node.is_kept_open = false }
+    node.content = :group(next, children)
+  })
+}
+
+fn toggle_kept_open(edit root: Node, path: [Size]) {
+  claim if succeeds { has_no_new_ids(root, old root) }
+
+  :group(kind, _) = node_at(root, path).content else fail Refusal.kept_pane
+  if kind is :tabs { fail Refusal.kept_tabs }
+  change_at(edit root, path, node => node.is_kept_open = not node.is_kept_open)
 }
 
 // Replaces a group with what it holds.

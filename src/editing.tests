@@ -2,10 +2,11 @@ import ./outlines { Recipe, all_nodes, column, id, pane, row }
 
 fn shape(node: Node, selected: Id) -> Text {
   mark = if node.id == selected { "*" } else { "" }
+  kept = if node.is_kept_open { "kept " } else { "" }
   match node.content {
     :pane(_) => mark + node.name
     :group(kind, children) =>
-      "{mark}{kind}({children.map(child => shape(child, selected)).join(", ")})"
+      "{mark}{kept}{kind}({children.map(child => shape(child, selected)).join(", ")})"
   }
 }
 
@@ -32,6 +33,23 @@ test "a group is made, changed and dissolved" {
   expect after("R", [:wrap(:tabs), :dissolve]) == "*row(a, column(b, c), d)"
   expect after("R", [:dissolve]) fails Refusal.several_roots
   expect after("a", [each(Edit.dissolve, Edit.next_kind)]) fails Refusal.not_a_group
+}
+
+test "a split is kept open until it's released or becomes tabs" {
+  keep = Edit.toggle_kept_open
+  expect after("C", [keep]) == "row(a, *kept column(b, c), d)"
+  expect after("C", [keep, keep]) == "row(a, *column(b, c), d)"
+  expect after("R", [keep, :next_kind]) == "*kept column(a, column(b, c), d)"
+  expect after("C", [keep, :next_kind, :next_kind]) == "row(a, *row(b, c), d)"
+  expect after("a", [keep]) fails Refusal.kept_pane
+  expect after("C", [:next_kind, keep]) fails Refusal.kept_tabs
+}
+
+test "the mark doesn't pass to a group that takes the split's place" {
+  keep = Edit.toggle_kept_open
+  expect after("C", [keep, :wrap(:row)]) == "row(a, *row(kept column(b, c)), d)"
+  expect after("C", [:wrap(:row), keep, :dissolve]) == "row(a, *column(b, c), d)"
+  expect after("R", [:wrap(:row), keep, :dissolve]) == "*row(a, column(b, c), d)"
 }
 
 test "removing the last thing in a group removes the group, but one pane has to stay" {

@@ -45,6 +45,7 @@ pub table Action   | key: Key   | label: Str | help: Str {
   wrap_in_column   | :char('c') | ""         | ""
   wrap_in_tabs     | :char('t') | ""         | ""
   next_kind        | :char(' ') | "Space"    | "change a group's kind"
+  toggle_kept_open | :char('o') | "o"        | "keep a split open or release"
   dissolve         | :char('d') | "d"        | "dissolve a group"
   remove           | :char('x') | "x"        | "remove"
   move_down        | :char('J') | "J K"      | "move down or up"
@@ -107,6 +108,7 @@ fn act(edit app: App, action: Action) {
     :wrap_in_column => app.apply(:wrap(:column))
     :wrap_in_tabs => app.apply(:wrap(:tabs))
     :next_kind => app.apply(:next_kind)
+    :toggle_kept_open => app.apply(:toggle_kept_open)
     :dissolve => app.apply(:dissolve)
     :remove => app.apply(:remove)
     :move_down => app.apply(:move_down)

@@ -18,6 +18,7 @@ table EditKey    | key: Str | change: Edit {
   wrap_in_column | "c"      | :wrap(:column)
   wrap_in_tabs   | "t"      | :wrap(:tabs)
   next_kind      | " "      | :next_kind
+  keep_open      | "o"      | :toggle_kept_open
   dissolve       | "d"      | :dissolve
   remove         | "x"      | :remove
   move_down      | "J"      | :move_down
@@ -79,6 +80,7 @@ test "the help fits a small terminal, and takes the keys while it's open" {
   var editor = Editor(80, 24)
   screen = editor.press("?")
   expect Action.all.all(action => screen.contains(action.help))
+  expect screen.contains("◆ kept open")
   expect not editor.press("a\x1b").contains("Keys") and editor.app.past.is_empty()
 }
 

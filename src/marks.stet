@@ -1,4 +1,5 @@
 // How verdicts are shown: in a line for all the screens, and beside each pane for the current one.
+// Also the mark of a split that's kept open.
 import extra/tui { Run, Style }
 import ./document { NamedScreen }
 import ./tree { Node }
@@ -12,6 +13,9 @@ pub table Mark | symbol: Str | style: Style {
 }
 
 pub const legend = "✓ required, in view   ✗ required, not in view   · not required, not in view"
+
+pub const kept_open = "◆"
+pub const kept_open_legend = "{kept_open} kept open, unless it can't fit whatever else folds"
 
 pub fn of_node(node: Node, screen: NamedScreen, verdict: Verdict) -> Mark {
   if node.content is :group(_, _) { return :blank }

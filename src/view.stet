@@ -95,7 +95,9 @@ fn outline_cell(row: Row, column: Size, is_folded: Bool, mark: Run) {
         :group(kind, _) => if is_folded { "folded" } else { "{kind}" }
       }
 
-      ui.label(text, style: style, align: :right)
+      // The mark goes here, where a long or deeply indented name can't hide it.
+      marked = if node.is_kept_open { "{marks.kept_open} {text}" } else { text }
+      ui.label(marked, style: style, align: :right)
     }
     2 => ui.label("{node.share}", style: style, align: :right)
     // A group's importance comes from its panes.

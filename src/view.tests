@@ -1,6 +1,6 @@
 import ./document { Document }
 import ./outlines { Recipe, all_nodes }
-import ./typing { Editor, down, left, right, screen_after }
+import ./typing { Editor, add_screen, down, left, right, screen_after }
 
 test "the outline is beside the preview" {
   lines = screen_after("").lines()
@@ -18,6 +18,18 @@ test "the preview follows the chosen size" {
 test "the outline says which splits are folded" {
   marked = screen_after(",").lines()[1..].filter(line => line.contains("folded"))
   expect marked.map(line => line.words().first()) == ["Hosts"]
+}
+
+test "it marks the splits that are kept open, whatever their names and depth, on a small terminal" {
+  var editor = Editor(80, 24)
+  screens = each("", add_screen("Wall", "240x67"))
+  expect not editor.press(screens).contains("◆")
+  _ = editor.press("jj\r{"!".repeat(each(0, 40))}\r")
+  depth = each(0, 15)
+  shown = editor.press("cj".repeat(depth) + "o").lines()
+  expect shown.count(line => line.contains("◆")) == 1
+  expect shown[depth + if screens == "" { 3 } else { 4 }].contains("◆ row")
+  expect not editor.press("o").contains("◆")
 }
 
 test "a screen that no fold can fit says what's needed" {
