@@ -4,11 +4,20 @@ part proofs/folding
 import ./measure {
   Folds, Screen, each_pane_fits, least, needed, open_axis, screen_needed, smallest_screen,
 }
-import ./tree { Axis, Id, Node, Weight, is_below }
+import ./tree { Axis, Id, Node, is_below, max_number }
+
+// Splits fold in order of rank, which is their importance, plus this for one that's kept open. So
+// that's passed over while any other is eligible, and folds only if the preview would otherwise
+// have to give up.
+const kept_rank = max_number + 1
 
 // `axis` is the one that the split would fold for. `span` is the screen that it needs along that,
 // together with the neighbors that it competes with. It's cramped if the screen is any smaller.
-data Split { id: Id, axis: Axis, importance: Weight, span: Int }
+data Split { id: Id, axis: Axis, rank: Int, span: Int }
+
+spec fn ranks_below(node: Node, level: Int) -> Bool {
+  is_below(node, if node.is_kept_open { level - kept_rank } else { level })
+}
 
 // The splits in a node that are eligible to fold: they take room along the axis by being open, and
 // need more than their neighbors leave them. `room` is what the node's own neighbors leave it.
@@ -42,11 +51,11 @@ spec fn room_for(
   }
 }
 
-// `after` folds each split in the node that's less important than `level`, and any other split
+// `after` folds each split in the node that ranks below `level`, and any other split
 // only if `before` does.
 spec fn adds_all_below(node: Node, level: Int, before: Folds, after: Folds) -> Bool {
   :group(kind, children) = node.content else return true
-  (kind is :tabs or after.has(node.id) == (before.has(node.id) or is_below(node, level)))
+  (kind is :tabs or after.has(node.id) == (before.has(node.id) or ranks_below(node, level)))
     and children.all(child => adds_all_below(child, level, before, after))
 }
 
@@ -80,7 +89,7 @@ pub fn folds_for(root: Node, screen: Screen) -> Folds? {
     every id in chosen { saves_room(root, id, chosen) }
   }
 
-  // No split folds if it would be enough to fold those that are less important.
+  // No split folds if it would be enough to fold those of a lower rank.
   claim every level: Int {
     every lesser: Folds {
       if result is some(chosen)
@@ -142,7 +151,7 @@ fn fold_until_it_fits(
   claim if least(root, axis, old folds, false) < size { identical(folds, old folds) }
   claim if lists_all(old folded, old folds) { lists_all(folded, folds) }
 
-  // Whatever had folded before, no split folds if those that are less important would be enough.
+  // Whatever had folded before, no split folds if those of a lower rank would be enough.
   claim every level: Int {
     every lesser: Folds {
       if would_do(root, axis, size, level, old folds, lesser) { is_subset(folds, lesser) }
@@ -166,7 +175,7 @@ fn fold_until_it_fits(
       }
     } by {
       adds_the_rest(root, level, old folds, folds, lesser)
-      if eligible(root, axis, folds, false, size - 1).all(split => not is_below(split, level)) {
+      if eligible(root, axis, folds, false, size - 1).all(split => not ranks_below(split, level)) {
         lesser_is_eligible(root, axis, level, folds, lesser, false, false, size - 1)
       }
 
@@ -181,21 +190,21 @@ fn fold_until_it_fits(
   }
 }
 
-// Returns the least important eligible split. Raises `smallest` to the size that's needed by the
+// Returns the eligible split of the lowest rank. Raises `smallest` to the size that's needed by the
 // splits that it passes over.
 fn next_to_fold(root: Node, axis: Axis, size: Int, folds: Folds, edit smallest: Int) -> Split? {
   spec choices = eligible(root, axis, folds, false, size - 1)
   claim (result is none) == (choices.size == 0)
   claim if result is some(split) {
     choices.any(node => stands_for(split, node))
-      and choices.all(node => not is_below(node, split.importance))
+      and choices.all(node => not ranks_below(node, split.rank))
   }
 
   claim if result is none and each_pane_fits(root, axis, size) {
     least(root, axis, folds, false) < size
   }
 
-  splits = candidates(root, axis, folds, false, 1).sorted_by(split => split.importance)
+  splits = candidates(root, axis, folds, false, 1).sorted_by(split => split.rank)
   at = splits.find_where(split => split.span > size) else splits.size
   prove are_cramped(splits, size, choices)
   for passed in splits[..at] { smallest = max(smallest, passed.span) }
@@ -262,7 +271,8 @@ fn candidates(node: Node, axis: Axis, folds: Folds, is_tab: Bool, beside: Int) -
   }
 
   if along == axis or has_tab_line {
-    splits.push(Split { id: node.id, axis, importance: node.importance(), span })
+    rank = node.importance() + if node.is_kept_open { kept_rank } else { 0 }
+    splits.push(Split { id: node.id, axis, rank, span })
   }
 
   splits

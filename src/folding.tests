@@ -1,4 +1,5 @@
-import ./outlines { Recipe, all_nodes, column, pane, row, tabs }
+import ./outlines { Recipe, all_nodes, column, kept, pane, row, tabs }
+import ./tree { Weight }
 
 // Returns the names of the folded splits, in the outline's order.
 fn folded(root: Node, width: Int, height: Int) -> Text {
@@ -115,6 +116,35 @@ test "a row that folded for width opens if a fold for height has made room" {
   expect folded(tabs("T", [outer, row("D", [pane("d", 2, 1), pane("e", 4, 1)])]), 9, 4) == "B"
 }
 
+test "a split that's kept open is passed over, even for a more important one or one that holds it" {
+  wide = row("R", [kept(row("A", pair("a", 0))), row("B", pair("b", 65_535))])
+  expect folded(wide, 40, 9) == "B" and folded(wide, 30, 9) == "R"
+  tall = column("R", [kept(column("A", pair("a", 0))), column("B", pair("b", 65_535))])
+  expect folded(tall, 11, 20) == "B" and folded(tall, 11, 15) == "R"
+}
+
+test "so is a row that would save a line of tabs" {
+  upper = tabs("S", [kept(row("A", pair("a", 1)))])
+  expect folded(column("R", [upper, tabs("T", [row("B", pair("b", 2))])]), 30, 12) == "B"
+}
+
+test "the splits inside one that's kept open fold as usual" {
+  root = kept(row("R", [row("A", pair("a", 2)), row("B", pair("b", 1))]))
+  expect folded(root, 40, 6) == "B" and folded(root, 21, 6) == "A B"
+}
+
+test "a split that's kept open folds when nothing else is left, the least important first" {
+  root = kept(row("R", [kept(row("A", pair("a", 1))), kept(row("B", pair("b", 2)))]))
+  expect folded(root, 40, 6) == "A" and folded(root, 30, 6) == "A B"
+  expect folded(root, 11, 6) == "R A B" and folded(root, 10, 6) == "too small"
+  expect folded(kept(column("C", pair("c", 1))), 11, 10) == "C"
+}
+
+test "one that can't fit doesn't take another with it" {
+  wide = kept(row("B", [pane("b1", 19, 4, 9), pane("b2", 19, 4, 9)]))
+  expect folded(row("R", [kept(row("A", pair("a", 1))), wide]), 30, 9) == "R B"
+}
+
 // What follows checks the rules on generated outlines, with a measure of its own.
 
 fn is_open_split(node: Node, folds: Folds) -> Bool {
@@ -152,6 +182,9 @@ fn top_importance(node: Node) -> Int {
   all_nodes(node).map(each => if each.content is :pane(p) { p.importance } else { 0 }).max() else 0
 }
 
+// A split with a lower turn folds sooner. Those that are kept open wait for all the others.
+fn turn(node: Node) -> (Bool, Int) { (node.is_kept_open, top_importance(node)) }
+
 // Returns a node without the parts that don't compete with `split` for room along the axis.
 fn rivals_of(split: Id, node: Node, axis: Axis, folds: Folds) -> Node {
   :group(kind, children) = node.content else return node
@@ -164,7 +197,7 @@ fn rivals_of(split: Id, node: Node, axis: Axis, folds: Folds) -> Node {
 // Returns whether a split is short of width even if all others that could go before it have folded.
 fn is_too_wide_at_its_turn(root: Node, split: Node, width: Int) -> Bool {
   earlier = all_nodes(root).filter(other => {
-    top_importance(other) <= top_importance(split) and not other.holds(split.id)
+    turn(other) < turn(split) or (turn(other) == turn(split) and not other.holds(split.id))
   })
 
   folds = Set.of(earlier.map(other => other.id))
@@ -185,7 +218,7 @@ fn check_folds(root: Node, screen: Screen) {
   for_width = folds_for(root, Screen { ..screen, height: 999 }) else panic("it's only taller")
   for split in splits.filter(each => folds.has(each.id)) {
     // Folding all that's less important wouldn't have been enough.
-    lesser = splits.filter(other => top_importance(other) < top_importance(split))
+    lesser = splits.filter(other => turn(other) < turn(split))
     expect not fits(root, Set.of(lesser.map(other => other.id)), screen)
 
     // It was cramped, and not just near a split that was.
@@ -206,7 +239,7 @@ fn check_folds(root: Node, screen: Screen) {
 }
 
 test "folds follow the rules on every screen" (recipe: Recipe) {
-  root = recipe.build()
+  root = recipe.build(has_marks: each(false, true))
   (width, height) = inside(root, Set())
   for columns in 3..=width + 3 by 2 {
     for rows in 2..=height + 3 { check_folds(root, Screen { width: columns, height: rows }) }
@@ -226,7 +259,7 @@ fn check_no_gain(root: Node, id: Id, axis: Axis, folds: Folds) {
 test "as the screen shrinks, a split opens again only if its fold no longer helps" (
   recipe: Recipe,
 ) {
-  root = recipe.build()
+  root = recipe.build(has_marks: each(false, true))
   (width, height) = inside(root, Set())
   var wider = Set<Id>()
   for columns in reverse 10..=width + 2 {
@@ -274,8 +307,8 @@ fn fold_in_turn(root: Node, axis: Axis, size: Int, edit order: List<Node>) {
     })
 
     // Of equals, the inner or the lower one is the later in the outline.
-    lowest = eligible.map(top_importance).min() else return
-    order.push(eligible.last_where(node => top_importance(node) == lowest) else panic("it's one"))
+    lowest = eligible.map(turn).min() else return
+    order.push(eligible.last_where(node => turn(node) == lowest) else panic("it's one"))
   }
 }
 
@@ -307,7 +340,7 @@ fn model_folds(root: Node, screen: Screen) -> Folds? {
 }
 
 test "the same splits fold as in the model, on every screen" (recipe: Recipe) {
-  root = recipe.build()
+  root = recipe.build(has_marks: each(false, true))
   (width, height) = inside(root, Set())
   for columns in 10..=width + 3 by 2 {
     for rows in 6..=height + 3 {

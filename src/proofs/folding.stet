@@ -27,9 +27,9 @@ spec fn would_do(
     and least(root, axis, lesser, false) < size
 }
 
-// The record has the node's id and importance.
+// The record has the node's id and rank.
 spec fn stands_for(split: Split, node: Node) -> Bool {
-  node.id == split.id and every level: Int { is_below(node, level) == (split.importance < level) }
+  node.id == split.id and every level: Int { ranks_below(node, level) == (split.rank < level) }
 }
 
 // The splits that are cramped on a screen of this size are exactly these nodes.
@@ -72,7 +72,10 @@ proof fn lesser_is_eligible(
 ) {
   require adds_all_below(node, level, folds, more), is_tab or not was_tab
   require least(node, axis, folds, was_tab) > room
-  require every split in eligible(node, axis, folds, was_tab, room) { not is_below(split, level) }
+  require every split in eligible(node, axis, folds, was_tab, room) {
+    not ranks_below(split, level)
+  }
+
   claim least(node, axis, folds, was_tab) <= least(node, axis, more, is_tab)
 
   if node.content is :group(_, children) {
@@ -109,7 +112,7 @@ proof fn lesser_was_added(
 ) {
   require adds_all_below(node, level, folds, more)
   claim every split in eligible(node, axis, folds, is_tab, room) {
-    if is_below(split, level) { more.has(split.id) }
+    if ranks_below(split, level) { more.has(split.id) }
   }
 
   if node.content is :group(_, children) {
@@ -122,7 +125,7 @@ proof fn lesser_was_added(
         is_tabs,
         room_for(child, node, axis, folds, is_tab, room),
       ) {
-        if is_below(split, level) { more.has(split.id) }
+        if ranks_below(split, level) { more.has(split.id) }
       }
     } by {
       lesser_was_added(
