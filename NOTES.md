@@ -31,6 +31,7 @@
 - Width is settled before height.
 - A less important split that folded first stays folded, even if the next fold would have been enough alone. It opens again only if its fold no longer saves any room in the direction that it folded for.
 - Splits that are kept open fold after all the others, and among themselves in the usual order. The mark changes no importance, and doesn't choose the tab in front, so a split that's kept open can be behind a tab.
+- Since width is settled first, a row that folds for width can cost a kept split inside it a line of tabs, and so make it fold for height. A split with one part, around one that's kept, folds only to save a line of tabs.
 - Keeping and releasing are edits. A new group isn't kept open. A row that becomes a column stays kept, and a group that becomes tabs loses the mark.
 - Neighbors share one border, which is one cell thick.
 - Tabs are drawn on a pane's top border. Above a row or a column they take a line of their own. Tabs that are directly inside tabs join the same line.

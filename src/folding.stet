@@ -28,7 +28,8 @@ spec fn eligible(node: Node, axis: Axis, folds: Folds, is_tab: Bool, room: Int) 
     eligible(child, axis, folds, along is none, room_for(child, node, axis, folds, is_tab, room))
   })
 
-  takes_room = along == axis or (is_tab and along is not none and axis is :height)
+  takes_room = (along == axis and not only_wraps_kept(node))
+    or (is_tab and along is not none and axis is :height)
   if takes_room and least(node, axis, folds, is_tab) > room { inner + [node] } else { inner }
 }
 
@@ -231,9 +232,10 @@ fn candidates(node: Node, axis: Axis, folds: Folds, is_tab: Bool, beside: Int) -
   span = beside + needed(node, axis, folds, is_tab)
   along = open_axis(node, folds)
   has_tab_line = is_tab and along is not none and axis is :height
+  takes_room = (along == axis and not only_wraps_kept(node)) or has_tab_line
   var splits = List<Split>()
   for at, child in reverse children {
-    invariant if along != axis and not has_tab_line and beside == 1 {
+    invariant if not takes_room and beside == 1 {
       every size: Int {
         every done in children[at..] {
           if each_pane_fits(done, axis, size) and least(done, axis, folds, along is none) >= size {
@@ -270,12 +272,22 @@ fn candidates(node: Node, axis: Axis, folds: Folds, is_tab: Bool, beside: Int) -
     splits.append(candidates(child, axis, folds, along is none, beside_child))
   }
 
-  if along == axis or has_tab_line {
+  if takes_room {
     rank = node.importance() + if node.is_kept_open { kept_rank } else { 0 }
     splits.push(Split { id: node.id, axis, rank, span })
   }
 
   splits
+}
+
+// Folding a split that has one part saves nothing, and can cost a line of tabs. The splits inside
+// it would win that line back by folding, but one that's kept open would leave others to pay.
+fn only_wraps_kept(node: Node) -> Bool {
+  node.content is :group(_, children) and children.size == 1 and has_kept(node)
+}
+
+fn has_kept(node: Node) -> Bool {
+  node.is_kept_open or (node.content is :group(_, children) and children.any(has_kept))
 }
 
 // Opens the splits whose folds gain nothing, as when a row sits above a wider pane. That can't be

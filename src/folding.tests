@@ -145,6 +145,12 @@ test "one that can't fit doesn't take another with it" {
   expect folded(row("R", [kept(row("A", pair("a", 1))), wide]), 30, 9) == "R B"
 }
 
+test "a column that only wraps a split that's kept open doesn't fold, which would cost a line" {
+  wrapper = column("W", [kept(row("A", pair("a", 1)))])
+  parts: List<Node> = [wrapper, column("B", pair("b", 2))]
+  expect folded(each(column("R", parts), kept(column("R", parts))), 30, 11) == "B"
+}
+
 // What follows checks the rules on generated outlines, with a measure of its own.
 
 fn is_open_split(node: Node, folds: Folds) -> Bool {
@@ -279,6 +285,36 @@ test "as the screen shrinks, a split opens again only if its fold no longer help
   }
 }
 
+// Tries every way to fold more of these splits.
+fn can_fit(root: Node, folds: Folds, splits: [Node], screen: Screen) -> Bool {
+  [split, ..] = splits else return fits(root, folds, screen)
+  can_fit(root, folds.union(Set.of([split.id])), splits[1..], screen)
+    or can_fit(root, folds, splits[1..], screen)
+}
+
+// Checks that no split has folded, since `before`, where some of those ahead of it would have done.
+fn check_no_other_way(root: Node, before: Folds, screen: Screen) {
+  splits = all_nodes(root).filter(node => is_open_split(node, before))
+  folds = folds_for(root, screen) else panic("it fits")
+  last = splits.filter(split => folds.has(split.id)).map(turn).max() else return
+  expect not can_fit(root, before, splits.filter(split => turn(split) < last), screen)
+}
+
+test "no split folds, kept open or not, if any choice of those that go before it would do" (
+  recipe: Recipe,
+  columns: u8,
+) {
+  root = recipe.build()
+  tall = Screen { width: 10 + columns % 30, height: 999 }
+  check_no_other_way(root, Set(), tall)
+
+  // Width is settled first.
+  for_width = folds_for(root, tall) else panic("it fits")
+  for rows in 6..=inside(root, for_width).1 + 2 {
+    check_no_other_way(root, for_width, Screen { ..tall, height: rows })
+  }
+}
+
 // What follows is a slow model of the rules in NOTES.md, which says exactly what should fold.
 
 fn is_eligible(root: Node, split: Node, axis: Axis, size: Int, folds: Folds) -> Bool {
@@ -288,9 +324,12 @@ fn is_eligible(root: Node, split: Node, axis: Axis, size: Int, folds: Folds) -> 
       and not is_open_split(parent, folds)
   })
 
+  is_wrapper = split.content is :group(_, parts)
+    and parts.size == 1
+    and all_nodes(split).any(node => node.is_kept_open)
   saves_room = match axis {
     :width => split.content is :group(:row, _)
-    :height => split.content is :group(:column, _) or is_tab
+    :height => (split.content is :group(:column, _) and not is_wrapper) or is_tab
   }
 
   saves_room and room(rivals_of(split.id, root, axis, folds), axis, folds) > size

@@ -15,7 +15,7 @@ pub table Mark | symbol: Str | style: Style {
 pub const legend = "✓ required, in view   ✗ required, not in view   · not required, not in view"
 
 pub const kept_open = "◆"
-pub const kept_open_legend = "{kept_open} kept open, unless it can't fit whatever else folds"
+pub const kept_open_legend = "{kept_open} kept open, and folded only as a last resort"
 
 pub fn of_node(node: Node, screen: NamedScreen, verdict: Verdict) -> Mark {
   if node.content is :group(_, _) { return :blank }
