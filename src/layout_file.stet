@@ -133,7 +133,9 @@ fn node_of(entry: Entry) -> Node {
 
 fn group_of(kind: tree.Kind, group: GroupEntry) -> Node {
   if group.kept_open and kind is :tabs {
-    fail json.Error { path: "kept_open", reason: "can only be on a row or a column" }
+    // A message hides any path that isn't given as safe to log.
+    refusal = json.Error { path: "kept_open", reason: "can only be on a row or a column" }
+    fail refusal.with_logged_path("kept_open")
   }
 
   Node {

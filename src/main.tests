@@ -2,6 +2,8 @@
 import sockets { FakeSignals }
 import system { FakeDisk, FakeEnv, FakeLog, FakeStdin, FakeStdout }
 import unix { FakeTerminal }
+import ./outlines { column, pane }
+import ./tree
 import ./typing { add_screen, clear, escape, left, up }
 
 with Env = FakeEnv { vars: Map(), arguments: ["layout.json", "report.txt"] },
@@ -457,4 +459,146 @@ test "once the last screen has gone, both files are as if there had been none" {
   expect sitting.shown_after("1").contains("80×24 · ")
   sitting.press("2s")
   expect Fs.files == files
+}
+
+// What follows are the cases of the ticket that let a split be kept open.
+
+fn with_kept(name: Str) -> Sitting {
+  var sitting = Sitting(24)
+  sitting.press_on(name, "o")
+  sitting
+}
+
+fn Sitting.names_where(self, is_wanted: fn(tree.Node) -> Bool) -> Text {
+  rows = @state.app.document.root.rows().filter(row => is_wanted(row.node))
+  rows.map(row => row.node.name).join(" ")
+}
+
+// Previews a size, and returns the names of the splits that are folded.
+fn Sitting.folded_at(edit self, size: Str) -> Text {
+  @press("g{size}\r")
+  layout = @state.app.layout() else return "too small"
+  @names_where(node => layout.folds.has(node.id))
+}
+
+// Lists the panes in the preview, each with its inside size.
+fn Sitting.previewed(self) -> Text {
+  layout = @state.app.layout() else panic("it fits")
+  panes = layout.tiles.filter(tile => tile.pane is not none)
+  panes.map(tile => "{tile.name} {tile.rect.width - 1}×{tile.rect.height - 1}").join(", ")
+}
+
+test "with Charts kept open, a laptop loses the side column instead" {
+  var sitting = with_kept("Charts")
+  expect sitting.folded_at("94x36") == "Dashboard Hosts"
+  expect sitting.previewed() == "Traffic 52×14, Latency 39×14, CPU 92×8, Logs 92×9"
+  sitting.press_on("Alerts", "")
+  expect sitting.shown_after("").contains("[Side]") and sitting.previewed().starts_with("Alerts ")
+  expect sitting.folded_at("98x36") == "Hosts"
+}
+
+test "keeping a split open changes a screen's verdict at once, and its block in the report" {
+  var sitting = Sitting(24)
+  sitting.press(add_screen("Laptop", "94x36"))
+  sitting.press_on("Charts", "m")
+  expect sitting.verdicts() == "1✗ Laptop"
+  expect sitting.shown_after("o").starts_with("1✓ Laptop\n")
+  expect sitting.saved_report() == """
+    Breakpoints of "Dashboard" at a height of 36
+
+    111 and up    Nothing is folded.
+    98 to 110     Row "Hosts" folds: CPU, Memory, Disk
+    69 to 97      Row "Dashboard" folds: Main, Side
+    42 to 68      Row "Charts" folds: Traffic, Latency
+    1 to 41       Too small. The panes need at least 42×14.
+
+    Screen "Laptop" (94×36) passes.
+      In view: Traffic 52×14, Latency 39×14, CPU 92×8, Logs 92×9
+      Behind tabs: Memory, Disk, Deploys, Alerts, On call
+
+    """
+  sitting.press_on("Alerts", "m")
+  expect sitting.verdicts() == "1✗ Laptop"
+  expect sitting.saved_report().ends_with("  It would pass at a width of 98.\n")
+}
+
+test "with Hosts kept open, only Dashboard folds" {
+  var sitting = with_kept("Hosts")
+  expect sitting.shown_after("[").contains("110×36 · 1 folded")
+  expect sitting.previewed().contains("CPU 35×8, Memory 35×8, Disk 36×8")
+  expect sitting.folded_at(each("110x36", "90x36")) == "Dashboard"
+}
+
+test "with Dashboard kept open, the splits inside it fold as usual" {
+  var sitting = with_kept("Dashboard")
+  expect sitting.folded_at("94x36") == "Charts Hosts"
+}
+
+test "a column that's kept open is passed over for a more important one" {
+  top = column("Top", [pane("A", 20, 5, 1), pane("B", 20, 5, 1)])
+  bottom = column("Bottom", [pane("C", 20, 5, 5), pane("D", 20, 5, 5)])
+  Fs.files["layout.json"] =
+    layout_file.encode(Document.new(column("All", [top, bottom]))).into_bytes()
+  var sitting = Sitting(24)
+  expect sitting.folded_at("40x19") == "Top" and sitting.previewed() == "A 38×5, C 38×5, D 38×5"
+  sitting.press_on("Top", "o")
+  expect sitting.folded_at("40x19") == "Bottom" and sitting.previewed() == "A 38×5, B 38×5, C 38×5"
+}
+
+// Returns the outline's lines that have the mark, each up to its share.
+fn Sitting.marked_after(edit self, keys: Str) -> Text {
+  marked = @shown_after(keys).lines().filter(line => line.contains("◆"))
+  marked.map(line => line.words().list()[..4].join(" ")).join("; ")
+}
+
+test "the mark follows its split and not its name, through saving, Space and undo" {
+  var sitting = with_kept("Charts")
+  sitting.press("\r{clear}Hosts\rJrsq")
+  expect sitting.session.has_quit()
+
+  // The other Hosts has a share of 1.
+  sitting = Sitting(24)
+  expect sitting.marked_after("jjjjjjj") == "Hosts ◆ row 2"
+  expect sitting.marked_after(" ") == "Hosts ◆ column 2"
+  expect sitting.marked_after("  ") == ""
+  expect sitting.state.app.selection().content is :group(:row, _)
+  expect sitting.marked_after("uu") == "Hosts ◆ column 2"
+}
+
+test "o on a pane or on tabs says why it can't, and leaves nothing to save" {
+  var sitting = with_kept("Traffic")
+  expect sitting.shown_after("").contains("A pane never folds, so only a row or a column can")
+  sitting.press_on("History", "o")
+  expect sitting.shown_after("").contains("Tabs show one part at a time, so only a row or a column")
+  sitting.press("q")
+  expect sitting.session.has_quit()
+}
+
+test "keeping a split open is an unsaved edit, and once it's released the files are as they were" {
+  var untouched = Sitting(24)
+  untouched.press("s")
+  files = copy Fs.files
+  expect not file("layout.json").contains("kept")
+  Fs.files.clear()
+
+  var sitting = with_kept("Charts")
+  expect sitting.shown_after("q").contains("Save your edits?")
+  sitting.press("{escape}os")
+  expect Fs.files == files
+}
+
+test "a split that can't stay open folds and keeps its mark, so the preview doesn't give up" {
+  var sitting = with_kept("Charts")
+  expect sitting.folded_at("69x36") == "Dashboard Hosts"
+  expect sitting.folded_at(each("68x36", "42x36")) == "Dashboard Charts Hosts"
+  expect sitting.marked_after("") == "Charts ◆ folded 2"
+  expect sitting.folded_at("41x36") == "too small"
+}
+
+test "a file that keeps tabs open is left alone" {
+  expect run(["jjosq"]) == 0
+  damaged = file("layout.json").replace(`"row"`, `"tabs"`)
+  Fs.files["layout.json"] = copy damaged.bytes
+  expect run(["sq"]) == 1 and file("layout.json") == damaged
+  expect Log.lines.any(line => line.contains("isn't a layout") and line.contains("kept_open"))
 }
