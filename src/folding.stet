@@ -60,6 +60,13 @@ spec fn adds_all_below(node: Node, level: Int, before: Folds, after: Folds) -> B
     and children.all(child => adds_all_below(child, level, before, after))
 }
 
+// Of the splits in the node, exactly those that aren't kept open are folded.
+spec fn folds_all_but_kept(node: Node, folds: Folds) -> Bool {
+  :group(kind, children) = node.content else return true
+  (kind is :tabs or folds.has(node.id) != node.is_kept_open)
+    and children.all(child => folds_all_but_kept(child, folds))
+}
+
 spec fn is_subset(part: Folds, whole: Folds) -> Bool {
   every id in part { whole.has(id) }
 }
@@ -99,6 +106,15 @@ pub fn folds_for(root: Node, screen: Screen) -> Folds? {
         is_subset(chosen, lesser)
       }
     }
+  }
+
+  // No split that's kept open folds if it would be enough to fold all the others.
+  claim every others: Folds {
+    if result is some(chosen) and folds_all_but_kept(root, others) and fits(root, others, screen) {
+      is_subset(chosen, others)
+    }
+  } by {
+    only_kept_rank_higher(root, others)
   }
 
   smallest = smallest_screen(root)
@@ -273,11 +289,20 @@ fn candidates(node: Node, axis: Axis, folds: Folds, is_tab: Bool, beside: Int) -
   }
 
   if takes_room {
-    rank = node.importance() + if node.is_kept_open { kept_rank } else { 0 }
-    splits.push(Split { id: node.id, axis, rank, span })
+    split = Split { id: node.id, axis, rank: rank_of(node), span }
+    prove stands_for(split, node)
+    splits.push(split)
   }
 
   splits
+}
+
+fn rank_of(split: Node) -> Int {
+  claim every level: Int { ranks_below(split, level) == (result < level) } by {
+    below_by_importance(split, level - kept_rank)
+  }
+
+  split.importance() + if split.is_kept_open { kept_rank } else { 0 }
 }
 
 // Folding a split that has one part saves nothing, and can cost a line of tabs. The splits inside

@@ -141,6 +141,23 @@ proof fn lesser_was_added(
   }
 }
 
+proof fn below_by_importance(node: Node, level: Int) {
+  claim is_below(node, level) == (node.importance() < level)
+}
+
+proof fn only_kept_rank_higher(node: Node, others: Folds) {
+  require folds_all_but_kept(node, others)
+  claim adds_all_below(node, kept_rank, Set(), others)
+
+  prove ranks_below(node, kept_rank) == (rank_of(node) < kept_rank)
+
+  if node.content is :group(_, children) {
+    prove every child in children { adds_all_below(child, kept_rank, Set(), others) } by {
+      only_kept_rank_higher(child, others)
+    }
+  }
+}
+
 proof fn adds_the_rest(node: Node, level: Int, start: Folds, between: Folds, end: Folds) {
   require adds_all_below(node, level, start, end)
   require is_subset(start, between), is_subset(between, end)
