@@ -145,6 +145,17 @@ test "one that can't fit doesn't take another with it" {
   expect folded(row("R", [kept(row("A", pair("a", 1))), wide]), 30, 9) == "R B"
 }
 
+test "a row that folds for width can cost a column that's kept open its room" {
+  root = row("R", [kept(column("C", pair("c", 1))), pane("p", 9, 4)])
+  expect folded(root, 21, 11) == "" and folded(root, 20, 12) == "R"
+  expect folded(root, 20, 11) == "R C"
+}
+
+test "what folded in a kept split's place stays folded when that has to fold too" {
+  root = row("R", [kept(row("A", pair("a", 1))), pane("p", 2, 4)])
+  expect folded(root, 21, 9) == "R" and folded(root, 20, 9) == "R A"
+}
+
 test "a column that only wraps a split that's kept open doesn't fold, which would cost a line" {
   wrapper = column("W", [kept(row("A", pair("a", 1)))])
   parts: List<Node> = [wrapper, column("B", pair("b", 2))]

@@ -120,6 +120,11 @@ fn main() {
   edit_layout([("g65535x65535\r", "65535×65535 · 0 folded"), ("z", "actual size"), ("2s", saved)])
   expect_report("at least 29×5")
 
+  // The same with every row kept open, and then a column. It fits as small a screen.
+  io.save("layout.json", grid(5, 0).replace(`"row",`, `"row","kept_open":true,`))
+  edit_layout([("", "◆ "), ("jos", saved)])
+  expect_report("at least 29×5")
+
   // 324 panes and nine screens that fail, of which one then passes, and is saved that way.
   quarters = List.filled_by(4, at => grid(4, at)).join(",")
   io.save(
