@@ -33,6 +33,7 @@ If dashboard.json doesn't exist yet, you start from a sample. Here it is after p
 | `1` to `9` | Preview one of your screens. If you have none, `1` to `4` pick common sizes |
 | `S` | List your screens. There `a` adds one, Enter renames or resizes it, `x` removes it and Esc closes the list |
 | `m` | Require the selected pane, or a group's panes, on the current screen, or release them |
+| `o` | Keep the selected row or column open, or release it |
 | `[` `]` | Go to the next width at which the layout changes |
 | `z` | Switch from a scaled preview to its actual size, where Shift and an arrow pans |
 | `a`, `r` `c` `t`, `x` | Add a pane, wrap the selection in a row, a column or tabs, or remove it |
@@ -54,6 +55,22 @@ If dashboard.json doesn't exist yet, you start from a sample. Here it is after p
 Sizes are in cells, from 1 to 65,535. Shares and importances go from 0 to 65,535, and a higher importance folds later. Groups nest up to 127 deep. A preview that's larger than the terminal is scaled down, and each pane is labeled with its true size. The report takes under a second for 300 panes, and about 45 seconds for 1,000. `s`, `b`, `[` and `]` each wait for it.
 
 NOTES.md has the finer rules.
+
+## Keeping a split open
+`o` keeps a row or a column open. When space runs short it's passed over, and the others fold instead, even one that's more important or that holds it. The splits inside it fold as usual. The outline marks it with `◆`:
+
+    Name                Min Share Imp
+    Dashboard        folded     1   9
+     Main            column     3   9
+      Charts          ◆ row     2   9
+
+If it still doesn't fit when nothing else is left to fold, it folds too, so that you can reach every pane. It keeps its mark, and the outline says `◆ folded`.
+
+In the layout's file, its entry has `"kept_open": true`:
+
+    {"type": "row", "name": "Charts", "share": 2, "kept_open": true, "children": […]}
+
+That's left out for other splits, and `false` means the same. A file is refused if it keeps tabs open, or has `kept_open` on a pane. A version of this program from before `o` refuses a file that has the mark.
 
 ## Screens
 A layout can have up to nine named screens, and each can require panes. A screen passes if it isn't too small, and all that it requires is in view when no selection brings a tab forward. The top line gives each screen's number and verdict, and the current screen is named above the preview:
@@ -108,11 +125,12 @@ In the layout's file, the top entry lists the screens in order, and each pane na
 - The screen is called too small exactly when some pane, with a border round it, wouldn't fit by itself.
 - Working it out always ends. That doesn't say how soon.
 
-**Which splits fold** (src/folding.stet), for both width and height.
+**Which splits fold** (src/folding.stet), for both width and height. Here a split that's kept open counts as more important than any that isn't.
 - Nothing folds if everything fits.
-- The split that's picked to fold next is a least important one of those that are eligible, as NOTES.md defines that.
+- The split that's picked to fold next is a least important one of those that are eligible, as NOTES.md defines that. Telling which splits only wrap one that's kept is only tested.
 - No split folds if folding all the less important ones would be enough. That holds for height too when others have already had to fold for width.
-- Every fold that's kept saves room: with that one open, the outline would need more width or more height. That it's room in a direction that was short is only tested.
+- No split that's kept open folds if the outline would fit by folding all those that aren't kept.
+- Every fold that remains saves room: with that one open, the outline would need more width or more height. That it's room in a direction that was short is only tested.
 
 **Screens** (src/verdicts.stet, src/document.stet and src/app.stet). These proofs stop before anything is painted, or written as text.
 - A screen passes exactly when every pane would fit on it by itself, and each pane that it requires is showing in the layout at its size, with the top of the outline selected. That this selection brings no tab forward is only tested.
@@ -129,14 +147,16 @@ In the layout's file, the top entry lists the screens in order, and each pane na
 
 ## What's only tested
 - Which of two equally important splits folds, that width is settled before height, and which needless folds open again. Generated outlines are compared with a slow model, across screen sizes.
+- That no split folds, kept open or not, if some choice of those that go before it would do, with width settled first. Every choice is tried on generated outlines.
 - That a split stays folded as the screen shrinks, for as long as its fold helps.
 - That a split's parts are in order and get their shares, and which tab is in front when none has the selection.
 - That the report's text gives exactly the widths where the preview changes, and the right names. It's read back and compared with the preview at every width.
 - Painting, with any selection and panned to any place, and scaling.
-- That what's saved opens as it was, with its screens and requirements, and that a damaged file is refused.
+- That what's saved opens as it was, with its screens, requirements and marks, and that a damaged file is refused.
 - That no run of edits, undo, redo and reopening drops or moves a requirement, and that the report's verdicts are the editor's. Generated runs are compared with a model that goes by names.
+- That no run of edits, undo, redo and reopening drops a split's mark or moves it to another group, against a model of the same kind.
 - Which screen is current, the line of verdicts, the outline's marks, and the text of each screen's block.
 - That another program's change is replaced only by a second save, and that no run of edits, failed saves and quitting drops an edit unasked. That a failed save isn't later taken for another program's change. That Ctrl-C and signals print unsaved edits, and that a signal doesn't wait for a long report.
 - The keys and dialogs, what each edit does, that it loses no pane and leaves something selected, and undo.
 
-The proofs don't rule out a panic. Arithmetic and indexes that aren't proved safe are checked at run time, and so are the ranges of numbers, the rule for names, and that no group is empty.
+The proofs don't rule out a panic. Arithmetic and indexes that aren't proved safe are checked at run time, and so are the ranges of numbers, the rule for names, that no group is empty, and that only a row or a column is kept open.
