@@ -116,34 +116,37 @@ In the layout's file, the top entry lists the screens in order, and each pane na
 `screens` and `required_on` are left out when they're empty. A file is refused if it has more than nine screens, two with one name, a bad name or size, screens below the top entry, or a `required_on` that's on a group or names no screen. A version of this program from before screens refuses a file that has any.
 
 ## What's proved
-**The layout,** as it's worked out for any outline, screen size and selection (`arrange` in src/tiling.stet). These proofs stop at the list of tiles, before anything is painted.
+**The layout,** as it's worked out for any outline, screen size and selection (`arrange` in src/tiling.stet). These proofs stop before anything is painted, and don't show that the preview paints the layout for the latest selection.
 - Panes and borders cover the screen exactly. Each cell belongs to one pane with its top and left borders, or to one line of tabs, apart from the last row and column, which are the outer border.
 - Each pane that's showing has at least its minimum size inside its borders.
 - When an open split is showing, so is every part of it. Tabs, or a folded split, show a tab for each part, and the part with the selection is in front.
 - Every pane is showing, or else it or a group that it's in has a tab in the layout. On a line that's too short, some tabs are painted as a count.
-- The selected pane is showing, however much has folded. That needs unique ids, which the editor is proved to keep from opening a file through every edit, undo and redo.
+- The selected pane is in the layout, however much has folded, and after any edit, undo or redo.
 - The screen is called too small exactly when some pane, with a border round it, wouldn't fit by itself.
 - Working it out always ends. That doesn't say how soon.
 
 **Which splits fold** (src/folding.stet), for both width and height. Here a split that's kept open counts as more important than any that isn't.
 - Nothing folds if everything fits.
-- The split that's picked to fold next is a least important one of those that are eligible, as NOTES.md defines that. Telling which splits only wrap one that's kept is only tested.
+- The split that's picked to fold next is a least important one of those that are eligible, as NOTES.md defines that. Its exception, for a one-part split around a kept one, is only tested.
 - No split folds if folding all the less important ones would be enough. That holds for height too when others have already had to fold for width.
 - No split that's kept open folds if the outline would fit by folding all those that aren't kept.
-- Every fold that remains saves room: with that one open, the outline would need more width or more height. That it's room in a direction that was short is only tested.
+- Every fold saves room: with that one open, the outline would need more width or more height. That it's room in a direction that was short is only tested.
+
+These don't promise that a split folds only when it must. A fold can cost a line of tabs, so folding all the others may not fit where folding some would. A split, even a kept one, can then fold though another choice would have spared it. A split can also stay folded after a later fold has left room for it.
 
 **Screens** (src/verdicts.stet, src/document.stet and src/app.stet). These proofs stop before anything is painted, or written as text.
 - A screen passes exactly when every pane would fit on it by itself, and each pane that it requires is showing in the layout at its size, with the top of the outline selected. That this selection brings no tab forward is only tested.
 - The verdicts that the editor holds are always those of the outline and screens as they are now, whatever is selected or previewed. The preview has the current screen's size.
 - A width that's advised is greater than the screen's, and passes. That it's the least, and that none is missed, are only tested.
-- An edit of the outline's shape leaves each screen requiring what it did, less the panes that have gone. Changing a name or a number changes no requirement. These go by the panes' ids. That a pane keeps its id, and that a new pane is required nowhere, are only tested.
+- An edit of the outline's shape leaves each screen requiring what it did, less the panes that have gone. Changing a name or a number changes no requirement. That an edit never takes one pane for another, and that a new pane is required nowhere, are only tested.
 - Adding, changing or removing a screen leaves the other screens as they were, and a screen that's changed keeps its requirements. Requiring or releasing changes only the given panes, on the given screen. That the keys pass the right panes and screen is only tested.
 - There are never more than nine screens, or two with one name.
 
 **Saving** (src/main.stet and src/storage.stet). These proofs are about the calls that the program makes, and not about what a disk does with them.
-- A save marks the edits as saved only if writing that outline, with its screens, succeeded. "Save and quit" quits only if both files were written. That no other key marks them as saved, and that the report written is the right one, are only tested.
-- Asking to quit with unsaved edits opens the question, and doesn't quit. That `q` and the answers are wired to the right requests is only tested.
-- Only saving changes a file. The layout is written by a call that first compares the file with what the program last saw there, or last tried to save. The report is written only after its file was found to be missing, empty or to start as a report does. Another program could still write between the check and the save.
+- A save marks the edits as saved only if the layout's file was written from them. "Save and quit" quits only if both files were written. That the text in each file is right and complete, and that no other key marks the edits as saved, are only tested.
+- Asking to quit with unsaved edits asks whether to save them, and doesn't quit. That `q` and the answers do what they say is only tested. Ctrl-C, a signal and closing the terminal don't ask.
+- Only saving changes a file. That it happens only when you ask is only tested.
+- The layout's file is compared, before it's replaced, with what the program last saw there or last tried to save. The report's file is replaced only if it's empty or begins with "Breakpoints of", whatever follows. Another program could still write to either between the check and the save.
 
 ## What's only tested
 - Which of two equally important splits folds, that width is settled before height, and which needless folds open again. Generated outlines are compared with a slow model, across screen sizes.
@@ -159,4 +162,4 @@ In the layout's file, the top entry lists the screens in order, and each pane na
 - That another program's change is replaced only by a second save, and that no run of edits, failed saves and quitting drops an edit unasked. That a failed save isn't later taken for another program's change. That Ctrl-C and signals print unsaved edits, and that a signal doesn't wait for a long report.
 - The keys and dialogs, what each edit does, that it loses no pane and leaves something selected, and undo.
 
-The proofs don't rule out a panic. Arithmetic and indexes that aren't proved safe are checked at run time, and so are the ranges of numbers, the rule for names, that no group is empty, and that only a row or a column is kept open.
+The proofs don't rule out a panic, and REVIEWS.md describes one. A panic while handling a key undoes that key and says so, and your earlier edits remain. Arithmetic and indexes that aren't proved safe are checked at run time, and so are the ranges of numbers, the rule for names, that no group is empty, and that only a row or a column is kept open.
