@@ -4,7 +4,7 @@ import system { FakeDisk, FakeEnv, FakeLog, FakeStdin, FakeStdout }
 import unix { FakeTerminal }
 import ./outlines { column, pane }
 import ./tree
-import ./typing { add_screen, clear, escape, left, up }
+import ./typing { add_screen, clear, click, down, escape, left, up }
 
 with Env = FakeEnv { vars: Map(), arguments: ["layout.json", "report.txt"] },
   Fs, Disk, FileInfo, FileControl = FakeDisk.new(),
@@ -601,4 +601,25 @@ test "a file that keeps tabs open is left alone" {
   Fs.files["layout.json"] = copy damaged.bytes
   expect run(["sq"]) == 1 and file("layout.json") == damaged
   expect Log.lines.any(line => line.contains("isn't a layout") and line.contains("kept_open"))
+}
+
+// What follows are the cases of the ticket that reported five faults.
+
+test "at actual size, an arrow or a click brings a hidden pane to the front" {
+  var sitting = Sitting(24)
+  shown = sitting.shown_after("z" + each(down.repeat(11), click(11), "j".repeat(12) + up))
+  expect shown.contains(" Logs [Deploys]") and shown.contains("86×9")
+  sitting.press("x")
+  expect sitting.names_where(node => node.name == "Logs" or node.name == "Deploys") == "Logs"
+}
+
+test "and one in a split that has folded" {
+  var sitting = Sitting(24)
+  expect sitting.shown_after("[z" + down.repeat(7)).contains(" CPU [Memory] Disk")
+  expect sitting.state.app.selection().name == "Memory"
+}
+
+test "no bug is reported on the way there, or on quitting" {
+  expect run(["z", down.repeat(11), "q"]) == 0 and Stdout.out.contains("[Deploys]")
+  expect not Stdout.out.contains("A bug") and Log.lines.is_empty()
 }
