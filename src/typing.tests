@@ -1,5 +1,6 @@
 // Runs the view with no terminal, for the other tests.
 import extra/term_ui as ui
+import extra/tui
 import ./app { App }
 import ./document { Document }
 import ./sample
@@ -33,7 +34,11 @@ pub fn Editor.new(columns: Int = 100, rows: Int = 30) -> Editor {
 // Types the keys, and returns what the screen then shows.
 pub fn Editor.press(edit self, keys: Str) -> Text {
   @session.send_keys(keys, uses_alt: false)
-  @session.render((edit provider) => with ui.View = edit provider { view.show(edit @app) }).text()
+  @frame().text()
+}
+
+pub fn Editor.frame(edit self) -> tui.Frame {
+  @session.render((edit provider) => with ui.View = edit provider { view.show(edit @app) })
 }
 
 pub fn screen_after(keys: Str) -> Text {

@@ -1,6 +1,6 @@
 import ./document { Document }
 import ./outlines { Recipe, all_nodes }
-import ./typing { Editor, add_screen, down, left, right, screen_after }
+import ./typing { Editor, add_screen, click, down, left, right, screen_after, up }
 
 test "the outline is beside the preview" {
   lines = screen_after("").lines()
@@ -107,6 +107,62 @@ test "whatever is selected or panned to, that's the part of the preview on the s
     preview.paint(edit frame, layout, :actual(x, y), selection)
     for row, line in frame.text().lines() {
       expect shown[row + 1].pad_end(60).char_list()[25..] == line.pad_end(35).char_list()
+    }
+  }
+}
+
+// Each key that can change the selection, and the wheel.
+table Selector  | keys: Str {
+  arrow_down    | down
+  arrow_up      | up
+  home          | "\x1b[H"
+  end           | "\x1b[F"
+  page_down     | "\x1b[6~"
+  page_up       | "\x1b[5~"
+  wheel_down    | "\x1b[<65;5;5M"
+  wheel_up      | "\x1b[<64;5;5M"
+  next_line     | "j"
+  previous_line | "k"
+  next_pane     | "n"
+  previous_pane | "p"
+  remove        | "x"
+  undo          | "u"
+  redo          | "U"
+}
+
+type Gesture = key(Selector) | click(line: u8, column: u8) | pan(Pan) | zoom
+type Gestures = List<Gesture> where it.size <= 12
+
+// Returns whether the preview has this pane's title lit, or its tab in front.
+fn shows_as_selected(frame: tui.Frame, name: Str) -> Bool {
+  frame.runs().any(runs => runs.any(run => {
+    run.text == "[{name}]"
+      or (run.style.color == preview.selection_color and run.text.contains(" {name} "))
+  }))
+}
+
+test "however a pane is selected, the preview shows it, scaled or not" (
+  gestures: Gestures,
+  width: u8,
+  height: u8,
+) {
+  var editor = Editor(80, 24)
+  editor.app.resize_to(Screen { width: 42 + width % 80, height: 14 + height % 23 })
+  _ = editor.press(each("", "z"))
+  for gesture in gestures {
+    before = editor.app.selected
+    nodes = all_nodes(editor.app.document.root)
+    _ = editor.press(match gesture {
+      :key(selector) => selector.keys
+      :click(line, column) => click(line % nodes.size, column % 32)
+      :pan(pan) => pan.keys.repeat(3)
+      :zoom => "z"
+    })
+
+    if gesture is :click(line, _) { expect editor.app.selected == nodes[line % nodes.size].id }
+    selection = copy editor.app.selection()
+    if (selection.id != before or gesture is :click(_, _)) and selection.content is :pane(_) {
+      expect shows_as_selected(editor.frame(), selection.name)
     }
   }
 }
