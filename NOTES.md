@@ -25,6 +25,7 @@
 8. No edit, undo, save or reopening drops a requirement of a pane and screen that remain, unless I release it, or moves one to another pane.
 9. A split keeps its mark through every edit, undo, save and reopening, until I release it, it becomes tabs or it goes. The mark never passes to another group.
 10. With nothing kept open, every layout folds, is judged and saves both files exactly as it did before splits could be kept open.
+11. However I select a pane, the preview shows it, scaled or not, unless the screen is too small.
 
 ## Other rules
 - Of two equally important splits, the inner one folds first, or else the one lower in the outline.
@@ -36,6 +37,7 @@
 - Neighbors share one border, which is one cell thick.
 - Tabs are drawn on a pane's top border. Above a row or a column they take a line of their own. Tabs that are directly inside tabs join the same line.
 - The tab in front is the one with the selection, or else the most important, or else the first.
+- At actual size, the preview stays where it's panned until the selection changes or the outline is clicked.
 - Each part of a split gets its minimum and then its share of what's spare, to within a cell. If all the shares are 0, they count as equal.
 - A group is never empty: removing or moving its last part removes it too. The last pane can't be removed.
 - Names can't be blank or have control characters, and spaces around a typed one are dropped. Those of panes and groups needn't be unique. Screens' names must differ, if only by a capital letter.

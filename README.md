@@ -155,6 +155,7 @@ These don't promise that a split folds only when it must. A fold can cost a line
 - That a split's parts are in order and get their shares, and which tab is in front when none has the selection.
 - That the report's text gives exactly the widths where the preview changes, and the right names. It's read back and compared with the preview at every width.
 - Painting, with any selection and panned to any place, and scaling.
+- That the preview shows the selected pane, whichever key or click selected it, scaled or not.
 - That what's saved opens as it was, with its screens, requirements and marks, and that a damaged file is refused.
 - That no run of edits, undo, redo and reopening drops or moves a requirement, and that the report's verdicts are the editor's. Generated runs are compared with a model that goes by names.
 - That no run of edits, undo, redo and reopening drops a split's mark or moves it to another group, against a model of the same kind.
@@ -162,4 +163,4 @@ These don't promise that a split folds only when it must. A fold can cost a line
 - That another program's change is replaced only by a second save, and that no run of edits, failed saves and quitting drops an edit unasked. That a failed save isn't later taken for another program's change. That Ctrl-C and signals print unsaved edits, and that a signal doesn't wait for a long report.
 - The keys and dialogs, what each edit does, that it loses no pane and leaves something selected, and undo.
 
-The proofs don't rule out a panic, and REVIEWS.md describes one. A panic while handling a key undoes that key and says so, and your earlier edits remain. Arithmetic and indexes that aren't proved safe are checked at run time, and so are the ranges of numbers, the rule for names, that no group is empty, and that only a row or a column is kept open.
+The proofs don't rule out a panic. A panic while handling a key undoes that key and says so, and your earlier edits remain. Arithmetic and indexes that aren't proved safe are checked at run time, and so are the ranges of numbers, the rule for names, that no group is empty, and that only a row or a column is kept open.

@@ -107,13 +107,19 @@ pub fn App.select(edit self, id: Id) {
   if id == @selected { return }
   @selected = id
   @notice = none
+  @follow_selection()
+}
+
+fn App.follow_selection(edit self) {
   if @zoom is :panned(_, _) { @zoom = :following }
 }
 
-// Does nothing beyond the first or last row.
+// Brings the row back into view even if it's selected already. Does nothing beyond the first or
+// last row.
 pub fn App.select_row(edit self, at: Int) {
   id = @document.root.rows().get(at)?.node.id else return
   @select(id)
+  @follow_selection()
 }
 
 // Selects the next pane down the outline, or up it if `step` is -1, and goes round at the ends.

@@ -13,8 +13,8 @@ pub const down = "\x1b[B"
 pub const left = "\x1b[D"
 pub const right = "\x1b[C"
 
-// Presses and releases the mouse's left button on a line of the outline, counting from 0. It's for a
-// layout with no screens, whose outline hasn't scrolled.
+// Presses and releases the mouse's left button on a line of the outline, counting from 0. It's for
+// a layout with no screens, whose outline hasn't scrolled.
 pub fn click(line: Int, column: Int = 5) -> Text {
   "\x1b[<0;{column + 1};{line + 2}M\x1b[<0;{column + 1};{line + 2}m"
 }

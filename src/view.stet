@@ -25,11 +25,11 @@ const muted = Style { dim: true }
 pub fn show(edit app: App) {
   layout = app.layout()
   if not app.verdicts.is_empty() { verdict_line(app) }
-  var room: Size = 0
+  var room: Size = 0, chosen: Size? = none
   ui.with_size((columns, rows) => ui.row(height: :fill, gap: 1, () => {
     room = rows
     ui.column(width: :fixed(min(columns * 2 / 5, 40)), () => {
-      outline(edit app, layout?.folds else Set())
+      chosen = outline(app, layout?.folds else Set())
     })
 
     ui.column(width: :fill, () => {
@@ -39,6 +39,9 @@ pub fn show(edit app: App) {
   }))
 
   status_line(app)
+
+  // The layout is for the selection as it was, so that changes only once everything is drawn.
+  if chosen is some(row) { app.select_row(row) }
   keys.handle(edit app)
   dialogs.show(edit app, room)
 }
@@ -60,14 +63,24 @@ fn status_line(app: App) {
   }
 }
 
-fn outline(edit app: App, folds: Folds) {
+// Returns the line that a key or the mouse has just chosen, if any.
+fn outline(app: App, folds: Folds) -> Size? {
   rows = app.document.root.rows()
-  at = ui.table_list("outline", outline_columns, rows.size, app.selected_row(), (row, column) => {
+  selected = app.selected_row()
+
+  // The list doesn't report a click on the line that's selected already.
+  var is_clicked = false
+  ui.on_event(event => {
+    if event is :mouse(mouse) and mouse.act is :press(:left) { is_clicked = true }
+    false
+  })
+
+  at = ui.table_list("outline", outline_columns, rows.size, selected, (row, column) => {
     node = rows[row].node
     outline_cell(rows[row], column, folds.has(node.id), mark_for(app, node))
   })
 
-  app.select_row(at)
+  if at != selected or is_clicked { at } else { none }
 }
 
 fn mark_for(app: App, node: Node) -> Run {

@@ -61,6 +61,12 @@ test "at actual size, the preview can be panned, and follows the selection" {
   expect editor.press("z").contains("scaled")
 }
 
+test "a click anywhere on the selected line brings its pane back after panning" {
+  var editor = Editor(80, 24)
+  expect editor.press("zn\x1b[1;2C\x1b[1;2B").contains("actual size from 10,5")
+  expect editor.press(click(3, each(0..31))).contains("actual size from 0,0")
+}
+
 // The keys are Shift and an arrow.
 table Pan | keys: Str   | columns: Int | rows: Int {
   up      | "\x1b[1;2A" | 0            | -5
@@ -154,7 +160,7 @@ test "however a pane is selected, the preview shows it, scaled or not" (
     nodes = all_nodes(editor.app.document.root)
     _ = editor.press(match gesture {
       :key(selector) => selector.keys
-      :click(line, column) => click(line % nodes.size, column % 32)
+      :click(line, column) => click(line % nodes.size, column % 31)  // A line is this wide.
       :pan(pan) => pan.keys.repeat(3)
       :zoom => "z"
     })
