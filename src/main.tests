@@ -623,3 +623,20 @@ test "no bug is reported on the way there, or on quitting" {
   expect run(["z", down.repeat(11), "q"]) == 0 and Stdout.out.contains("[Deploys]")
   expect not Stdout.out.contains("A bug") and Log.lines.is_empty()
 }
+
+const by_hand = "Breakpoints of the old site, measured by hand: 600, 900\n"
+
+test "a file that only begins like a report is refused, at the start and on saving" {
+  theirs = each(by_hand, `Breakpoints of "Old" at a height of 36, by hand`, "Notes")
+  var sitting = Sitting(24)
+  Fs.files["report.txt"] = copy theirs.bytes
+  expect sitting.shown_after("s").contains("but not the report: report.txt isn't a report")
+  expect file("report.txt") == theirs
+  expect run(["sq"]) == 1 and file("report.txt") == theirs
+  expect Log.lines.any(line => line.contains("report.txt isn't a report"))
+}
+
+test "a report is replaced though the dashboard's name has quotes" {
+  expect run(["\r{clear}My \"big\" board\rsq"]) == 0 and run(["-sq"]) == 0
+  expect file("report.txt").starts_with(`Breakpoints of "My "big" board" at a height of 35`)
+}
