@@ -640,3 +640,40 @@ test "a report is replaced though the dashboard's name has quotes" {
   expect run(["\r{clear}My \"big\" board\rsq"]) == 0 and run(["-sq"]) == 0
   expect file("report.txt").starts_with(`Breakpoints of "My "big" board" at a height of 35`)
 }
+
+// Saves a report over a file that holds this, and returns whether that replaced it.
+fn is_replaced(contents: [u8]) -> Bool {
+  Fs.files.clear()
+  files = Files.open("layout.json", "report.txt")
+  Fs.files["report.txt"] = copy contents
+  files.save_report("new") catch _ {}
+  Fs.files["report.txt"] != contents
+}
+
+test "any report is replaced, but not once its first line has lost or gained a part" (
+  name: tree.Name,
+  height: tree.Length,
+  rest: List<u8>,
+  extra: Text,
+) {
+  parts: List<Text> = ["Breakpoints", " of ", "\"", name, "\" at a height of ", "{height}"]
+  ending = each(List<u8>(), concat(["\n", rest]), concat(["\r\n", rest]))
+  expect is_replaced(concat([parts.join(""), ending]))
+
+  // A name can hold quotes, so with more of those a changed line may be another report's.
+  if (name + extra).contains("\"") { return }
+  for at in 0..parts.size {
+    expect not is_replaced(concat([(parts[..at] + parts[at + 1..]).join(""), ending]))
+  }
+
+  for at in [0, 1, 2, 5, 6] {
+    line = parts[..at].join("") + ",{extra}" + parts[at..].join("")
+    expect not is_replaced(concat([line, ending]))
+  }
+}
+
+test "an empty file is replaced, and a blank one or one with a height that can't be isn't" {
+  expect is_replaced("") and not is_replaced("\n")
+  height = each("0", "65536", "036", "+36", "-36", "36 ", "3.6", "99999999999999999999")
+  expect not is_replaced("Breakpoints of \"Old\" at a height of {height}\n")
+}

@@ -4,11 +4,25 @@ import tasks
 import ./document { Document, NamedScreen }
 import ./folding
 import ./measure { Folds, Screen }
-import ./tree { Node }
+import ./tree { Length, Name, Node }
 import ./verdicts { Verdict }
 
 // Every report starts with this.
 pub const heading = "Breakpoints of"
+
+fn first_line(name: Str, height: Int) -> Text {
+  "Breakpoints of \"{name}\" at a height of {height}"
+}
+
+// The file's whole first line is that of a report on some dashboard, at some height.
+pub spec fn begins_as_report(contents: [u8]) -> Bool {
+  written = contents.cut('\n').0
+  any name: Name {
+    any height: Length {
+      (written.strip_suffix("\r") else written) == first_line(name, height).bytes
+    }
+  }
+}
 
 // The folds at each width from `from` up to where the band before it starts.
 pub data Band { from: Int, folds: Folds }
@@ -39,7 +53,7 @@ pub fn text(edited: Document, height: Int) -> Text? {
 }
 
 fn breakpoints(root: Node, height: Int) -> Text {
-  var lines: List<Text> = ["{heading} \"{root.name}\" at a height of {height}", ""]
+  var lines: List<Text> = [first_line(root.name, height), ""]
   found = bands(root, height)
   for at, band in found {
     wider = found.get(at - 1)

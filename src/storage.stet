@@ -80,7 +80,7 @@ fn check_replaceable(path: Path) {
   claim if succeeds {
     io.read(path, _) failed io.Error { reason: :missing, .. }
       or any io.read(from, _) returned held {
-        from == path and (held.size == 0 or held.starts_with(report.heading))
+        from == path and (held.size == 0 or report.begins_as_report(held))
       }
   }
 
