@@ -26,6 +26,7 @@
 9. A split keeps its mark through every edit, undo, save and reopening, until I release it, it becomes tabs or it goes. The mark never passes to another group.
 10. With nothing kept open, every layout folds, is judged and saves both files exactly as it did before splits could be kept open.
 11. However I select a pane, the preview shows it, scaled or not, unless the screen is too small.
+12. Saving the report never replaces text that doesn't begin with a report's first line.
 
 ## Other rules
 - Of two equally important splits, the inner one folds first, or else the one lower in the outline.
@@ -52,5 +53,5 @@
 - A layout with no screens is saved with no mention of them, in either file.
 - If something else has changed the layout's file, a save is refused once, and the next replaces it.
 - After a save of the layout fails, quitting asks until one succeeds, even if the edits were undone.
-- A file is replaced by the report only if it's empty or is a report. Pipes and devices are refused, apart from /dev/null.
+- A file is replaced by the report only if it's empty, or its whole first line is `Breakpoints of "NAME" at a height of N`, with a name and a height that the program could have written. The line may end in CR LF. Pipes and devices are refused, apart from /dev/null.
 - Ctrl-C or a signal saves nothing. It prints the layout on standard output if that has unsaved edits. A signal during a save can leave the new layout with the old report.

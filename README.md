@@ -52,6 +52,8 @@ If dashboard.json doesn't exist yet, you start from a sample. Here it is after p
     42 to 70      Row "Dashboard" folds: Main, Side
     1 to 41       Too small. The panes need at least 42×14.
 
+The report replaces only an empty file, or one whose whole first line has that form. Any other text is refused, at the start and on saving.
+
 Sizes are in cells, from 1 to 65,535. Shares and importances go from 0 to 65,535, and a higher importance folds later. Groups nest up to 127 deep. A preview that's larger than the terminal is scaled down, and each pane is labeled with its true size. The report takes under a second for 300 panes, and about 45 seconds for 1,000. `s`, `b`, `[` and `]` each wait for it.
 
 NOTES.md has the finer rules.
@@ -146,7 +148,7 @@ These don't promise that a split folds only when it must. A fold can cost a line
 - A save marks the edits as saved only if the layout's file was written from them. "Save and quit" quits only if both files were written. That the text in each file is right and complete, and that no other key marks the edits as saved, are only tested.
 - Asking to quit with unsaved edits asks whether to save them, and doesn't quit. That `q` and the answers do what they say is only tested. Ctrl-C, a signal and closing the terminal don't ask.
 - Only saving changes a file. That it happens only when you ask is only tested.
-- The layout's file is compared, before it's replaced, with what the program last saw there or last tried to save. The report's file is replaced only if it's empty or begins with "Breakpoints of", whatever follows. Another program could still write to either between the check and the save.
+- The layout's file is compared, before it's replaced, with what the program last saw there or last tried to save. The report's file is replaced only if it's empty, or its whole first line is one that a report could have. That every earlier report is recognized is only tested. Another program could still write to either between the check and the save.
 
 ## What's only tested
 - Which of two equally important splits folds, that width is settled before height, and which needless folds open again. Generated outlines are compared with a slow model, across screen sizes.

@@ -7,9 +7,6 @@ import ./measure { Folds, Screen }
 import ./tree { Length, Name, Node }
 import ./verdicts { Verdict }
 
-// Every report starts with this.
-pub const heading = "Breakpoints of"
-
 fn first_line(name: Str, height: Int) -> Text {
   "Breakpoints of \"{name}\" at a height of {height}"
 }
@@ -22,6 +19,20 @@ pub spec fn begins_as_report(contents: [u8]) -> Bool {
       (written.strip_suffix("\r") else written) == first_line(name, height).bytes
     }
   }
+}
+
+pub fn is_report(contents: [u8]) -> Bool {
+  claim if result { begins_as_report(contents) }
+
+  ended = contents.cut('\n').0
+  written = (ended.strip_suffix("\r") else ended).utf8() else return false
+
+  // A name may have quotes of its own.
+  (_, some(rest)) = written.cut('"') else return false
+  name = Name.of(rest.cut_last('"').0) else return false
+  number = rest.cut_last(' ').1?.to_int() else return false
+  height = Length.of(number) else return false
+  written == first_line(name, height)
 }
 
 // The folds at each width from `from` up to where the band before it starts.

@@ -97,5 +97,5 @@ fn check_replaceable(path: Path) {
     fail Failure { message: "can't read {e}" }
   }
 
-  if not contents.is_empty() and not contents.starts_with(report.heading) { fail not_a_report }
+  if not contents.is_empty() and not report.is_report(contents) { fail not_a_report }
 }
