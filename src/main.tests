@@ -677,3 +677,21 @@ test "an empty file is replaced, and a blank one or one with a height that can't
   height = each("0", "65536", "036", "+36", "-36", "36 ", "3.6", "99999999999999999999")
   expect not is_replaced("Breakpoints of \"Old\" at a height of {height}\n")
 }
+
+fn alt(key: Str) -> Text { escape + key }
+
+test "Alt keys leave a name as it was typed, and don't edit the layout" {
+  expect run(["n\r by region", alt("f"), alt("b"), alt("d"), "\r", "sq", "\x03"]) == 0
+  traffic = layout_file.decode(Fs.files["layout.json"]).root.rows()[3].node
+  expect traffic.name == "Traffic by region" and traffic.share == 2
+}
+
+test "Alt-D leaves each dialog that's typed into as it was, and Esc by itself cancels it" {
+  var sitting = Sitting(24)
+  (keys, typed) = each(("\r by region", "Charts by region"), ("g99x", "99x"), ("SaWall", "Wall"))
+  before = sitting.shown_after("jj" + keys)
+  expect before.contains(typed) and sitting.shown_after(alt("d")) == before
+  after = sitting.shown_after(escape)
+  expect not after.contains("Esc cancels") and not after.contains(typed)
+  expect not sitting.state.app.has_unsaved_edits()
+}
