@@ -1,6 +1,6 @@
 import ./outlines { pane }
 import ./tree { Node }
-import ./typing { Editor, clear, down, screen_after }
+import ./typing { Editor, add_screen, clear, down, escape, left, screen_after, up }
 
 test "a pane's details are typed, and undone in one step" {
   var editor = Editor()
@@ -47,4 +47,42 @@ test "a group's name and share are typed, and it keeps what it holds" {
   before = editor.app.document.root.content
   _ = editor.press("\r{clear}Wall{down}{clear}7\r")
   expect editor.app.document.root == Node { id: 0, name: "Wall", share: 7, content: before }
+}
+
+// A terminal sends Alt as Esc before the key, or for some keys as a number in their sequence.
+type AltKey = byte(Ascii) | char(Char) | after_escape(Arrow) | numbered(Arrow) | delete
+type Arrow = Char where 'A' <= it <= 'D'
+
+fn AltKey.bytes(self) -> Text {
+  match self {
+    :byte(byte) => "{escape}{Char(byte)}"
+    :char(char) => "{escape}{char}"
+    :after_escape(arrow) => "{escape}\x1b[{arrow}"
+    :numbered(arrow) => "\x1b[1;3{arrow}"
+    :delete => "\x1b[3;3~"
+  }
+}
+
+test "no Alt key does anything, in any field of any dialog" (keys: List<AltKey>, tabs: u8) {
+  var pressed = Editor(80, 24), plain = Editor(80, 24)
+  opening = add_screen("Wall", "240x67") + each("n\r", "jj\r", "g", "Sa", "S\r")
+  typing = "\t".repeat(tabs % 5) + "12 34{left}"
+  before = plain.press(opening + typing)
+  _ = pressed.press(opening + typing)
+
+  // Esc twice is two keys.
+  for key in keys.first_items(8).filter(each => each.bytes() != escape + escape) {
+    expect pressed.press(key.bytes()) == before
+  }
+
+  // The focus and the cursor haven't moved, and the next key isn't lost.
+  expect pressed.press("5") == plain.press("5") and pressed.app.dialog == plain.app.dialog
+  expect pressed.app.document == plain.app.document
+}
+
+test "where nothing is typed, Esc and a quick key are still two keys" {
+  var quick = Editor(80, 24), slow = Editor(80, 24)
+  (opening, key) = (each("n", "nS", "nb", "n?", "naq"), each("f", "\r", up, escape))
+  _ = slow.press(opening + escape)
+  expect quick.press(opening + escape + key) == slow.press(key)
 }
