@@ -42,6 +42,7 @@
 - Each part of a split gets its minimum and then its share of what's spare, to within a cell. If all the shares are 0, they count as equal.
 - A group is never empty: removing or moving its last part removes it too. The last pane can't be removed.
 - Names can't be blank or have control characters, and spaces around a typed one are dropped. Those of panes and groups needn't be unique. Screens' names must differ, if only by a capital letter.
+- In a dialog that's typed into, Esc twice at once is two keys and not Alt-Esc. It cancels the dialog, and closes the list of screens too.
 - A layout has up to nine screens, in the order added, and opens on the first. Changes to screens and requirements are edits.
 - The screen last chosen, added or edited is current, until the preview's size changes otherwise or the screen goes. A key that leaves the size as it was doesn't end that. When the current screen goes, the preview keeps its size.
 - With no screens, `1` to `4` pick fixed sizes. Any other number with no screen says so.

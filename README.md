@@ -42,6 +42,8 @@ If dashboard.json doesn't exist yet, you start from a sample. Here it is after p
 | `u` `U` | Undo and redo |
 | `b`, `s`, `q` | Show the report, save both files, and quit |
 
+In a dialog that you type into, Esc cancels and Alt keys do nothing. A terminal sends Alt and a letter as Esc and that letter, so there an Esc that's followed within about 50 ms by another key counts as an Alt key, and both are ignored. A script that types ahead has to pause after such an Esc. Everywhere else they're two keys.
+
 `s` saves the tree as JSON, and a report like this:
 
     Breakpoints of "Dashboard" at a height of 36
@@ -163,6 +165,6 @@ These don't promise that a split folds only when it must. A fold can cost a line
 - That no run of edits, undo, redo and reopening drops a split's mark or moves it to another group, against a model of the same kind.
 - Which screen is current, the line of verdicts, the outline's marks, and the text of each screen's block.
 - That another program's change is replaced only by a second save, and that no run of edits, failed saves and quitting drops an edit unasked. That a failed save isn't later taken for another program's change. That Ctrl-C and signals print unsaved edits, and that a signal doesn't wait for a long report.
-- The keys and dialogs, what each edit does, that it loses no pane and leaves something selected, and undo.
+- The keys and dialogs, that Alt keys do nothing where you type, what each edit does, that it loses no pane and leaves something selected, and undo.
 
 The proofs don't rule out a panic. A panic while handling a key undoes that key and says so, and your earlier edits remain. Arithmetic and indexes that aren't proved safe are checked at run time, and so are the ranges of numbers, the rule for names, that no group is empty, and that only a row or a column is kept open.

@@ -49,6 +49,8 @@ pub type App {
   pub zoom: Zoom = :scaled,
   pub notice: Notice? = none,
   pub dialog: Dialog? = none,
+  // A dialog that's typed into has had an Esc, which may yet prove to be the start of an Alt key.
+  pub is_escape_pending: Bool = false,
   pub request: Request? = none,
   pub readonly past: List<Frozen<Version>> = [],
   undone: List<Frozen<Version>> = [],

@@ -36,7 +36,7 @@ fn ask_details(edit app: App, take form: Form) {
 
     app.dialog = :details(form)
     if is_submitted { app.submit_details(form) }
-    if ui.is_pressed(:escape) { app.close_dialog() }
+    if is_typing_canceled(edit app) { app.close_dialog() }
   })
 }
 
@@ -45,7 +45,7 @@ fn ask_size(edit app: App, take typed: Text) {
     is_submitted = ui.text_input("size", edit typed, placeholder: "{app.screen}")
     app.dialog = :size(typed)
     if is_submitted { app.submit_size(typed) }
-    if ui.is_pressed(:escape) { app.close_dialog() }
+    if is_typing_canceled(edit app) { app.close_dialog() }
   })
 }
 
@@ -91,8 +91,26 @@ fn ask_screen_details(edit app: App, take form: ScreenForm) {
     if field("Size", edit form.size) { is_submitted = true }
     app.dialog = :screen_details(form)
     if is_submitted { app.submit_screen(form) }
-    if ui.is_pressed(:escape) { app.list_screens(form.at else app.current_screen() else 0) }
+    if is_typing_canceled(edit app) { app.list_screens(form.at else app.current_screen() else 0) }
   })
+}
+
+// Returns true at Esc by itself, and keeps Alt keys from the dialog's fields.
+//
+// Most Alt keys arrive as Esc and then the key. Keys that arrive together are all handled before
+// any timer, so an Esc is by itself if the shortest timer beats the next key.
+fn is_typing_canceled(edit app: App) -> Bool {
+  ui.intercept_keys(event => {
+    :key(key, mods) = event else return false
+    follows_escape = replace(edit app.is_escape_pending, false)
+    if key is not :escape or mods.has_alt { return follows_escape or mods.has_alt }
+
+    // A second Esc would close the list of screens, if the first went back to that.
+    if follows_escape { app.close_dialog() } else { app.is_escape_pending = true }
+    true
+  })
+
+  app.is_escape_pending and ui.after("escape", 1ms) and replace(edit app.is_escape_pending, false)
 }
 
 // Returns true at Enter.

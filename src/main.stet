@@ -86,7 +86,8 @@ fn handle_event(edit state: State) {
 
 // Takes over the terminal, runs the view until it ends, and then puts the terminal back.
 fn run_on_screen(edit state: State) -> ui.Ending {
-  // No key uses Alt, so a quick key after Esc is a key of its own.
+  // No key uses Alt, so a quick key after Esc is a key of its own. The dialogs that are typed into
+  // pair them up again.
   options = ui.Options { uses_alt: false }
   (ending, received) = terminal.full_screen(time_to_stop, screen => with ScreenIo = screen.io() {
     ui.run(edit state, options, (edit draft, edit provider) => with ui.View = edit provider {

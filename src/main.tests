@@ -151,6 +151,12 @@ fn Sitting.press(edit self, keys: Str) { _ = @shown_after(keys) }
 
 fn Sitting.shown_after(edit self, keys: Str) -> Text {
   @session.send_keys(keys, uses_alt: false)
+  shown = @render()
+  @session.advance(@session.next_timeout() else return shown)
+  @render()
+}
+
+fn Sitting.render(edit self) -> Text {
   @session
     .render((edit provider) => with ui.View = edit provider { handle_event(edit @state) })
     .text()

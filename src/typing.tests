@@ -31,9 +31,11 @@ pub fn Editor.new(columns: Int = 100, rows: Int = 30) -> Editor {
   editor
 }
 
-// Types the keys, and returns what the screen then shows.
+// Types the keys all at once, and returns what the screen shows after a pause.
 pub fn Editor.press(edit self, keys: Str) -> Text {
   @session.send_keys(keys, uses_alt: false)
+  shown = @frame()
+  @session.advance(@session.next_timeout() else return shown.text())
   @frame().text()
 }
 

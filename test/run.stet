@@ -125,6 +125,9 @@ fn main() {
   edit_layout([("", "◆ "), ("jos", saved)])
   expect_report("at least 29×5")
 
+  // An Alt key is told from Esc by timing, which has to hold when each key takes a while.
+  edit_layout([("n\r by\x1bf\x1bb\x1bd region", "Pane by region"), ("\rs", saved)])
+
   // 324 panes and nine screens that fail, of which one then passes, and is saved that way.
   quarters = List.filled_by(4, at => grid(4, at)).join(",")
   io.save(
