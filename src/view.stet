@@ -67,20 +67,25 @@ fn status_line(app: App) {
 fn outline(app: App, folds: Folds) -> Size? {
   rows = app.document.root.rows()
   selected = app.selected_row()
+  is_chosen_again = app.zoom is :panned(_, _) and sees_click()
+  at = ui.table_list("outline", outline_columns, rows.size, selected, (row, column) => {
+    node = rows[row].node
+    outline_cell(rows[row], column, folds.has(node.id), mark_for(app, node))
+  })
 
-  // The list doesn't report a click on the line that's selected already.
+  if at != selected or is_chosen_again { at } else { none }
+}
+
+// A list doesn't report a click on the line that's selected already. This does, and passes it on.
+// It costs every key another run of the view.
+fn sees_click() -> Bool {
   var is_clicked = false
   ui.on_event(event => {
     if event is :mouse(mouse) and mouse.act is :press(:left) { is_clicked = true }
     false
   })
 
-  at = ui.table_list("outline", outline_columns, rows.size, selected, (row, column) => {
-    node = rows[row].node
-    outline_cell(rows[row], column, folds.has(node.id), mark_for(app, node))
-  })
-
-  if at != selected or is_clicked { at } else { none }
+  is_clicked
 }
 
 fn mark_for(app: App, node: Node) -> Run {
