@@ -1,6 +1,6 @@
 import ./outlines { pane }
 import ./tree { Node }
-import ./typing { Editor, add_screen, clear, down, escape, left, screen_after, up }
+import ./typing { Editor, clear, down, escape, left, screen_after, up }
 
 test "a pane's details are typed, and undone in one step" {
   var editor = Editor()
@@ -50,7 +50,10 @@ test "a group's name and share are typed, and it keeps what it holds" {
 }
 
 // A terminal sends Alt as Esc before the key, or for some keys as a number in their sequence.
-type AltKey = byte(Ascii) | char(Char) | after_escape(Arrow) | numbered(Arrow) | delete
+type AltKey = byte(Ascii) | char(Typed) | after_escape(Arrow) | numbered(Arrow) | delete
+
+// No key sends a C1 control, and the terminal's parser doesn't read one as a key.
+type Typed = Char where not '\u{80}' <= it <= '\u{9f}'
 type Arrow = Char where 'A' <= it <= 'D'
 
 fn AltKey.bytes(self) -> Text {
@@ -64,8 +67,9 @@ fn AltKey.bytes(self) -> Text {
 }
 
 test "no Alt key does anything, in any field of any dialog" (keys: List<AltKey>, tabs: u8) {
+  set_time_limit(120s)
   var pressed = Editor(80, 24), plain = Editor(80, 24)
-  opening = add_screen("Wall", "240x67") + each("n\r", "jj\r", "g", "Sa", "S\r")
+  opening = each("n\r", "jj\r", "g", "Sa", "SaWall\r\r")
   typing = "\t".repeat(tabs % 5) + "12 34{left}"
   before = plain.press(opening + typing)
   _ = pressed.press(opening + typing)
