@@ -4,7 +4,7 @@ import system { FakeDisk, FakeEnv, FakeLog, FakeStdin, FakeStdout }
 import unix { FakeTerminal }
 import ./outlines { column, pane }
 import ./tree
-import ./typing { add_screen, clear, click, down, escape, left, up }
+import ./typing { add_screen, clear, click, down, escape, left, titles_in, up }
 
 with Env = FakeEnv { vars: Map(), arguments: ["layout.json", "report.txt"] },
   Fs, Disk, FileInfo, FileControl = FakeDisk.new(),
@@ -700,4 +700,20 @@ test "Alt-D leaves each dialog that's typed into as it was, and Esc by itself ca
   after = sitting.shown_after(escape)
   expect not after.contains("Esc cancels") and not after.contains(typed)
   expect not sitting.state.app.has_unsaved_edits()
+}
+
+test "a scaled preview of a long column shows the selected pane, and says if it leaves any out" {
+  count = each(21, 22, 90)
+  names = List.filled_by(count, at => if at % 2 == 0 { "Pane {at + 1}" } else { "P{at + 1}" })
+  root = column("All", names.map(name => pane(name, 20, 2)))
+  Fs.files["layout.json"] = layout_file.encode(Document.new(root)).into_bytes()
+  var sitting = Sitting(24)
+  sitting.press(if count == 90 { "g320x300\r" } else { "4" })
+  for name in names {
+    shown = sitting.shown_after("n")
+    titles = titles_in(shown)
+    expect titles.has(name) and titles.all(title => names.has(title))
+    expect shown.contains("Not all panes are shown") == (titles != names)
+    if count == 21 { expect titles == names }
+  }
 }

@@ -68,3 +68,22 @@ pub fn Editor.toggle(edit self, names: [Str]) -> Text {
 
   @press("")
 }
+
+// Lists the words in the preview's picture, apart from sizes. Borders divide them, so each is a
+// title or a line of tabs. It's for a layout with no screens.
+pub fn titles_in(shown: Str, columns: Int = 80) -> List<Text> {
+  var titles = List<Text>()
+  lines = shown.lines()
+  for line in lines[1..lines.size - 1] {
+    var picture = "", column = 0
+    for char in line.chars {
+      if column > columns * 2 / 5 { picture.push_char(if char is '─'..='┼' { '|' } else { char }) }
+      column += tui.display_width("{char}")
+    }
+
+    if not picture.has('|') { continue }
+    titles.extend(picture.split('|').filter(words => not words.is_blank() and not words.contains("×")).map(words => "{words.trim()}"))
+  }
+
+  titles
+}
