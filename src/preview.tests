@@ -1,4 +1,5 @@
 import ./outlines { Recipe, all_nodes, column, id, pane, row, tabs }
+import ./titles
 
 fn picture(root: Node, width: Int, height: Int, selected: Str = "") -> Text {
   layout = tiling.arrange(root, Screen { width, height }, id(selected)) else panic("it fits")
@@ -96,8 +97,8 @@ test "the selection's borders are lit, and the tabs of a fold have their own col
   paint(edit frame, layout, :scaled, pane("b", 9, 1))
   expect frame.runs()[0].map(run => (run.text, run.style.color, run.style.reverse)) == [
     ("┌", selection_color, false),
-    (" a ", fold_color, false),
-    ("[b]", fold_color, true),
+    (" a ", titles.fold_color, false),
+    ("[b]", titles.fold_color, true),
     (" c ", :usual, false),
     ("┐", selection_color, false),
   ]

@@ -77,12 +77,19 @@ pub fn titles_in(shown: Str, columns: Int = 80) -> List<Text> {
   for line in lines[1..lines.size - 1] {
     var picture = "", column = 0
     for char in line.chars {
-      if column > columns * 2 / 5 { picture.push_char(if char is '─'..='┼' { '|' } else { char }) }
+      if column > columns * 2 / 5 {
+        picture.push_char(if char is '─'..='┼' { '|' } else { char })
+      }
+
       column += tui.display_width("{char}")
     }
 
     if not picture.has('|') { continue }
-    titles.extend(picture.split('|').filter(words => not words.is_blank() and not words.contains("×")).map(words => "{words.trim()}"))
+    titles.extend(
+      picture.split('|')
+        .filter(words => not words.is_blank() and not words.contains("×"))
+        .map(words => "{words.trim()}")
+    )
   }
 
   titles

@@ -10,6 +10,7 @@ import ./measure { Folds, Screen }
 import ./preview
 import ./tiling { Layout }
 import ./tree { Node, Row }
+import ./titles
 
 const outline_columns = [
   ui.TableColumn { title: "Name" },
@@ -97,7 +98,7 @@ fn mark_for(app: App, node: Node) -> Run {
 fn outline_cell(row: Row, column: Size, is_folded: Bool, mark: Run) {
   node = row.node
   is_group = node.content is :group(_, _)
-  style = Style { color: if is_folded { preview.fold_color } else { :usual } }
+  style = Style { color: if is_folded { titles.fold_color } else { :usual } }
   match column {
     0 => {
       name = Run {

@@ -1,0 +1,32 @@
+// The words on a tile's top border: its pane's name, or its tabs.
+import extra/tui { Run, Style }
+import ./tiling { Tab, Tile }
+
+pub const fold_color: tui.Color = :yellow
+
+pub fn title(name: Str, room: Size) -> Text {
+  if tui.display_width(name) + 2 <= room { " {name} " } else { tui.truncate(name, room) }
+}
+
+// Returns the tab in front and as many of its neighbors as fit, and then a count of the rest.
+pub fn tab_line(tile: Tile, room: Size) -> List<Run> {
+  front = tile.tabs.find_where(tab => tab.id == tile.id) else panic("a tab is in front")
+  widths = tile.tabs.map(tab => tui.display_width(tab.name) + 2)
+  if widths.sum() <= room { return tile.tabs.map(tab => tab_run(tab, tab.id == tile.id)) }
+
+  room_for_tabs = max(room - "+{tile.tabs.size - 1}".size, 0)
+  var first = front, end = front + 1
+  while end < widths.size and widths[first..end + 1].sum() <= room_for_tabs { end += 1 }
+  while first > 0 and widths[first - 1..end].sum() <= room_for_tabs { first -= 1 }
+
+  var runs = tile.tabs[first..end].map(tab => tab_run(tab, tab.id == tile.id))
+  hidden = tile.tabs.size - runs.size
+  count = if hidden > 0 { tui.truncate("+{hidden}", room) } else { "" }
+  runs[0].text = tui.truncate(runs[0].text, room - tui.display_width(count))
+  runs + [Run { text: count, style: Style { bold: true } }]
+}
+
+fn tab_run(tab: Tab, is_front: Bool) -> Run {
+  style = Style { color: if tab.is_from_fold { fold_color } else { :usual }, reverse: is_front }
+  Run { text: if is_front { "[{tab.name}]" } else { " {tab.name} " }, style }
+}
