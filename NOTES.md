@@ -9,7 +9,7 @@
 - **Which splits are "eligible"?** Here, those that are cramped, and whose folding saves room in the direction that's short: rows for width, and columns for height. A row also folds for height if that saves a line of tabs. A split is cramped if it doesn't fit in what its neighbors leave it.
 - **Does a minimum size include the border?** Here it doesn't: it's the room inside.
 - **Should a less important split open again once a more important fold has left room for it?** Here it doesn't, since the more important split would then seem to have folded first. Opening it would show more panes.
-- **Does "no pane is drawn below its minimum size" allow a scaled preview?** Here it does. A screen that's larger than the terminal starts scaled down, with each pane labeled with its true size, and `z` shows it cell for cell.
+- **Does "no pane is drawn below its minimum size" allow a scaled preview?** Here it does. A screen that's larger than the terminal starts scaled down, with each pane labeled with its true size if there's room, and `z` shows it cell for cell. A size that has no room is left out.
 - **Should closing the terminal keep unsaved edits?** Here they're lost, since they're printed to a terminal that has gone. Keeping them would take a recovery file, and the program may touch only the two files that it's given.
 - **How large and deep can a dashboard be?** Here it's taken to have up to a few hundred panes, a few groups deep. The report's time grows with the cube of the number of panes. Names are indented out of sight beyond about 12 levels on a terminal of 80 columns.
 - **Does undoing or redoing a change to a screen make that screen current?** Here it doesn't, so that undo never takes the preview to another screen. The current screen stays current, at whatever size it then has. One that comes back isn't current until it's chosen.
@@ -27,6 +27,7 @@
 10. With nothing kept open, every layout folds, is judged and saves both files exactly as it did before splits could be kept open.
 11. However I select a pane, the preview shows it, scaled or not, unless the screen is too small.
 12. Saving the report never replaces text that doesn't begin with a report's first line.
+13. A scaled preview draws every pane in view and every line of tabs under its own name, or says that it isn't showing them all. No title is drawn over another.
 
 ## Other rules
 - Of two equally important splits, the inner one folds first, or else the one lower in the outline.
@@ -38,6 +39,7 @@
 - Neighbors share one border, which is one cell thick.
 - Tabs are drawn on a pane's top border. Above a row or a column they take a line of their own. Tabs that are directly inside tabs join the same line.
 - The tab in front is the one with the selection, or else the most important, or else the first.
+- In a scaled preview, a name that's cut short keeps at least its first letter, and borders move to make room for that. If there's too little room, it draws the part around the selection, with the selected name in full. A terminal with no room for even one pane shows none.
 - At actual size, the preview stays where it's panned until the selection changes or the outline is clicked.
 - Each part of a split gets its minimum and then its share of what's spare, to within a cell. If all the shares are 0, they count as equal.
 - A group is never empty: removing or moving its last part removes it too. The last pane can't be removed.

@@ -56,7 +56,9 @@ In a dialog that you type into, Esc cancels and Alt keys do nothing. A terminal 
 
 The report replaces only an empty file, or one whose whole first line has that form. Any other text is refused, at the start and on saving.
 
-Sizes are in cells, from 1 to 65,535. Shares and importances go from 0 to 65,535, and a higher importance folds later. Groups nest up to 127 deep. A preview that's larger than the terminal is scaled down, and each pane is labeled with its true size. The report takes under a second for 300 panes, and about 45 seconds for 1,000. `s`, `b`, `[` and `]` each wait for it.
+Sizes are in cells, from 1 to 65,535. Shares and importances go from 0 to 65,535, and a higher importance folds later. Groups nest up to 127 deep. The report takes under a second for 300 panes, and about 45 seconds for 1,000. `s`, `b`, `[` and `]` each wait for it.
+
+A preview that's larger than the terminal is scaled down. Each pane has its name, cut short if need be, and its true size, which is left out if it has no room. If there are too many panes and lines of tabs to name, the preview draws those around the selection, and says "Not all panes are shown."
 
 NOTES.md has the finer rules.
 
@@ -159,7 +161,7 @@ These don't promise that a split folds only when it must. A fold can cost a line
 - That a split's parts are in order and get their shares, and which tab is in front when none has the selection.
 - That the report's text gives exactly the widths where the preview changes, and the right names. It's read back and compared with the preview at every width.
 - Painting, with any selection and panned to any place, and scaling.
-- That the preview shows the selected pane, whichever key or click selected it, scaled or not.
+- That the preview shows the selected pane, whichever key or click selected it, scaled or not. That a scaled preview names every pane and line of tabs, or says that it doesn't.
 - That what's saved opens as it was, with its screens, requirements and marks, and that a damaged file is refused.
 - That no run of edits, undo, redo and reopening drops or moves a requirement, and that the report's verdicts are the editor's. Generated runs are compared with a model that goes by names.
 - That no run of edits, undo, redo and reopening drops a split's mark or moves it to another group, against a model of the same kind.

@@ -1,13 +1,15 @@
 // Fits a layout to a frame that may be smaller, by scaling it down or by showing a part.
 import ./borders { Edges }
 import ./measure { Screen }
-import ./tiling { Layout }
+import ./tiling { Layout, Tile }
+import ./titles
+import ./tree { Node }
 
 // `actual` has the cell of the layout that's at the frame's top left corner.
 pub type Camera = scaled | actual(left: Int, top: Int)
 
 // Returns where each tile's borders go in the frame.
-pub fn Camera.boxes(self, layout: Layout, frame: Screen) -> List<Edges> {
+pub fn Camera.boxes(self, layout: Layout, frame: Screen, selected: Node) -> List<Edges> {
   boxes = layout.tiles.map(tile => {
     rect = tile.rect
     Edges {
@@ -19,11 +21,39 @@ pub fn Camera.boxes(self, layout: Layout, frame: Screen) -> List<Edges> {
   })
 
   match self {
-    :scaled => scale(boxes, layout.screen, frame)
+    :scaled => if @shrinks(layout.screen, frame) {
+      scale(boxes, layout, frame, selected)
+    } else {
+      boxes
+    }
     :actual(x, y) => boxes.map(box => {
       Edges { left: box.left - x, top: box.top - y, right: box.right - x, bottom: box.bottom - y }
     })
   }
+}
+
+pub fn Camera.shrinks(self, screen: Screen, frame: Screen) -> Bool {
+  self is :scaled and percent(screen, frame) < 100
+}
+
+// Returns whether a tile that has been scaled to this box has room to be named.
+pub fn has_room(tile: Tile, box: Edges) -> Bool {
+  box.bottom > box.top and box.right - box.left > titles.room_for_initial(tile)
+}
+
+// Returns whether scaling leaves out a pane or a line of tabs.
+pub fn Camera.leaves_out(self, layout: Layout, frame: Screen, selected: Node) -> Bool {
+  if not @shrinks(layout.screen, frame) { return false }
+  for at, box in @boxes(layout, frame, selected) {
+    if not has_room(layout.tiles[at], box) { return true }
+  }
+
+  false
+}
+
+// Returns the place of the first tile that shows the selection.
+pub fn focus(layout: Layout, selected: Node) -> Size {
+  layout.tiles.find_where(tile => selected.holds(tile.id)) else panic("the selection is in front")
 }
 
 // Returns the scale, as a percentage, at which the whole screen fits in the frame.
@@ -44,30 +74,64 @@ fn ratio(screen: Screen, frame: Screen) -> Ratio {
   smallest
 }
 
-fn scale(boxes: [Edges], screen: Screen, frame: Screen) -> List<Edges> {
-  by = ratio(screen, frame)
-  xs = positions(boxes.map(box => box.left) + [screen.width - 1], by, frame.width)
-  ys = positions(boxes.map(box => box.top) + [screen.height - 1], by, frame.height)
+// Two borders along an axis, and how far apart they have to be once they're scaled.
+data Span { from: Int, to: Int, least: Int }
+
+fn scale(boxes: [Edges], layout: Layout, frame: Screen, selected: Node) -> List<Edges> {
+  by = ratio(layout.screen, frame)
+  across = List.filled_by(boxes.size, at => {
+    least = titles.room_for_initial(layout.tiles[at]) + 1
+    Span { from: boxes[at].left, to: boxes[at].right, least }
+  })
+
+  down = boxes.map(box => Span { from: box.top, to: box.bottom, least: 1 })
+  first = focus(layout, selected)
+  whole_name = Span { ..across[first], least: titles.room_for_name(layout.tiles[first]) + 1 }
+  xs = positions(across, whole_name, by, max(frame.width - 1, 0))
+  ys = positions(down, down[first], by, max(frame.height - 1, 0))
   boxes.map(box => {
     Edges { left: xs[box.left], top: ys[box.top], right: xs[box.right], bottom: ys[box.bottom] }
   })
 }
 
-// Maps each border to its scaled position. If there's room for all, borders that would meet are
-// nudged apart, so that no pane or line of tabs vanishes.
-fn positions(take borders: List<Int>, by: Ratio, room: Int) -> Map<Int, Int> {
-  borders.sort()
+// Maps each border to a position from 0 to `last`: its scaled one, nudged so that each span has the
+// room it needs. If they can't all have it, those around `wanted` do, and the rest shrink to
+// nothing at the frame's edges.
+fn positions(spans: [Span], wanted: Span, by: Ratio, last: Int) -> Map<Int, Int> {
+  var borders = spans.flat_map(span => [span.from, span.to]).sorted()
   borders.dedup()
-  var placed = Map<Int, Int>(), previous = -1
-  for at, border in borders {
-    position = if borders.size <= room {
-      by.of(border).clamp(previous + 1, room - (borders.size - at))
-    } else {
-      by.of(border)
-    }
 
-    placed[border] = position
-    previous = position
+  // Borders that are in different tiles stay apart too, if there's room.
+  var placed = nudged(borders, spans, 1, by, last)
+  end = borders[borders.size - 1]
+  if placed[end] > last { placed = nudged(borders, spans, 0, by, last) }
+  if placed[end] <= last { return placed }
+
+  placed = nudged(borders, spans + [wanted], 0, by, last)
+  shift = ((placed[wanted.from] + placed[wanted.to] - last) / 2).clamp(0, placed[end] - last)
+  Map.of(borders, border => (border, (placed[border] - shift).clamp(0, last)))
+}
+
+// Keeps the borders in order and `gap` apart. They go beyond `last` only if they can't all fit.
+fn nudged(borders: [Int], spans: [Span], gap: Int, by: Ratio, last: Int) -> Map<Int, Int> {
+  gaps = List.filled_by(borders.size - 1, at => Span {
+    from: borders[at],
+    to: borders[at + 1],
+    least: gap,
+  })
+
+  in_order = (spans + gaps).sorted_by(span => span.from)
+
+  // Each border has to leave this much room for those after it.
+  var after = Map.of(borders, border => (border, 0))
+  for span in reverse in_order {
+    after[span.from] = max(after[span.from], span.least + after[span.to])
+  }
+
+  end = max(last, after[borders[0]])
+  var placed = Map.of(borders, border => (border, min(by.of(border), end - after[border])))
+  for span in in_order {
+    placed[span.to] = max(placed[span.to], placed[span.from] + span.least)
   }
 
   placed

@@ -6,8 +6,9 @@ fn sized(width: Int, height: Int) -> Screen { Screen { width, height } }
 // `choice` picks the selection, counting down the outline.
 fn scaled_boxes(root: tree.Node, screen: Screen, frame: Screen, choice: u8 = 0) -> List<Edges> {
   nodes = all_nodes(root)
-  selected = nodes[choice % nodes.size].id
-  Camera.scaled.boxes(tiling.arrange(root, screen, selected) else panic("it fits"), frame)
+  selected = nodes[choice % nodes.size]
+  layout = tiling.arrange(root, screen, selected.id) else panic("it fits")
+  Camera.scaled.boxes(layout, frame, selected)
 }
 
 test "a screen is scaled down by its tighter axis, and never up" {

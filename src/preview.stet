@@ -10,12 +10,16 @@ import ./titles
 pub const selection_color: tui.Color = :cyan
 
 // Paints the layout, and lights the borders of what's selected.
-pub fn paint(edit frame: Frame, layout: Layout, camera: Camera, selected: Node) {
-  boxes = camera.boxes(layout, Screen { width: frame.columns, height: frame.rows })
+pub fn paint(edit frame: Frame, layout: Layout, lens: Camera, selected: Node) {
+  room = Screen { width: frame.columns, height: frame.rows }
+  boxes = lens.boxes(layout, room, selected)
   var lines = Borders(frame)
   for at, tile in layout.tiles { lines.add(boxes[at], selected.holds(tile.id)) }
   lines.draw(edit frame, Style { color: selection_color, bold: true })
-  for at, tile in layout.tiles { label(edit frame, tile, boxes[at], selected.holds(tile.id)) }
+  for at, tile in layout.tiles {
+    if lens.shrinks(layout.screen, room) and not camera.has_room(tile, boxes[at]) { continue }
+    label(edit frame, tile, boxes[at], selected.holds(tile.id))
+  }
 }
 
 // Labels the part of a tile that's inside the frame.

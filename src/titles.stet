@@ -4,6 +4,28 @@ import ./tiling { Tab, Tile }
 
 pub const fold_color: tui.Color = :yellow
 
+// Returns the fewest columns in which a tile shows the first letter of its name.
+pub fn room_for_initial(tile: Tile) -> Size {
+  (text, too_short) = if tile.tabs.is_empty() {
+    ("{tile.name}", "…")
+  } else {
+    ("[{tile.name}]", "[…")
+  }
+
+  var room = tui.display_width(too_short)
+  while room < tui.display_width(text) and tui.truncate(text, room) == too_short { room += 1 }
+  room + room_for_count(tile)
+}
+
+// Returns the fewest columns in which it shows the whole name.
+pub fn room_for_name(tile: Tile) -> Size {
+  tui.display_width(tile.name) + if tile.tabs.is_empty() { 0 } else { 2 + room_for_count(tile) }
+}
+
+fn room_for_count(tile: Tile) -> Size {
+  if tile.tabs.size > 1 { "+{tile.tabs.size - 1}".size } else { 0 }
+}
+
 pub fn title(name: Str, room: Size) -> Text {
   if tui.display_width(name) + 2 <= room { " {name} " } else { tui.truncate(name, room) }
 }

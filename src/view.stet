@@ -20,6 +20,7 @@ const outline_columns = [
 ]
 
 const hints = "? keys  ←→ [] width  a add  r c t wrap  Enter edit  s save  q quit"
+const partial_notice = "Not all panes are shown. Select one to see it."
 const muted = Style { dim: true }
 
 // This runs again after every key, so the state changes only inside a handler.
@@ -131,9 +132,12 @@ fn screen_title(app: App) {
 
 fn preview_of(edit app: App, layout: Layout) {
   ui.with_size((columns, rows) => {
-    room = Screen { width: columns, height: max(rows - 1, 0) }
+    var room = Screen { width: columns, height: max(rows - 1, 0) }
     lens = camera_for(app, layout, room)
+    is_partial = lens.leaves_out(layout, room, app.selection())
+    if is_partial { room.height = max(rows - 2, 0) }
     ui.label(heading(layout, lens, room), style: Style { bold: true })
+    if is_partial { ui.label(partial_notice, style: Style { color: :red }) }
     ui.canvas((edit frame) => preview.paint(edit frame, layout, lens, app.selection()))
     if lens is :actual(left, top) { handle_panning(edit app, left, top) }
   })
@@ -144,10 +148,8 @@ fn camera_for(app: App, layout: Layout, room: Screen) -> Camera {
     :scaled => return :scaled
     :panned(x, y) => (x, y)
     :following => {
-      selection = app.selection()
-      tile = layout.tiles.first_where(each => selection.holds(each.id))
-        else panic("the selection is in front")
-      (tile.rect.left, tile.rect.top)
+      rect = layout.tiles[camera.focus(layout, app.selection())].rect
+      (rect.left, rect.top)
     }
   }
 
