@@ -717,3 +717,41 @@ test "a scaled preview of a long column shows the selected pane, and says if it 
     if count == 21 { expect titles == names }
   }
 }
+
+test "where Hosts folds though it's kept open, the layout is as if it weren't" {
+  var sitting = with_kept("Hosts")
+  for width in [110, 81, 70] { expect sitting.shown_after("[").contains("{width}×36 · ") }
+  for width in [71, 82, 111] { expect sitting.shown_after("]").contains("{width}×36 · ") }
+  expect sitting.folded_at("82x36") == "Dashboard" and sitting.folded_at("81x36") == "Charts Hosts"
+  expect sitting.previewed() == "Traffic 47×14, CPU 47×9, Logs 47×9, Alerts 31×22, On call 31×11"
+  expect sitting.marked_after("") == "Hosts ◆ folded 1"
+  expect sitting.saved_report() == """
+    Breakpoints of "Dashboard" at a height of 36
+
+    111 and up    Nothing is folded.
+    82 to 110     Row "Dashboard" folds: Main, Side
+    71 to 81      Row "Dashboard" opens again.
+                  Row "Charts" folds: Traffic, Latency
+                  Row "Hosts" folds: CPU, Memory, Disk
+    42 to 70      Row "Dashboard" folds: Main, Side
+    1 to 41       Too small. The panes need at least 42×14.
+
+    """
+}
+
+test "so a screen of that size has Alerts in view, and a narrower one is told the least that does" {
+  var sitting = with_kept("Hosts")
+  sitting.press(add_screen("Small", "81x36") + add_screen("Smaller", "60x36"))
+  sitting.press_on("Alerts", "m1m")
+  expect sitting.verdicts() == "1✓ Small  2✗ Smaller"
+  expect sitting.saved_report().ends_with("  It would pass at a width of 71.\n")
+}
+
+test "a kept split that can stay open does, beside one that can't, and both keep their marks" {
+  var sitting = with_kept("Hosts")
+  sitting.press_on("Charts", "o")
+  expect sitting.folded_at("81x36") == "Dashboard Hosts"
+  expect sitting.previewed() == "Traffic 44×14, Latency 34×14, CPU 79×8, Logs 79×9"
+  sitting.press("s")
+  expect file("layout.json").count(`"kept_open": true`) == 2
+}
