@@ -83,6 +83,36 @@ spec fn saves_room(root: Node, id: Id, folds: Folds) -> Bool {
     or least(root, :height, opened, false) > least(root, :height, folds, false)
 }
 
+// `after` is `before`, but with no mark on any split that's in `folds`.
+spec fn is_released(after: Node, before: Node, folds: Folds) -> Bool {
+  after.id == before.id
+    and after.name == before.name
+    and after.share == before.share
+    and after.is_kept_open == (before.is_kept_open and not folds.has(before.id))
+    and match (after.content, before.content) {
+      (:pane(pane), :pane(was)) => pane == was
+      (:group(kind, parts), :group(was, children)) => kind == was
+        and parts.size == children.size
+        and every at in 0..parts.size { is_released(parts[at], children[at], folds) }
+      else => false
+    }
+}
+
+spec fn folds_every_kept(node: Node, folds: Folds) -> Bool {
+  :group(_, children) = node.content else return true
+  (not node.is_kept_open or folds.has(node.id))
+    and children.all(child => folds_every_kept(child, folds))
+}
+
+// If the splits that are kept open all fold anyway, then keeping them has changed nothing.
+pub proof fn keeping_costs_nothing(root: Node, plain: Node, screen: Screen) {
+  claim if folds_for(root, screen) is some(chosen)
+      and folds_every_kept(root, chosen)
+      and is_released(plain, root, chosen) {
+    folds_for(plain, screen) == chosen
+  }
+}
+
 // Returns the folds with which the outline fits the screen, or none if a pane is too large for it.
 pub fn folds_for(root: Node, screen: Screen) -> Folds? {
   claim (result is not none)

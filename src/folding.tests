@@ -1,4 +1,5 @@
 import ./outlines { Recipe, all_nodes, column, kept, pane, row, tabs }
+import ./tiling
 import ./tree { Weight }
 
 // Returns the names of the folded splits, in the outline's order.
@@ -378,6 +379,32 @@ fn open_for_free(root: Node, limit: Screen, for_width: Folds, edit order: List<N
 }
 
 fn model_folds(root: Node, screen: Screen) -> Folds? {
+  model_in_turn(as_it_counts(root, screen), screen)
+}
+
+// Returns the outline once each kept split that folds is released, and then any other that folds.
+fn as_it_counts(take root: Node, screen: Screen) -> Node {
+  loop {
+    marked = all_nodes(root).filter(node => node.is_kept_open).map(node => node.id)
+    if marked.is_empty() { return root }
+    folds = model_in_turn(root, screen) else return root
+    staying = marked.filter(id => not folds.has(id))
+    if staying == marked { return root }
+    root = keeping_only(staying, root)
+  }
+}
+
+fn keeping_only(ids: [Id], node: Node) -> Node {
+  :group(kind, children) = node.content else return node
+  parts = children.map(child => keeping_only(ids, child))
+  Node {
+    ..node,
+    content: :group(kind, parts),
+    is_kept_open: kind is not :tabs and ids.has(node.id),
+  }
+}
+
+fn model_in_turn(root: Node, screen: Screen) -> Folds? {
   var order = List<Node>()
   fold_in_turn(root, :width, screen.width, edit order)
   width = room(root, :width, ids_of(order))
@@ -396,6 +423,25 @@ test "the same splits fold as in the model, on every screen" (recipe: Recipe) {
     for rows in 6..=height + 3 {
       screen = Screen { width: columns, height: rows }
       expect folds_for(root, screen) == model_folds(root, screen)
+    }
+  }
+}
+
+test "where the only split that's kept open folds, the layout is as if it weren't kept" (
+  recipe: Recipe,
+  choice: u8,
+) {
+  plain = recipe.build(has_marks: false)
+  splits = all_nodes(plain).filter(node => is_open_split(node, Set()))
+  if splits.is_empty() { return }
+  id = splits[choice % splits.size].id
+  root = keeping_only([id], plain)
+  (width, height) = inside(root, Set())
+  for columns in 10..=width + 2 by 2 {
+    for rows in 6..=height + 2 {
+      screen = Screen { width: columns, height: rows }
+      layout = tiling.arrange(root, screen, root.id) else panic("every pane fits")
+      if layout.folds.has(id) { expect layout == tiling.arrange(plain, screen, root.id) }
     }
   }
 }
