@@ -1,8 +1,7 @@
 # Notes
 
 ## Open questions about the spec
-- **What should happen when a split that's kept open can't fit, whatever else folds?** The ticket says that it's passed over, but rules 2 and 4 forbid squeezing its panes or giving up. So here it folds after all, as a last resort, and keeps its mark. In the sample, a kept Charts folds below a width of 69.
-- **Should the splits that folded in its place then open again?** Here they don't, as a less important split doesn't. So with Hosts kept, the sample at 81×36 has Dashboard folded too, which it hasn't with nothing kept. Opening them would show more panes.
+There are none.
 
 ## Decided by the owner
 - **How important is a split?** The spec gives an importance to each pane, and then folds "the least important split". Here a split is as important as its most important pane, so a split never folds before one inside it that would help. It can't be given an importance of its own.
@@ -13,11 +12,15 @@
 - **Should closing the terminal keep unsaved edits?** Here they're lost, since they're printed to a terminal that has gone. Keeping them would take a recovery file, and the program may touch only the two files that it's given.
 - **How large and deep can a dashboard be?** Here it's taken to have up to a few hundred panes, a few groups deep. The report's time grows with the cube of the number of panes. Names are indented out of sight beyond about 12 levels on a terminal of 80 columns.
 - **Does undoing or redoing a change to a screen make that screen current?** Here it doesn't, so that undo never takes the preview to another screen. The current screen stays current, at whatever size it then has. One that comes back isn't current until it's chosen.
+- **What should happen when a split that's kept open can't fit, whatever else folds?** It folds after all, as a last resort, and keeps its mark. In the sample, a kept Charts folds below a width of 69.
+- **Should the splits that folded in its place then open again?** Yes. The layout is the one that releasing it would give. If several fold anyway, all count as released, as does any other that then folds. So a split may open again as the screen shrinks.
+- **May a row that folds for width cost a kept column a line, and so make it fold?** Yes, even if folding another row would have spared it.
+- **May Ctrl-C wait for a long report?** Yes.
 
 ## Rules that must always hold
 1. Panes and borders cover the preview exactly, with no gap or overlap.
 2. No pane is drawn below its minimum size.
-3. When space runs short, the least important eligible split folds first, and nothing folds for no gain. One that I keep open is passed over while any other is eligible.
+3. When space runs short, the least important eligible split folds first, and nothing folds for no gain. One that I keep open is passed over while any other is eligible, unless it folds anyway at that size, and so counts as released.
 4. I can reach every pane, however much has folded. The preview gives up only if a pane wouldn't fit on that screen even by itself.
 5. The report lists exactly the widths where the preview changes.
 6. What I save opens again as it was. Quitting never drops my edits unasked, and saving never replaces a file that the program didn't expect.
@@ -28,13 +31,14 @@
 11. However I select a pane, the preview shows it, scaled or not, unless the screen is too small.
 12. Saving the report never replaces text that doesn't begin with a report's first line.
 13. A scaled preview draws every pane in view and every line of tabs under its own name, or says that it isn't showing them all. No title is drawn over another.
+14. Where a split is the only one that I keep open, and it folds, the layout is exactly as if I hadn't kept it.
 
 ## Other rules
 - Of two equally important splits, the inner one folds first, or else the one lower in the outline.
 - Width is settled before height.
-- A less important split that folded first stays folded, even if the next fold would have been enough alone. It opens again only if its fold no longer saves any room in the direction that it folded for.
-- Splits that are kept open fold after all the others, and among themselves in the usual order. The mark changes no importance, and doesn't choose the tab in front, so a split that's kept open can be behind a tab.
-- Since width is settled first, a row that folds for width can cost a kept split inside it a line of tabs, and so make it fold for height. A split with one part, around one that's kept, folds only to save a line of tabs.
+- A less important split that folded first stays folded, even if the next fold would have been enough alone. It opens again only if its fold no longer saves any room in the direction that it folded for, or if a kept split comes to count as released.
+- To find which kept splits fold anyway, they're tried after all the others, and among themselves in the usual order. The mark changes no importance, and doesn't choose the tab in front, so a split that's kept open can be behind a tab.
+- A split with one part, around one that's kept, folds only to save a line of tabs.
 - Keeping and releasing are edits. A new group isn't kept open. A row that becomes a column stays kept, and a group that becomes tabs loses the mark.
 - Neighbors share one border, which is one cell thick.
 - Tabs are drawn on a pane's top border. Above a row or a column they take a line of their own. Tabs that are directly inside tabs join the same line.

@@ -70,7 +70,7 @@ NOTES.md has the finer rules.
      Main            column     3   9
       Charts          ◆ row     2   9
 
-If it still doesn't fit when nothing else is left to fold, it folds too, so that you can reach every pane. It keeps its mark, and the outline says `◆ folded`.
+If it still doesn't fit when nothing else is left to fold, it folds too, so that you can reach every pane. At that size it counts as released, so the layout is the one that you'd get without its mark, and a split that had folded in its place may open again as the screen shrinks. If several fold anyway, all count as released, as does any other that then folds. They keep their marks, and the outline says `◆ folded`.
 
 In the layout's file, its entry has `"kept_open": true`:
 

@@ -113,24 +113,30 @@ pub proof fn keeping_costs_nothing(root: Node, plain: Node, screen: Screen) {
   }
 }
 
+// At this height, the same splits fold down to a width of `same_down_to`. They may below it too.
+pub data Choice { folds: Folds, same_down_to: Int }
+
 // Returns the folds with which the outline fits the screen, or none if a pane is too large for it.
-pub fn folds_for(root: Node, screen: Screen) -> Folds? {
+pub fn folds_for(root: Node, screen: Screen) -> Folds? { choose(root, screen)?.folds }
+
+// A split that folds though it's kept open counts as released, so that no other folds in its place.
+pub fn choose(root: Node, screen: Screen) -> Choice? {
   claim (result is not none)
     == (each_pane_fits(root, :width, screen.width) and each_pane_fits(root, :height, screen.height))
-  claim if result is some(chosen) { fits(root, chosen, screen) }
+  claim if result?.folds is some(chosen) { fits(root, chosen, screen) }
 
   // Nothing folds if everything fits.
-  claim if result is some(chosen) and fits(root, Set(), screen) { chosen.size == 0 }
+  claim if result?.folds is some(chosen) and fits(root, Set(), screen) { chosen.size == 0 }
 
   // Nothing folds for no gain.
-  claim if result is some(chosen) {
+  claim if result?.folds is some(chosen) {
     every id in chosen { saves_room(root, id, chosen) }
   }
 
   // No split folds if it would be enough to fold those of a lower rank.
   claim every level: Int {
     every lesser: Folds {
-      if result is some(chosen)
+      if result?.folds is some(chosen)
           and adds_all_below(root, level, Set(), lesser)
           and fits(root, lesser, screen) {
         is_subset(chosen, lesser)
@@ -140,11 +146,59 @@ pub fn folds_for(root: Node, screen: Screen) -> Folds? {
 
   // No split that's kept open folds if it would be enough to fold all the others.
   claim every others: Folds {
-    if result is some(chosen) and folds_all_but_kept(root, others) and fits(root, others, screen) {
+    if result?.folds is some(chosen)
+        and folds_all_but_kept(root, others)
+        and fits(root, others, screen) {
       is_subset(chosen, others)
     }
   } by {
     only_kept_rank_higher(root, others)
+  }
+
+  choice = try fold_by_rank(root, screen)
+  if not folds_any_kept(root, choice.folds) { return choice }
+  next = try choose(released(root, choice.folds), screen)
+  Choice { ..next, same_down_to: max(choice.same_down_to, next.same_down_to) }
+}
+
+fn folds_any_kept(node: Node, folds: Folds) -> Bool {
+  :group(_, children) = node.content else return false
+  (node.is_kept_open and folds.has(node.id)) or children.any(child => folds_any_kept(child, folds))
+}
+
+fn released(node: Node, folds: Folds) -> Node {
+  claim is_released(result, node, folds)
+
+  :group(kind, children) = node.content else return node
+  Node {
+    ..node,
+    content: :group(kind, children.map(child => released(child, folds))),
+    is_kept_open: node.is_kept_open and not folds.has(node.id),
+  }
+}
+
+fn fold_by_rank(root: Node, screen: Screen) -> Choice? {
+  claim (result is not none)
+    == (each_pane_fits(root, :width, screen.width) and each_pane_fits(root, :height, screen.height))
+  claim if result?.folds is some(chosen) { fits(root, chosen, screen) }
+
+  // Nothing folds if everything fits.
+  claim if result?.folds is some(chosen) and fits(root, Set(), screen) { chosen.size == 0 }
+
+  // Nothing folds for no gain.
+  claim if result?.folds is some(chosen) {
+    every id in chosen { saves_room(root, id, chosen) }
+  }
+
+  // No split folds if it would be enough to fold those of a lower rank.
+  claim every level: Int {
+    every lesser: Folds {
+      if result?.folds is some(chosen)
+          and adds_all_below(root, level, Set(), lesser)
+          and fits(root, lesser, screen) {
+        is_subset(chosen, lesser)
+      }
+    }
   }
 
   smallest = smallest_screen(root)
@@ -152,7 +206,7 @@ pub fn folds_for(root: Node, screen: Screen) -> Folds? {
 
   // Width goes first, since folding a row can cost a line, while no fold ever costs width.
   var folds = Set<Id>(), folded = List<Split>()
-  _ = fold_until_it_fits(root, :width, screen.width, edit folds, edit folded)
+  same_down_to = fold_until_it_fits(root, :width, screen.width, edit folds, edit folded)
   width = screen_needed(root, :width, folds)
   open_needless(root, folded, Screen { width, height: Int.max_value() }, edit folds)
 
@@ -174,14 +228,7 @@ pub fn folds_for(root: Node, screen: Screen) -> Folds? {
   _ = fold_until_it_fits(root, :height, screen.height, edit folds, edit folded)
   height = screen_needed(root, :height, folds)
   open_needless(root, folded, Screen { width, height }, edit folds)
-  folds
-}
-
-// Returns a width down to which the same rows fold as at this one, in the same order. So the layout
-// can't change in between, though it needn't change just below.
-pub fn same_down_to(root: Node, width: Int) -> Int {
-  var folds = Set<Id>(), folded = List<Split>()
-  fold_until_it_fits(root, :width, width, edit folds, edit folded)
+  Choice { folds, same_down_to }
 }
 
 // Adds each split that it folds to both `folds` and `folded`, which keeps the order. Returns the
@@ -341,7 +388,7 @@ fn only_wraps_kept(node: Node) -> Bool {
   node.content is :group(_, children) and children.size == 1 and has_kept(node)
 }
 
-fn has_kept(node: Node) -> Bool {
+pub fn has_kept(node: Node) -> Bool {
   node.is_kept_open or (node.content is :group(_, children) and children.any(has_kept))
 }
 

@@ -152,9 +152,23 @@ test "a row that folds for width can cost a column that's kept open its room" {
   expect folded(root, 20, 11) == "R C"
 }
 
-test "what folded in a kept split's place stays folded when that has to fold too" {
+test "what folded in a kept split's place opens again when that has to fold too" {
   root = row("R", [kept(row("A", pair("a", 1))), pane("p", 2, 4)])
-  expect folded(root, 21, 9) == "R" and folded(root, 20, 9) == "R A"
+  expect folded(root, 21, 9) == "R" and folded(root, 20, 9) == "A"
+}
+
+// Generated outlines are too small for this. A folds to save a line of tabs. Once it's released, it
+// and M fold for width in P's place. M's line of tabs then folds Q and C, and C alone is enough.
+test "a kept split that folds only once another is released counts as released too" {
+  left = kept(column("X", [
+    row("M", [kept(column("C", pair("c", 2))), pane("m", 9, 4, 2)]),
+    tabs("T", [kept(row("A", pair("a", 1)))]),
+    column("Q", pair("q", 3)),
+  ]))
+  root = row("R", [left, row("P", pair("p", 5))])
+  expect folded(root, 40, 22) == "Q P" and folded(root, 40, 21) == "M C A"
+  screen = Screen { width: 40, height: 21 }
+  expect folds_for(root, screen) == model_folds(root, screen)
 }
 
 test "a column that only wraps a split that's kept open doesn't fold, which would cost a line" {
@@ -163,7 +177,10 @@ test "a column that only wraps a split that's kept open doesn't fold, which woul
   expect folded(each(column("R", parts), kept(column("R", parts))), 30, 11) == "B"
 }
 
-// What follows checks the rules on generated outlines, with a measure of its own.
+// What follows checks the rules on generated outlines, with a measure of its own. They're the rules
+// for whichever marks still count, and the model further down says which those are.
+
+fn by_rank(root: Node, screen: Screen) -> Folds? { fold_by_rank(root, screen)?.folds }
 
 fn is_open_split(node: Node, folds: Folds) -> Bool {
   node.content is :group(:row | :column, _) and not folds.has(node.id)
@@ -225,7 +242,7 @@ fn is_too_wide_at_its_turn(root: Node, split: Node, width: Int) -> Bool {
 fn check_folds(root: Node, screen: Screen) {
   nodes = all_nodes(root)
   splits = nodes.filter(node => is_open_split(node, Set()))
-  folds = folds_for(root, screen) else {
+  folds = by_rank(root, screen) else {
     expect nodes.any(node => node.content is :pane(_) and not fits(node, Set(), screen))
     return
   }
@@ -233,7 +250,7 @@ fn check_folds(root: Node, screen: Screen) {
   expect fits(root, folds, screen)
   expect folds.all(id => splits.any(split => split.id == id))
   (width, height) = inside(root, folds)
-  for_width = folds_for(root, Screen { ..screen, height: 999 }) else panic("it's only taller")
+  for_width = by_rank(root, Screen { ..screen, height: 999 }) else panic("it's only taller")
   for split in splits.filter(each => folds.has(each.id)) {
     // Folding all that's less important wouldn't have been enough.
     lesser = splits.filter(other => turn(other) < turn(split))
@@ -281,13 +298,13 @@ test "as the screen shrinks, a split opens again only if its fold no longer help
   (width, height) = inside(root, Set())
   var wider = Set<Id>()
   for columns in reverse 10..=width + 2 {
-    for_width = folds_for(root, Screen { width: columns, height: 999 }) else panic("it fits")
+    for_width = by_rank(root, Screen { width: columns, height: 999 }) else panic("it fits")
     for id in wider { check_no_gain(root, id, :width, for_width) }
     wider = for_width
 
     var taller = for_width
     for rows in reverse 3..=height + 3 {
-      folds = folds_for(root, Screen { width: columns, height: rows }) else break
+      folds = by_rank(root, Screen { width: columns, height: rows }) else break
       for id in taller {
         check_no_gain(root, id, if for_width.has(id) { :width } else { :height }, folds)
       }
@@ -307,7 +324,7 @@ fn can_fit(root: Node, folds: Folds, splits: [Node], screen: Screen) -> Bool {
 // Checks that no split has folded, since `before`, where some of those ahead of it would have done.
 fn check_no_other_way(root: Node, before: Folds, screen: Screen) {
   splits = all_nodes(root).filter(node => is_open_split(node, before))
-  folds = folds_for(root, screen) else panic("it fits")
+  folds = by_rank(root, screen) else panic("it fits")
   last = splits.filter(split => folds.has(split.id)).map(turn).max() else return
   expect not can_fit(root, before, splits.filter(split => turn(split) < last), screen)
 }
@@ -321,7 +338,7 @@ test "no split folds, kept open or not, if any choice of those that go before it
   check_no_other_way(root, Set(), tall)
 
   // Width is settled first.
-  for_width = folds_for(root, tall) else panic("it fits")
+  for_width = by_rank(root, tall) else panic("it fits")
   for rows in 6..=inside(root, for_width).1 + 2 {
     check_no_other_way(root, for_width, Screen { ..tall, height: rows })
   }

@@ -4,7 +4,7 @@ import tasks
 import ./document { Document, NamedScreen }
 import ./folding
 import ./measure { Folds, Screen }
-import ./tree { Length, Name, Node }
+import ./tree { Length, Name, Node, max_number }
 import ./verdicts { Verdict }
 
 fn first_line(name: Str, height: Int) -> Text {
@@ -43,8 +43,8 @@ pub data Band { from: Int, folds: Folds }
 pub fn bands(root: Node, height: Int) -> List<Band> {
   narrowest = measure.smallest_screen(root).width
   var found = List<Band>(), width = measure.screen_needed(root, :width, Set())
-  while folding.folds_for(root, Screen { width, height }) is some(folds) {
-    from = max(folding.same_down_to(root, width), narrowest)
+  while folding.choose(root, Screen { width, height }) is some(choice) {
+    (from, folds) = (max(choice.same_down_to, narrowest), choice.folds)
     if found.last()?.folds == folds { _ = found.pop() }
     found.push(Band { from, folds })
     width = from - 1
@@ -112,18 +112,18 @@ fn changes(root: Node, before: Folds, after: Folds) -> List<Text> {
   found
 }
 
-// A screen that fails can take nearly as long as the breakpoints, so the screens share the widths
-// to try, and are worked out side by side.
+// A screen that fails can take nearly as long as the breakpoints, so the screens are worked out
+// side by side, and share the widths to try unless those depend on the height.
 fn screen_blocks(edited: Document) -> Text? {
   found = try cores.compute(() => verdicts.judge_all(edited))
-  to_try = if found.all(verdict => verdict.passes) {
-    List<Int>()
+  for_all: List<Int>? = if found.all(verdict => verdict.passes) or folding.has_kept(edited.root) {
+    none
   } else {
-    try cores.compute(() => verdicts.widths_to_try(edited.root))
+    try cores.compute(() => verdicts.widths_to_try(edited.root, max_number))
   }
 
   blocks = tasks.map_index(found.size, at => {
-    cores.compute(() => screen_block(edited.root, edited.screens[at], found[at], to_try))
+    cores.compute(() => screen_block(edited.root, edited.screens[at], found[at], for_all))
   })
 
   var joined = ""
@@ -131,7 +131,7 @@ fn screen_blocks(edited: Document) -> Text? {
   joined
 }
 
-fn screen_block(root: Node, screen: NamedScreen, verdict: Verdict, to_try: [Int]) -> Text {
+fn screen_block(root: Node, screen: NamedScreen, verdict: Verdict, for_all: List<Int>?) -> Text {
   var lines: List<Text> = ["Screen \"{screen.name}\" ({screen.size}) {verdict.word()}."]
   if verdict.in_view.is_empty() {
     lines.push(too_small(root))
@@ -147,6 +147,7 @@ fn screen_block(root: Node, screen: NamedScreen, verdict: Verdict, to_try: [Int]
   }
 
   if not verdict.passes {
+    to_try = for_all else verdicts.widths_to_try(root, screen.size.height)
     lines.push(match verdicts.width_to_pass(root, screen, to_try) {
       some(width) => "It would pass at a width of {width}."
       none => "No wider screen would pass."

@@ -142,3 +142,29 @@ test "a screen's block follows the breakpoints, and lists no tabs if it has none
   expect text(edited, 9)
     == breakpoints(edited.root, 9) + "\nScreen \"Tiny\" (8×4) passes.\n  In view: b 3×2, a 2×2\n"
 }
+
+test "each screen is told the least width that passes at its own height" (
+  recipe: Recipe,
+  choice: u8,
+) {
+  root = recipe.build(has_marks: each(false, true))
+  panes = all_nodes(root).filter(node => node.content is :pane(_))
+  var edited = Document.new(root)
+  for at in 0..4 {
+    edited.add_screen("S{at}", Screen { width: 1, height: 6 + 2 * at })
+    edited.toggle_required(at, panes[choice % panes.size])
+  }
+
+  blocks = (text(edited, 9) else panic("nothing stopped it")).split_text("\n\nScreen ")
+  for at, screen in edited.screens {
+    var advice = "No wider screen would pass."
+    for width in 2..ample {
+      if verdicts.judge(root, Screen { ..screen.size, width }, screen.required).passes {
+        advice = "It would pass at a width of {width}."
+        break
+      }
+    }
+
+    expect blocks[at + 1].trim_end().ends_with(advice)
+  }
+}

@@ -42,13 +42,13 @@ pub fn Verdict.word(self) -> Str {
   if @passes { "passes" } else { "fails" }
 }
 
-// Lists the widths at which the folds can change, whatever the height, from the narrowest that
-// fits.
-pub fn widths_to_try(root: Node) -> List<Int> {
+// Lists the widths at which the folds can change, from the narrowest that fits. They're the same at
+// any height that fits, unless a split is kept open, since that may be released for want of height.
+pub fn widths_to_try(root: Node, height: Int) -> List<Int> {
   narrowest = measure.smallest_screen(root).width
   var found = List<Int>(), width = min(measure.screen_needed(root, :width, Set()), max_number)
-  while width >= narrowest {
-    from = max(folding.same_down_to(root, width), narrowest)
+  while folding.choose(root, Screen { width, height }) is some(choice) {
+    from = max(choice.same_down_to, narrowest)
     found.push(from)
     width = from - 1
   }

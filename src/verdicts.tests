@@ -57,7 +57,7 @@ fn screen_of(width: Int, height: Int, take required: Set<Id>) -> NamedScreen {
 }
 
 fn advice(root: Node, screen: NamedScreen) -> Int? {
-  width_to_pass(root, screen, widths_to_try(root))
+  width_to_pass(root, screen, widths_to_try(root, screen.size.height))
 }
 
 test "the width to pass at is found even if a still wider screen fails" {
