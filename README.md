@@ -56,7 +56,7 @@ In a dialog that you type into, Esc cancels and Alt keys do nothing. A terminal 
 
 The report replaces only an empty file, or one whose whole first line has that form. Any other text is refused, at the start and on saving.
 
-Sizes are in cells, from 1 to 65,535. Shares and importances go from 0 to 65,535, and a higher importance folds later. Groups nest up to 127 deep. The report takes under a second for 300 panes, and about 45 seconds for 1,000. `s`, `b`, `[` and `]` each wait for it.
+Sizes are in cells, from 1 to 65,535. Shares and importances go from 0 to 65,535, and a higher importance folds later. Groups nest up to 127 deep. The report takes under a second for 300 panes in groups of three or four, several times that if they're nested more deeply, and about 45 seconds for 1,000. `s`, `b`, `[` and `]` each wait for it, and so does Ctrl-C.
 
 A preview that's larger than the terminal is scaled down. Each pane has its name, cut short if need be, and its true size, which is left out if it has no room. If there are too many panes and lines of tabs to name, the preview draws those around the selection, and says "Not all panes are shown."
 
@@ -101,7 +101,7 @@ The report ends with a block for each screen:
       Behind tabs: Latency (required), Memory, Disk, Deploys
       It would pass at a width of 98.
 
-With 300 panes and nine screens, an edit takes up to a tenth of a second. If all nine fail, the report for `s` or `b` takes up to 2 seconds on four cores, and about twice that on one.
+With 300 panes and nine screens, an edit takes up to a tenth of a second. If all nine fail, the report for `s` or `b` takes up to 2 seconds on four cores, and about twice that on one. With splits kept open, each of those can take twice as long.
 
 In the layout's file, the top entry lists the screens in order, and each pane names the screens that require it:
 
@@ -131,11 +131,12 @@ In the layout's file, the top entry lists the screens in order, and each pane na
 - The screen is called too small exactly when some pane, with a border round it, wouldn't fit by itself.
 - Working it out always ends. That doesn't say how soon.
 
-**Which splits fold** (src/folding.stet), for both width and height. Here a split that's kept open counts as more important than any that isn't.
+**Which splits fold** (src/folding.stet), for both width and height. Here a split that's kept open counts as more important than any that isn't, until it folds anyway and so counts as released.
 - Nothing folds if everything fits.
 - The split that's picked to fold next is a least important one of those that are eligible, as NOTES.md defines that. Its exception, for a one-part split around a kept one, is only tested.
 - No split folds if folding all the less important ones would be enough. That holds for height too when others have already had to fold for width.
 - No split that's kept open folds if the outline would fit by folding all those that aren't kept.
+- If all the splits that are kept open fold, be that one or several, the same splits fold as with no marks at all. If none would fold, no mark is set aside. What happens when only some fold is only tested, beyond the other points here.
 - Every fold saves room: with that one open, the outline would need more width or more height. That it's room in a direction that was short is only tested.
 
 These don't promise that a split folds only when it must. A fold can cost a line of tabs, so folding all the others may not fit where folding some would. A split, even a kept one, can then fold though another choice would have spared it. A split can also stay folded after a later fold has left room for it.
@@ -155,9 +156,9 @@ These don't promise that a split folds only when it must. A fold can cost a line
 - The layout's file is compared, before it's replaced, with what the program last saw there or last tried to save. The report's file is replaced only if it's empty, or its whole first line is one that a report could have. That every earlier report is recognized is only tested. Another program could still write to either between the check and the save.
 
 ## What's only tested
-- Which of two equally important splits folds, that width is settled before height, and which needless folds open again. Generated outlines are compared with a slow model, across screen sizes.
+- Which of two equally important splits folds, that width is settled before height, which needless folds open again, and which kept splits count as released. Generated outlines are compared with a slow model, across screen sizes.
 - That no split folds, kept open or not, if some choice of those that go before it would do, with width settled first. Every choice is tried on generated outlines.
-- That a split stays folded as the screen shrinks, for as long as its fold helps.
+- That a split stays folded as the screen shrinks, for as long as its fold helps and the same kept splits count as released.
 - That a split's parts are in order and get their shares, and which tab is in front when none has the selection.
 - That the report's text gives exactly the widths where the preview changes, and the right names. It's read back and compared with the preview at every width.
 - Painting, with any selection and panned to any place, and scaling.

@@ -106,10 +106,24 @@ spec fn folds_every_kept(node: Node, folds: Folds) -> Bool {
 
 // If the splits that are kept open all fold anyway, then keeping them has changed nothing.
 pub proof fn keeping_costs_nothing(root: Node, plain: Node, screen: Screen) {
-  claim if folds_for(root, screen) is some(chosen)
-      and folds_every_kept(root, chosen)
-      and is_released(plain, root, chosen) {
-    folds_for(plain, screen) == chosen
+  claim if folds_for(root, screen) returns kept {
+    if folds_for(plain, screen) returns not_kept {
+      if kept is some(chosen)
+          and folds_every_kept(root, chosen)
+          and is_released(plain, root, chosen) {
+        not_kept == kept
+      }
+    }
+  }
+
+  prove every freed: Folds {
+    every folds: Folds {
+      if is_released(plain, root, freed) and folds_every_kept(root, freed) {
+        not folds_kept(plain, folds)
+      }
+    }
+  } by {
+    none_is_kept(plain, root, freed, folds)
   }
 }
 
@@ -155,13 +169,43 @@ pub fn choose(root: Node, screen: Screen) -> Choice? {
     only_kept_rank_higher(root, others)
   }
 
+  // If every kept split folds, the folds are those of the outline with no marks.
+  claim every plain: Node {
+    if result?.folds is some(chosen)
+        and folds_every_kept(root, chosen)
+        and is_released(plain, root, chosen) {
+      fold_by_rank(plain, screen)?.folds == chosen
+    }
+  }
+
+  // Where no kept split folds, nothing is released.
+  claim if fold_by_rank(root, screen) is some(first) and not folds_kept(root, first.folds) {
+    result == first
+  }
+
+  decreases kept_count(root)
+
   choice = try fold_by_rank(root, screen)
-  if not folds_any_kept(root, choice.folds) { return choice }
-  next = try choose(released(root, choice.folds), screen)
+  if not folds_any_kept(root, choice.folds) {
+    prove every plain: Node {
+      if is_released(plain, root, choice.folds) { identical(plain, root) }
+    } by {
+      releases_nothing(plain, root, choice.folds)
+    }
+
+    return choice
+  }
+
+  freer = released(root, choice.folds)
+  proof fewer_are_kept(freer, root, choice.folds)
+  proof only_marks_differ(freer, root, choice.folds)
+  next = try choose(freer, screen)
   Choice { ..next, same_down_to: max(choice.same_down_to, next.same_down_to) }
 }
 
 fn folds_any_kept(node: Node, folds: Folds) -> Bool {
+  claim result == folds_kept(node, folds)
+
   :group(_, children) = node.content else return false
   (node.is_kept_open and folds.has(node.id)) or children.any(child => folds_any_kept(child, folds))
 }
@@ -177,6 +221,7 @@ fn released(node: Node, folds: Folds) -> Node {
   }
 }
 
+// Chooses the folds with every mark counting, so a kept split folds only after all the others.
 fn fold_by_rank(root: Node, screen: Screen) -> Choice? {
   claim (result is not none)
     == (each_pane_fits(root, :width, screen.width) and each_pane_fits(root, :height, screen.height))

@@ -235,3 +235,175 @@ proof fn fewer_are_open(
     }
   }
 }
+
+spec fn folds_kept(node: Node, folds: Folds) -> Bool {
+  :group(_, children) = node.content else return false
+  (node.is_kept_open and folds.has(node.id)) or children.any(child => folds_kept(child, folds))
+}
+
+spec fn kept_count(node: Node) -> Int {
+  claim result >= 0
+
+  :group(_, children) = node.content else return 0
+  own = if node.is_kept_open { 1 } else { 0 }
+  own + children.sum(child => kept_count(child))
+}
+
+proof fn fewer_are_kept(after: Node, before: Node, freed: Folds) {
+  require is_released(after, before, freed)
+  claim kept_count(after) <= kept_count(before)
+  claim if folds_kept(before, freed) { kept_count(after) < kept_count(before) }
+
+  if after.content is :group(_, parts) and before.content is :group(_, children) {
+    prove every at in 0..parts.size {
+      kept_count(parts[at]) <= kept_count(children[at])
+        and if folds_kept(children[at], freed) { kept_count(parts[at]) < kept_count(children[at]) }
+    } by {
+      fewer_are_kept(parts[at], children[at], freed)
+    }
+  }
+}
+
+proof fn releases_nothing(after: Node, before: Node, freed: Folds) {
+  require is_released(after, before, freed), not folds_kept(before, freed)
+  claim identical(after, before)
+
+  if after.content is :group(_, parts) and before.content is :group(_, children) {
+    prove every at in 0..parts.size { identical(parts[at], children[at]) } by {
+      releases_nothing(parts[at], children[at], freed)
+    }
+  }
+}
+
+// What carries the claims of `choose` from one round to the next.
+proof fn only_marks_differ(after: Node, before: Node, freed: Folds) {
+  require is_released(after, before, freed)
+  claim every axis: Axis {
+    every size: Int {
+      each_pane_fits(after, axis, size) == each_pane_fits(before, axis, size)
+    }
+  } by {
+    same_panes(after, before, freed, axis, size)
+  }
+
+  claim every axis: Axis {
+    every folds: Folds {
+      least(after, axis, folds, false) == least(before, axis, folds, false)
+    }
+  } by {
+    same_room(after, before, freed, axis, folds, false)
+  }
+
+  claim every level: Int {
+    every lesser: Folds {
+      if adds_all_below(before, level, Set(), lesser) and is_subset(freed, lesser) {
+        adds_all_below(after, level, Set(), lesser)
+      }
+    }
+  } by {
+    still_below(after, before, freed, level, lesser)
+  }
+
+  claim every plain: Node {
+    every folds: Folds {
+      if folds_every_kept(before, folds) and is_released(plain, before, folds) {
+        folds_every_kept(after, folds) and is_released(plain, after, folds)
+      }
+    }
+  } by {
+    releases_the_rest(plain, after, before, freed, folds)
+  }
+}
+
+proof fn same_panes(after: Node, before: Node, freed: Folds, axis: Axis, size: Int) {
+  require is_released(after, before, freed)
+  claim each_pane_fits(after, axis, size) == each_pane_fits(before, axis, size)
+
+  if after.content is :group(_, parts) and before.content is :group(_, children) {
+    prove every at in 0..parts.size {
+      each_pane_fits(parts[at], axis, size) == each_pane_fits(children[at], axis, size)
+    } by {
+      same_panes(parts[at], children[at], freed, axis, size)
+    }
+  }
+}
+
+proof fn same_importance(after: Node, before: Node, freed: Folds, level: Int) {
+  require is_released(after, before, freed)
+  claim is_below(after, level) == is_below(before, level)
+
+  if after.content is :group(_, parts) and before.content is :group(_, children) {
+    prove every at in 0..parts.size {
+      is_below(parts[at], level) == is_below(children[at], level)
+    } by {
+      same_importance(parts[at], children[at], freed, level)
+    }
+  }
+}
+
+proof fn same_room(
+  after: Node,
+  before: Node,
+  freed: Folds,
+  axis: Axis,
+  folds: Folds,
+  is_tab: Bool,
+) {
+  require is_released(after, before, freed)
+  claim least(after, axis, folds, is_tab) == least(before, axis, folds, is_tab)
+
+  spec is_tabs = open_axis(before, folds) is none
+
+  if after.content is :group(_, parts) and before.content is :group(_, children) {
+    prove every at in 0..parts.size {
+      least(parts[at], axis, folds, is_tabs) == least(children[at], axis, folds, is_tabs)
+    } by {
+      same_room(parts[at], children[at], freed, axis, folds, is_tabs)
+    }
+  }
+}
+
+// Releasing a split that's below the level leaves it below.
+proof fn still_below(after: Node, before: Node, freed: Folds, level: Int, lesser: Folds) {
+  require is_released(after, before, freed), is_subset(freed, lesser)
+  require adds_all_below(before, level, Set(), lesser)
+  claim adds_all_below(after, level, Set(), lesser)
+
+  same_importance(after, before, freed, level)
+  same_importance(after, before, freed, level - kept_rank)
+  below_by_importance(before, level)
+  below_by_importance(before, level - kept_rank)
+
+  if after.content is :group(_, parts) and before.content is :group(_, children) {
+    prove every at in 0..parts.size { adds_all_below(parts[at], level, Set(), lesser) } by {
+      still_below(parts[at], children[at], freed, level, lesser)
+    }
+  }
+}
+
+proof fn releases_the_rest(plain: Node, after: Node, before: Node, freed: Folds, folds: Folds) {
+  require is_released(after, before, freed)
+  require is_released(plain, before, folds), folds_every_kept(before, folds)
+  claim is_released(plain, after, folds) and folds_every_kept(after, folds)
+
+  if plain.content is :group(_, ends)
+      and after.content is :group(_, parts)
+      and before.content is :group(_, children) {
+    prove every at in 0..parts.size {
+      is_released(ends[at], parts[at], folds) and folds_every_kept(parts[at], folds)
+    } by {
+      releases_the_rest(ends[at], parts[at], children[at], freed, folds)
+    }
+  }
+}
+
+proof fn none_is_kept(after: Node, before: Node, freed: Folds, folds: Folds) {
+  require is_released(after, before, freed), folds_every_kept(before, freed)
+  claim not folds_kept(after, folds)
+
+  if after.content is :group(_, parts) and before.content is :group(_, children) {
+    prove every at in 0..parts.size { not folds_kept(parts[at], folds) } by {
+      none_is_kept(parts[at], children[at], freed, folds)
+    }
+  }
+}
