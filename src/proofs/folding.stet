@@ -282,8 +282,6 @@ proof fn only_marks_differ(after: Node, before: Node, freed: Folds) {
     every size: Int {
       each_pane_fits(after, axis, size) == each_pane_fits(before, axis, size)
     }
-  } by {
-    same_panes(after, before, freed, axis, size)
   }
 
   claim every axis: Axis {
@@ -309,21 +307,6 @@ proof fn only_marks_differ(after: Node, before: Node, freed: Folds) {
       if folds_every_kept(before, folds) and is_released(plain, before, folds) {
         folds_every_kept(after, folds) and is_released(plain, after, folds)
       }
-    }
-  } by {
-    releases_the_rest(plain, after, before, freed, folds)
-  }
-}
-
-proof fn same_panes(after: Node, before: Node, freed: Folds, axis: Axis, size: Int) {
-  require is_released(after, before, freed)
-  claim each_pane_fits(after, axis, size) == each_pane_fits(before, axis, size)
-
-  if after.content is :group(_, parts) and before.content is :group(_, children) {
-    prove every at in 0..parts.size {
-      each_pane_fits(parts[at], axis, size) == each_pane_fits(children[at], axis, size)
-    } by {
-      same_panes(parts[at], children[at], freed, axis, size)
     }
   }
 }
@@ -370,29 +353,11 @@ proof fn still_below(after: Node, before: Node, freed: Folds, level: Int, lesser
   claim adds_all_below(after, level, Set(), lesser)
 
   same_importance(after, before, freed, level)
-  same_importance(after, before, freed, level - kept_rank)
-  below_by_importance(before, level)
   below_by_importance(before, level - kept_rank)
 
   if after.content is :group(_, parts) and before.content is :group(_, children) {
     prove every at in 0..parts.size { adds_all_below(parts[at], level, Set(), lesser) } by {
       still_below(parts[at], children[at], freed, level, lesser)
-    }
-  }
-}
-
-proof fn releases_the_rest(plain: Node, after: Node, before: Node, freed: Folds, folds: Folds) {
-  require is_released(after, before, freed)
-  require is_released(plain, before, folds), folds_every_kept(before, folds)
-  claim is_released(plain, after, folds) and folds_every_kept(after, folds)
-
-  if plain.content is :group(_, ends)
-      and after.content is :group(_, parts)
-      and before.content is :group(_, children) {
-    prove every at in 0..parts.size {
-      is_released(ends[at], parts[at], folds) and folds_every_kept(parts[at], folds)
-    } by {
-      releases_the_rest(ends[at], parts[at], children[at], freed, folds)
     }
   }
 }
