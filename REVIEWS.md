@@ -1,4 +1,5 @@
 # Reviews
+Of the bugs below, only 3 and 4 are still open. NOTES.md has the owner's answers to the questions.
 
 ## 2027-01-07, of 79734e8
 I found four bugs. The first is a panic in everyday use, and the last two are minor.

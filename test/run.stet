@@ -117,7 +117,12 @@ fn main() {
 
   // 243 panes, on the largest screen and then on a laptop's.
   io.save("layout.json", grid(5, 0))
-  edit_layout([("g65535x65535\r", "65535×65535 · 0 folded"), ("z", "actual size"), ("2s", saved)])
+  edit_layout([
+    ("g65535x65535\r", "65535×65535 · 0 folded"),
+    ("p", "Not all panes are shown"),
+    ("z", "actual size"),
+    ("2s", saved),
+  ])
   expect_report("at least 29×5")
 
   // The same with every row kept open, and then a column. It fits as small a screen.
