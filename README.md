@@ -56,7 +56,7 @@ In a dialog that you type into, Esc cancels and Alt keys do nothing. A terminal 
 
 The report replaces only an empty file, or one whose whole first line has that form. Any other text is refused, at the start and on saving.
 
-Sizes are in cells, from 1 to 65,535. Shares and importances go from 0 to 65,535, and a higher importance folds later. Groups nest up to 127 deep. The report takes under a second for 300 panes in groups of three or four, several times that if they're nested more deeply, and about 45 seconds for 1,000. `s`, `b`, `[` and `]` each wait for it, and so does Ctrl-C.
+Sizes are in cells, from 1 to 65,535. Shares and importances go from 0 to 65,535, and a higher importance folds later. Groups nest up to 127 deep. The report takes under a second for 300 panes in groups of three or four, several times that if they're nested more deeply, and about 45 seconds for 1,000. Kept splits that fold anyway can make it take two or three times as long. `s`, `b`, `[` and `]` each wait for it, and so does Ctrl-C.
 
 A preview that's larger than the terminal is scaled down. Each pane has its name, cut short if need be, and its true size, which is left out if it has no room. If there are too many panes and lines of tabs to name, the preview draws those around the selection, and says "Not all panes are shown."
 
