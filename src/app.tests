@@ -4,6 +4,8 @@ import ./outlines { all_nodes }
 import ./sample
 import ./typing { Editor, add_screen, clear, down, escape, left, right, screen_after, up }
 
+with typing
+
 fn with_two_screens() -> Editor {
   var editor = Editor()
   _ = editor.press(add_screen("Wall", "240x67") + add_screen("Laptop", "94x36"))

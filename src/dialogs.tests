@@ -2,6 +2,8 @@ import ./outlines { pane }
 import ./tree { Node }
 import ./typing { Editor, clear, down, escape, left, screen_after, up }
 
+with typing
+
 test "a pane's details are typed, and undone in one step" {
   var editor = Editor()
   _ = editor.press("n\r{clear}Requests q{down}{clear}50\t{clear}10{down}{clear}0{down}{clear}3\r")

@@ -3,6 +3,8 @@ import ./editing { Edit }
 import ./sample
 import ./typing { Editor, add_screen, screen_after }
 
+with typing
+
 test "no two actions share a key" {
   expect Action.all.all(action => Action.all.count(other => other.key == action.key) == 1)
 }

@@ -29,26 +29,23 @@ const time_to_stop = 5s
 claim never uses files except [files.read, Files.save_layout, Files.save_report]
 claim never uses ui.quit except [serve_request]
 
-data State { app: App, files: Files }
+pub data State { app: App, files: Files }
 
-fn load(layout: Path, report: Path) -> State {
+pub fn load(layout: Path, report: Path) -> State {
   files = Files.open(layout, report)
   State { app: App.new(files.document() else Document.new(sample.dashboard())), files }
 }
 
 // Returns whether both files were saved, and tells the user either way.
-fn save(edit state: State) -> Bool {
-  claim state.app.document == old state.app.document
-  claim if not state.app.has_unsaved_edits() {
-    any Files.save_layout(_, written) returned _ { written == state.app.document }
+fn save(edit app: App, edit files: Files) -> Bool {
+  claim app.document == old app.document
+  claim if not app.has_unsaved_edits() {
+    any Files.save_layout(_, written) returned _ { written == app.document }
   }
 
-  claim if result {
-    not state.app.has_unsaved_edits() and Files.save_report returned _
-  }
+  claim if result { not app.has_unsaved_edits() and Files.save_report returned _ }
 
-  edit app = state.app
-  state.files.save_layout(app.document) catch e {
+  files.save_layout(app.document) catch e {
     // A save can fail after it has replaced the file, so what that holds is no longer known.
     app.saved = none
     app.refuse(e.message)
@@ -57,7 +54,7 @@ fn save(edit state: State) -> Bool {
 
   app.saved = app.document
   report = app.report() else return false
-  state.files.save_report(report) catch e {
+  files.save_report(report) catch e {
     app.refuse("Saved the layout, but not the report: {e.message}")
     return false
   }
@@ -66,22 +63,22 @@ fn save(edit state: State) -> Bool {
   true
 }
 
-fn serve_request(edit state: State) {
+fn serve_request(edit app: App, edit files: Files) {
   // A plain `quit` comes from `ask_to_quit`, or from the user's choice to discard.
-  claim before ui.quit() { old state.app.request == :quit or save returned true }
+  claim before ui.quit() { old app.request == :quit or save returned true }
 
-  request = state.app.request.take() else return
+  request = app.request.take() else return
   match request {
-    :save => _ = save(edit state)
-    :save_and_quit => if save(edit state) { ui.quit() }
+    :save => _ = save(edit app, edit files)
+    :save_and_quit => if save(edit app, edit files) { ui.quit() }
     :quit => ui.quit()
   }
 }
 
 // Draws the screen, and acts on a key if there is one.
-fn handle_event(edit state: State) {
-  view.show(edit state.app)
-  serve_request(edit state)
+pub fn handle_event(edit app: App, edit files: Files) {
+  view.show(edit app)
+  serve_request(edit app, edit files)
 }
 
 // Takes over the terminal, runs the view until it ends, and then puts the terminal back.
@@ -91,7 +88,7 @@ fn run_on_screen(edit state: State) -> ui.Ending {
   options = ui.Options { uses_alt: false }
   (ending, received) = terminal.full_screen(time_to_stop, screen => with ScreenIo = screen.io() {
     ui.run(edit state, options, (edit draft, edit provider) => with ui.View = edit provider {
-      handle_event(edit draft)
+      handle_event(edit draft.app, edit draft.files)
     })
   })
 

@@ -1,18 +1,11 @@
 // These tests run the real main on a fake terminal. Time is simulated, so waiting takes no time.
-import sockets { FakeSignals }
-import system { FakeDisk, FakeEnv, FakeLog, FakeStdin, FakeStdout }
-import unix { FakeTerminal }
 import ./outlines { column, pane }
 import ./tree
-import ./typing { add_screen, clear, click, down, escape, left, titles_in, up }
+import ./typing {
+  Editor, add_screen, clear, click, down, escape, file, left, run, saved_names, titles_in, up,
+}
 
-with Env = FakeEnv { vars: Map(), arguments: ["layout.json", "report.txt"] },
-  Fs, Disk, FileInfo, FileControl = FakeDisk.new(),
-  Log = FakeLog.new(),
-  Signals = FakeSignals.new(),
-  Stdin = FakeStdin { input: [], stays_open: true },
-  Stdout, Console = FakeStdout.new(),
-  Terminal = FakeTerminal.new()
+with typing
 
 test "q quits, and the terminal is put back" {
   // If the q were lost, the program would rightly keep running.
@@ -39,17 +32,6 @@ test "the terminal is put back after SIGTERM" {
 test "it says so if there's no terminal" {
   Terminal.attached = false
   expect main() == 1 and Log.lines.any(line => line.contains("can't use the terminal"))
-}
-
-// Runs the program, and types each group of keys a second after the one before.
-fn run(keys: [Str]) -> u8 {
-  run_as_written()
-  for at, group in keys { Stdin.after(1s * (at + 1), group) }
-  main()
-}
-
-fn saved_names() -> List<Text> {
-  layout_file.decode(Fs.files["layout.json"]).root.rows().map(row => row.node.name)
 }
 
 test "s saves the tree and the report, and the next run carries on from them" {
@@ -135,53 +117,26 @@ test "another program's change is replaced only by a second save" {
 
 // What follows runs main's event handler a key at a time, so that things can go wrong in between.
 
-data Sitting { state: State, session: ui.Session }
-
-fn Sitting.new(rows: Int = 6) -> Sitting {
-  var sitting = Sitting {
-    state: load("layout.json", "report.txt"),
-    session: ui.Session.new((80, rows)),
-  }
-
-  sitting.press("")
-  sitting
-}
-
-fn Sitting.press(edit self, keys: Str) { _ = @shown_after(keys) }
-
-fn Sitting.shown_after(edit self, keys: Str) -> Text {
-  @session.send_keys(keys, uses_alt: false)
-  shown = @render()
-  @session.advance(@session.next_timeout() else return shown)
-  @render()
-}
-
-fn Sitting.render(edit self) -> Text {
-  @session
-    .render((edit provider) => with ui.View = edit provider { handle_event(edit @state) })
-    .text()
-}
-
 test "whichever write of a save fails, q asks unless the file has what's on the screen" {
-  var sitting = Sitting()
-  sitting.press("as")
+  var editor = Editor(80, 6)
+  _ = editor.press("as")
   Fs.failing_changes = [each(0..20)]
-  sitting.press("as")
-  sitting.press(each("q", "uq"))
-  if sitting.session.has_quit() {
-    expect Fs.files["layout.json"] == layout_file.encode(sitting.state.app.document)
+  _ = editor.press("as")
+  _ = editor.press(each("q", "uq"))
+  if editor.session.has_quit() {
+    expect Fs.files["layout.json"] == layout_file.encode(editor.app.document)
   } else {
-    expect sitting.state.app.dialog is some(:unsaved)
+    expect editor.app.dialog is some(:unsaved)
   }
 }
 
 test "whichever write of a save fails, the next save goes through" {
-  var sitting = Sitting()
+  var editor = Editor(80, 6)
   Fs.failing_changes = [each(0..20)]
-  sitting.press("as")
+  _ = editor.press("as")
   Fs.failing_changes = []
-  sitting.press("as")
-  expect sitting.state.app.notice is some(:news(_)) and saved_names().has("Pane 2")
+  _ = editor.press("as")
+  expect editor.app.notice is some(:news(_)) and saved_names().has("Pane 2")
 }
 
 // A save makes fewer calls of the disk than this.
@@ -206,14 +161,13 @@ data Watcher {
   is_warned: Bool = false,
 }
 
-fn file(name: Str) -> Text { Fs.files.get(name)?.utf8() else "" }
-fn Sitting.outline(self) -> Text { layout_file.encode(@state.app.document) }
+fn Editor.outline(self) -> Text { layout_file.encode(@app.document) }
 
 // Presses a key that saves, and checks what it replaced. Returns whether it said that it had saved.
-fn Sitting.save_by(edit self, key: Str, failing: DiskCall?, edit watcher: Watcher) -> Bool {
+fn Editor.save_by(edit self, key: Str, failing: DiskCall?, edit watcher: Watcher) -> Bool {
   (layout, report) = (file("layout.json"), file("report.txt"))
   if failing is some(call) { Fs.failing_calls = [call] }
-  @press(key)
+  _ = @press(key)
   Fs.failing_calls = []
 
   if file("layout.json") != layout {
@@ -223,9 +177,9 @@ fn Sitting.save_by(edit self, key: Str, failing: DiskCall?, edit watcher: Watche
   }
 
   if report.starts_with("theirs") { expect file("report.txt") == report }
-  match @state.app.notice else panic("it says how a save went") {
+  match @app.notice else panic("it says how a save went") {
     :news(_) => {
-      expect file("layout.json") == @outline() and file("report.txt") == @state.app.report()
+      expect file("layout.json") == @outline() and file("report.txt") == @app.report()
       true
     }
     :problem(reason) => {
@@ -253,64 +207,57 @@ test "nor after a save that fails at any call, and then another that fails or is
 
 // Makes the moves, and then saves and quits.
 fn play(moves: [Move]) {
-  var sitting = Sitting()
-  var watcher = Watcher { written: sitting.outline() }
+  var editor = Editor(80, 6)
+  var watcher = Watcher { written: editor.outline() }
   for at, move in moves + [Move.quit(:save, none)] {
     match move {
-      :add_pane => sitting.press("a")
-      :undo => sitting.press("u")
-      :save(failing) => _ = sitting.save_by("s", failing, edit watcher)
+      :add_pane => _ = editor.press("a")
+      :undo => _ = editor.press("u")
+      :save(failing) => _ = editor.save_by("s", failing, edit watcher)
       :others_write_layout => {
         Fs.files["layout.json"] = "theirs {at}".into_bytes()
         watcher.is_warned = false
       }
       :others_write_report => Fs.files["report.txt"] = "theirs {at}".into_bytes()
       :quit(answer, failing) => {
-        sitting.press("q")
-        if sitting.session.has_quit() {
-          expect sitting.outline() == watcher.written
+        _ = editor.press("q")
+        if editor.session.has_quit() {
+          expect editor.outline() == watcher.written
           return
         }
 
         is_done = match answer {
-          :save => sitting.save_by("y", failing, edit watcher)
+          :save => editor.save_by("y", failing, edit watcher)
           :discard | :go_back => {
             before = copy Fs.files
-            sitting.press(if answer is :discard { "n" } else { "\x1b" })
+            _ = editor.press(if answer is :discard { "n" } else { "\x1b" })
             expect Fs.files == before
             answer is :discard
           }
         }
 
-        expect sitting.session.has_quit() == is_done
+        expect editor.session.has_quit() == is_done
         if is_done { return }
       }
     }
 
-    expect not sitting.session.has_quit()
+    expect not editor.session.has_quit()
   }
 }
 
 // What follows are the cases of the ticket that added screens, on a terminal of 80×24.
 
-// Selects the first line of the outline that has this name, and presses the keys.
-fn Sitting.press_on(edit self, name: Str, keys: Str) {
-  at = @state.app.document.root.rows().find_where(row => row.node.name == name)
-  @state.app.select_row(at else panic("there's no {name}"))
-  @press(keys)
-}
+fn Editor.verdicts(edit self) -> Text { @press("").lines()[0] }
 
-fn Sitting.verdicts(edit self) -> Text { @shown_after("").lines()[0] }
-
-fn Sitting.saved_report(edit self) -> Text {
-  @press("s")
+fn Editor.saved_report(edit self) -> Text {
+  _ = @press("s")
   file("report.txt")
 }
 
 // Lists the panes that a screen requires, each with the group that it's in.
-fn Sitting.required_on(self, at: Size) -> Text {
-  required = @state.app.document.screens[at].required
-  names = @state.app.document.root.rows().flat_map(row => {
+fn Editor.required_on(self, at: Size) -> Text {
+  required = @app.document.screens[at].required
+  names = @app.document.root.rows().flat_map(row => {
     :group(_, parts) = row.node.content else return List<Text>()
     parts.filter(part => required.has(part.id)).map(part => "{row.node.name}/{part.name}")
   })
@@ -319,24 +266,23 @@ fn Sitting.required_on(self, at: Size) -> Text {
   names.join(" ")
 }
 
-fn with_wall_and_laptop() -> Sitting {
-  var sitting = Sitting(24)
-  sitting.press(add_screen("Wall", "240x67") + add_screen("Laptop", "94x36"))
+fn with_wall_and_laptop() -> Editor {
+  var editor = Editor(80, 24)
+  _ = editor.press(add_screen("Wall", "240x67") + add_screen("Laptop", "94x36"))
   for number in ["1", "2"] {
-    sitting.press_on("Charts", "{number}m")
-    sitting.press_on("Alerts", "m")
+    _ = editor.press_on("Charts", "{number}m")
+    _ = editor.press_on("Alerts", "m")
   }
 
-  sitting
+  editor
 }
 
 test "a laptop fails for a pane behind a tab, even while that's selected" {
-  var sitting = with_wall_and_laptop()
-  expect sitting.verdicts() == "1✓ Wall  2✗ Laptop"
-  sitting.press_on("Latency", "")
-  expect sitting.shown_after("").contains("[Latency]")
-    and sitting.verdicts() == "1✓ Wall  2✗ Laptop"
-  expect sitting.saved_report() == """
+  var editor = with_wall_and_laptop()
+  expect editor.verdicts() == "1✓ Wall  2✗ Laptop"
+  editor.select("Latency")
+  expect editor.press("").contains("[Latency]") and editor.verdicts() == "1✓ Wall  2✗ Laptop"
+  expect editor.saved_report() == """
     Breakpoints of "Dashboard" at a height of 36
 
     111 and up    Nothing is folded.
@@ -358,158 +304,155 @@ test "a laptop fails for a pane behind a tab, even while that's selected" {
 }
 
 test "a verdict follows each edit while another screen is previewed" {
-  var sitting = with_wall_and_laptop()
-  sitting.press_on("Latency", "1www")
-  expect sitting.verdicts() == "1✓ Wall  2✗ Laptop"
-  expect sitting.saved_report().ends_with("  It would pass at a width of 95.\n")
-  expect sitting.shown_after("w").contains("240×67 · ")
-    and sitting.verdicts() == "1✓ Wall  2✓ Laptop"
-  expect sitting.shown_after("u").contains("240×67 · ")
-    and sitting.verdicts() == "1✓ Wall  2✗ Laptop"
+  var editor = with_wall_and_laptop()
+  _ = editor.press_on("Latency", "1www")
+  expect editor.verdicts() == "1✓ Wall  2✗ Laptop"
+  expect editor.saved_report().ends_with("  It would pass at a width of 95.\n")
+  expect editor.press("w").contains("240×67 · ") and editor.verdicts() == "1✓ Wall  2✓ Laptop"
+  expect editor.press("u").contains("240×67 · ") and editor.verdicts() == "1✓ Wall  2✗ Laptop"
 }
 
 test "a requirement follows its pane and not its name, through saving, removing and undo" {
-  var sitting = with_wall_and_laptop()
-  sitting.press_on("Memory", "\r{clear}Latency\r")
-  sitting.press_on("Latency", "tsq")
-  expect sitting.session.has_quit()
+  var editor = with_wall_and_laptop()
+  _ = editor.press_on("Memory", "\r{clear}Latency\r")
+  _ = editor.press_on("Latency", "tsq")
+  expect editor.session.has_quit()
 
-  sitting = Sitting(24)
-  shown = sitting.shown_after("")
+  editor = Editor(80, 24)
+  shown = editor.press("")
   expect shown.contains("Wall passes") and shown.contains("240×67 · ")
   at = each(0, 1)
-  expect sitting.required_on(at) == "Charts/Traffic Tabs 1/Latency Side/Alerts"
-  sitting.press_on("Latency", "x")
-  expect sitting.verdicts() == "1✓ Wall  2✓ Laptop"
-  sitting.press("u")
-  expect sitting.required_on(at) == "Charts/Traffic Tabs 1/Latency Side/Alerts"
-  sitting.press("xa")
-  expect sitting.required_on(at) == "Charts/Traffic Side/Alerts"
+  expect editor.required_on(at) == "Charts/Traffic Tabs 1/Latency Side/Alerts"
+  _ = editor.press_on("Latency", "x")
+  expect editor.verdicts() == "1✓ Wall  2✓ Laptop"
+  _ = editor.press("u")
+  expect editor.required_on(at) == "Charts/Traffic Tabs 1/Latency Side/Alerts"
+  _ = editor.press("xa")
+  expect editor.required_on(at) == "Charts/Traffic Side/Alerts"
 }
 
 test "two tabs of one group can't both be in view at any width" {
-  var sitting = Sitting(24)
-  sitting.press(add_screen("Wall", "240x67"))
-  sitting.press_on("Logs", "m")
-  sitting.press_on("History", "m")
-  expect sitting.required_on(0) == "History/Logs History/Deploys"
-  expect sitting.saved_report()
+  var editor = Editor(80, 24)
+  _ = editor.press(add_screen("Wall", "240x67"))
+  _ = editor.press_on("Logs", "m")
+  _ = editor.press_on("History", "m")
+  expect editor.required_on(0) == "History/Logs History/Deploys"
+  expect editor.saved_report()
     .ends_with("  Behind tabs: Deploys (required)\n  No wider screen would pass.\n")
-  sitting.press("m")
-  expect sitting.required_on(0) == "" and sitting.verdicts() == "1✓ Wall"
+  _ = editor.press("m")
+  expect editor.required_on(0) == "" and editor.verdicts() == "1✓ Wall"
 }
 
 test "a screen that's too small fails, though it requires nothing" {
-  var sitting = Sitting(24)
-  sitting.press(add_screen("Phone", "40x36"))
+  var editor = Editor(80, 24)
+  _ = editor.press(add_screen("Phone", "40x36"))
   too_small = "fails.\n  Too small. The panes need at least 42×14.\n"
-  expect sitting.saved_report()
+  expect editor.saved_report()
     .ends_with("\n\nScreen \"Phone\" (40×36) {too_small}  It would pass at a width of 42.\n")
-  sitting.press_on("Alerts", "m")
-  expect sitting.saved_report().ends_with("{too_small}  It would pass at a width of 71.\n")
-  sitting.press("S\r\t{clear}120x13\r{escape}")
-  expect sitting.saved_report().ends_with("(120×13) {too_small}  No wider screen would pass.\n")
+  _ = editor.press_on("Alerts", "m")
+  expect editor.saved_report().ends_with("{too_small}  It would pass at a width of 71.\n")
+  _ = editor.press("S\r\t{clear}120x13\r{escape}")
+  expect editor.saved_report().ends_with("(120×13) {too_small}  No wider screen would pass.\n")
 }
 
 test "refusals and resizing the preview leave nothing to save, but a requirement does" {
-  var sitting = Sitting(24)
-  sitting.press(add_screen("Wall", "240x67") + "s")
-  expect sitting.shown_after("SaWall\r").contains("Another screen has that name.")
-  expect sitting.shown_after("{clear}\r").contains("A name can't be blank")
-  expect sitting.shown_after("New\t{clear}0x67\r").contains("numbers from 1 to 65535")
-  expect sitting.shown_after("{escape}{escape}2").contains("There's no screen 2.")
-  expect sitting.shown_after(left).contains("239×67 · ")
-  expect sitting.shown_after("m").contains("No screen is current. Choose")
-  expect sitting.shown_after("S").contains("240×67")
+  var editor = Editor(80, 24)
+  _ = editor.press(add_screen("Wall", "240x67") + "s")
+  expect editor.press("SaWall\r").contains("Another screen has that name.")
+  expect editor.press("{clear}\r").contains("A name can't be blank")
+  expect editor.press("New\t{clear}0x67\r").contains("numbers from 1 to 65535")
+  expect editor.press("{escape}{escape}2").contains("There's no screen 2.")
+  expect editor.press(left).contains("239×67 · ")
+  expect editor.press("m").contains("No screen is current. Choose")
+  expect editor.press("S").contains("240×67")
 
   requires = each(false, true)
-  sitting.press(escape + if requires { "1mq" } else { "q" })
-  expect sitting.session.has_quit() == not requires
-  expect (sitting.state.app.dialog is some(:unsaved)) == requires
+  _ = editor.press(escape + if requires { "1mq" } else { "q" })
+  expect editor.session.has_quit() == not requires
+  expect (editor.app.dialog is some(:unsaved)) == requires
 }
 
 test "nine screens fit, and removing one moves the rest up with their requirements" {
-  var sitting = Sitting(24)
+  var editor = Editor(80, 24)
   for at, name in [
     "Deploys", "Traffic", "Latency", "CPU", "Memory", "Disk", "Logs", "Alerts", "On call",
   ] {
-    sitting.press(add_screen("S{at + 1}", "94x36"))
-    sitting.press_on(name, "m")
+    _ = editor.press(add_screen("S{at + 1}", "94x36"))
+    _ = editor.press_on(name, "m")
   }
 
   nine = "1✗ S1  2✓ S2  3✗ S3  4✓ S4  5✗ S5  6✗ S6  7✓ S7  8✓ S8  9✓ S9"
-  expect sitting.shown_after("Sa").contains("more than nine screens") and sitting.verdicts() == nine
-  sitting.press("{up.repeat(8)}x{escape}")
-  expect sitting.verdicts() == "1✓ S2  2✗ S3  3✓ S4  4✗ S5  5✗ S6  6✓ S7  7✓ S8  8✓ S9"
-  expect sitting.shown_after("1").contains("S2 passes")
-    and sitting.required_on(0) == "Charts/Traffic"
-  sitting.press("u")
-  expect sitting.verdicts() == nine and sitting.required_on(0) == "History/Deploys"
+  expect editor.press("Sa").contains("more than nine screens") and editor.verdicts() == nine
+  _ = editor.press("{up.repeat(8)}x{escape}")
+  expect editor.verdicts() == "1✓ S2  2✗ S3  3✓ S4  4✗ S5  5✗ S6  6✓ S7  7✓ S8  8✓ S9"
+  expect editor.press("1").contains("S2 passes") and editor.required_on(0) == "Charts/Traffic"
+  _ = editor.press("u")
+  expect editor.verdicts() == nine and editor.required_on(0) == "History/Deploys"
   for number in 1..=9 {
-    expect sitting.shown_after("{number}")
+    expect editor.press("{number}")
       .contains(" S{number} {if nine.contains("{number}✓") { "passes" } else { "fails" }}")
   }
 }
 
 test "once the last screen has gone, both files are as if there had been none" {
-  var untouched = Sitting(24)
-  untouched.press("s")
+  var untouched = Editor(80, 24)
+  _ = untouched.press("s")
   files = copy Fs.files
   expect not file("layout.json").contains("screens")
     and not file("layout.json").contains("required")
   Fs.files.clear()
 
-  var sitting = Sitting(24)
-  sitting.press(add_screen("Wall", "240x67"))
-  sitting.press_on("Traffic", "mSx{escape}")
-  expect sitting.shown_after("1").contains("80×24 · ")
-  sitting.press("2s")
+  var editor = Editor(80, 24)
+  _ = editor.press(add_screen("Wall", "240x67"))
+  _ = editor.press_on("Traffic", "mSx{escape}")
+  expect editor.press("1").contains("80×24 · ")
+  _ = editor.press("2s")
   expect Fs.files == files
 }
 
 // What follows are the cases of the ticket that let a split be kept open.
 
-fn with_kept(name: Str) -> Sitting {
-  var sitting = Sitting(24)
-  sitting.press_on(name, "o")
-  sitting
+fn with_kept(name: Str) -> Editor {
+  var editor = Editor(80, 24)
+  _ = editor.press_on(name, "o")
+  editor
 }
 
-fn Sitting.names_where(self, is_wanted: fn(tree.Node) -> Bool) -> Text {
-  rows = @state.app.document.root.rows().filter(row => is_wanted(row.node))
+fn Editor.names_where(self, is_wanted: fn(tree.Node) -> Bool) -> Text {
+  rows = @app.document.root.rows().filter(row => is_wanted(row.node))
   rows.map(row => row.node.name).join(" ")
 }
 
 // Previews a size, and returns the names of the splits that are folded.
-fn Sitting.folded_at(edit self, size: Str) -> Text {
-  @press("g{size}\r")
-  layout = @state.app.layout() else return "too small"
+fn Editor.folded_at(edit self, size: Str) -> Text {
+  _ = @press("g{size}\r")
+  layout = @app.layout() else return "too small"
   @names_where(node => layout.folds.has(node.id))
 }
 
 // Lists the panes in the preview, each with its inside size.
-fn Sitting.previewed(self) -> Text {
-  layout = @state.app.layout() else panic("it fits")
+fn Editor.previewed(self) -> Text {
+  layout = @app.layout() else panic("it fits")
   panes = layout.tiles.filter(tile => tile.pane is not none)
   panes.map(tile => "{tile.name} {tile.rect.width - 1}×{tile.rect.height - 1}").join(", ")
 }
 
 test "with Charts kept open, a laptop loses the side column instead" {
-  var sitting = with_kept("Charts")
-  expect sitting.folded_at("94x36") == "Dashboard Hosts"
-  expect sitting.previewed() == "Traffic 52×14, Latency 39×14, CPU 92×8, Logs 92×9"
-  sitting.press_on("Alerts", "")
-  expect sitting.shown_after("").contains("[Side]") and sitting.previewed().starts_with("Alerts ")
-  expect sitting.folded_at("98x36") == "Hosts"
+  var editor = with_kept("Charts")
+  expect editor.folded_at("94x36") == "Dashboard Hosts"
+  expect editor.previewed() == "Traffic 52×14, Latency 39×14, CPU 92×8, Logs 92×9"
+  editor.select("Alerts")
+  expect editor.press("").contains("[Side]") and editor.previewed().starts_with("Alerts ")
+  expect editor.folded_at("98x36") == "Hosts"
 }
 
 test "keeping a split open changes a screen's verdict at once, and its block in the report" {
-  var sitting = Sitting(24)
-  sitting.press(add_screen("Laptop", "94x36"))
-  sitting.press_on("Charts", "m")
-  expect sitting.verdicts() == "1✗ Laptop"
-  expect sitting.shown_after("o").starts_with("1✓ Laptop\n")
-  expect sitting.saved_report() == """
+  var editor = Editor(80, 24)
+  _ = editor.press(add_screen("Laptop", "94x36"))
+  _ = editor.press_on("Charts", "m")
+  expect editor.verdicts() == "1✗ Laptop"
+  expect editor.press("o").starts_with("1✓ Laptop\n")
+  expect editor.saved_report() == """
     Breakpoints of "Dashboard" at a height of 36
 
     111 and up    Nothing is folded.
@@ -523,21 +466,21 @@ test "keeping a split open changes a screen's verdict at once, and its block in 
       Behind tabs: Memory, Disk, Deploys, Alerts, On call
 
     """
-  sitting.press_on("Alerts", "m")
-  expect sitting.verdicts() == "1✗ Laptop"
-  expect sitting.saved_report().ends_with("  It would pass at a width of 98.\n")
+  _ = editor.press_on("Alerts", "m")
+  expect editor.verdicts() == "1✗ Laptop"
+  expect editor.saved_report().ends_with("  It would pass at a width of 98.\n")
 }
 
 test "with Hosts kept open, only Dashboard folds" {
-  var sitting = with_kept("Hosts")
-  expect sitting.shown_after("[").contains("110×36 · 1 folded")
-  expect sitting.previewed().contains("CPU 35×8, Memory 35×8, Disk 36×8")
-  expect sitting.folded_at(each("110x36", "90x36")) == "Dashboard"
+  var editor = with_kept("Hosts")
+  expect editor.press("[").contains("110×36 · 1 folded")
+  expect editor.previewed().contains("CPU 35×8, Memory 35×8, Disk 36×8")
+  expect editor.folded_at(each("110x36", "90x36")) == "Dashboard"
 }
 
 test "with Dashboard kept open, the splits inside it fold as usual" {
-  var sitting = with_kept("Dashboard")
-  expect sitting.folded_at("94x36") == "Charts Hosts"
+  var editor = with_kept("Dashboard")
+  expect editor.folded_at("94x36") == "Charts Hosts"
 }
 
 test "a column that's kept open is passed over for a more important one" {
@@ -545,60 +488,60 @@ test "a column that's kept open is passed over for a more important one" {
   bottom = column("Bottom", [pane("C", 20, 5, 5), pane("D", 20, 5, 5)])
   Fs.files["layout.json"] =
     layout_file.encode(Document.new(column("All", [top, bottom]))).into_bytes()
-  var sitting = Sitting(24)
-  expect sitting.folded_at("40x19") == "Top" and sitting.previewed() == "A 38×5, C 38×5, D 38×5"
-  sitting.press_on("Top", "o")
-  expect sitting.folded_at("40x19") == "Bottom" and sitting.previewed() == "A 38×5, B 38×5, C 38×5"
+  var editor = Editor(80, 24)
+  expect editor.folded_at("40x19") == "Top" and editor.previewed() == "A 38×5, C 38×5, D 38×5"
+  _ = editor.press_on("Top", "o")
+  expect editor.folded_at("40x19") == "Bottom" and editor.previewed() == "A 38×5, B 38×5, C 38×5"
 }
 
 // Returns the outline's lines that have the mark, each up to its share.
-fn Sitting.marked_after(edit self, keys: Str) -> Text {
-  marked = @shown_after(keys).lines().filter(line => line.contains("◆"))
+fn Editor.marked_after(edit self, keys: Str) -> Text {
+  marked = @press(keys).lines().filter(line => line.contains("◆"))
   marked.map(line => line.words().list()[..4].join(" ")).join("; ")
 }
 
 test "the mark follows its split and not its name, through saving, Space and undo" {
-  var sitting = with_kept("Charts")
-  sitting.press("\r{clear}Hosts\rJrsq")
-  expect sitting.session.has_quit()
+  var editor = with_kept("Charts")
+  _ = editor.press("\r{clear}Hosts\rJrsq")
+  expect editor.session.has_quit()
 
   // The other Hosts has a share of 1.
-  sitting = Sitting(24)
-  expect sitting.marked_after("jjjjjjj") == "Hosts ◆ row 2"
-  expect sitting.marked_after(" ") == "Hosts ◆ column 2"
-  expect sitting.marked_after("  ") == ""
-  expect sitting.state.app.selection().content is :group(:row, _)
-  expect sitting.marked_after("uu") == "Hosts ◆ column 2"
+  editor = Editor(80, 24)
+  expect editor.marked_after("jjjjjjj") == "Hosts ◆ row 2"
+  expect editor.marked_after(" ") == "Hosts ◆ column 2"
+  expect editor.marked_after("  ") == ""
+  expect editor.app.selection().content is :group(:row, _)
+  expect editor.marked_after("uu") == "Hosts ◆ column 2"
 }
 
 test "o on a pane or on tabs says why it can't, and leaves nothing to save" {
-  var sitting = with_kept("Traffic")
-  expect sitting.shown_after("").contains("A pane never folds, so only a row or a column can")
-  sitting.press_on("History", "o")
-  expect sitting.shown_after("").contains("Tabs show one part at a time, so only a row or a column")
-  sitting.press("q")
-  expect sitting.session.has_quit()
+  var editor = with_kept("Traffic")
+  expect editor.press("").contains("A pane never folds, so only a row or a column can")
+  _ = editor.press_on("History", "o")
+  expect editor.press("").contains("Tabs show one part at a time, so only a row or a column")
+  _ = editor.press("q")
+  expect editor.session.has_quit()
 }
 
 test "keeping a split open is an unsaved edit, and once it's released the files are as they were" {
-  var untouched = Sitting(24)
-  untouched.press("s")
+  var untouched = Editor(80, 24)
+  _ = untouched.press("s")
   files = copy Fs.files
   expect not file("layout.json").contains("kept")
   Fs.files.clear()
 
-  var sitting = with_kept("Charts")
-  expect sitting.shown_after("q").contains("Save your edits?")
-  sitting.press("{escape}os")
+  var editor = with_kept("Charts")
+  expect editor.press("q").contains("Save your edits?")
+  _ = editor.press("{escape}os")
   expect Fs.files == files
 }
 
 test "a split that can't stay open folds and keeps its mark, so the preview doesn't give up" {
-  var sitting = with_kept("Charts")
-  expect sitting.folded_at("69x36") == "Dashboard Hosts"
-  expect sitting.folded_at(each("68x36", "42x36")) == "Dashboard Charts Hosts"
-  expect sitting.marked_after("") == "Charts ◆ folded 2"
-  expect sitting.folded_at("41x36") == "too small"
+  var editor = with_kept("Charts")
+  expect editor.folded_at("69x36") == "Dashboard Hosts"
+  expect editor.folded_at(each("68x36", "42x36")) == "Dashboard Charts Hosts"
+  expect editor.marked_after("") == "Charts ◆ folded 2"
+  expect editor.folded_at("41x36") == "too small"
 }
 
 test "a file that keeps tabs open is left alone" {
@@ -612,17 +555,17 @@ test "a file that keeps tabs open is left alone" {
 // What follows are the cases of the ticket that reported five faults.
 
 test "at actual size, an arrow or a click brings a hidden pane to the front" {
-  var sitting = Sitting(24)
-  shown = sitting.shown_after("z" + each(down.repeat(11), click(11), "j".repeat(12) + up))
+  var editor = Editor(80, 24)
+  shown = editor.press("z" + each(down.repeat(11), click(11), "j".repeat(12) + up))
   expect shown.contains(" Logs [Deploys]") and shown.contains("86×9")
-  sitting.press("x")
-  expect sitting.names_where(node => node.name == "Logs" or node.name == "Deploys") == "Logs"
+  _ = editor.press("x")
+  expect editor.names_where(node => node.name == "Logs" or node.name == "Deploys") == "Logs"
 }
 
 test "and one in a split that has folded" {
-  var sitting = Sitting(24)
-  expect sitting.shown_after("[z" + down.repeat(7)).contains(" CPU [Memory] Disk")
-  expect sitting.state.app.selection().name == "Memory"
+  var editor = Editor(80, 24)
+  expect editor.press("[z" + down.repeat(7)).contains(" CPU [Memory] Disk")
+  expect editor.app.selection().name == "Memory"
 }
 
 test "no bug is reported on the way there, or on quitting" {
@@ -634,9 +577,9 @@ const by_hand = "Breakpoints of the old site, measured by hand: 600, 900\n"
 
 test "a file that only begins like a report is refused, at the start and on saving" {
   theirs = each(by_hand, `Breakpoints of "Old" at a height of 36, by hand`, "Notes")
-  var sitting = Sitting(24)
+  var editor = Editor(80, 24)
   Fs.files["report.txt"] = copy theirs.bytes
-  expect sitting.shown_after("s").contains("but not the report: report.txt isn't a report")
+  expect editor.press("s").contains("but not the report: report.txt isn't a report")
   expect file("report.txt") == theirs
   expect run(["sq"]) == 1 and file("report.txt") == theirs
   expect Log.lines.any(line => line.contains("report.txt isn't a report"))
@@ -693,13 +636,13 @@ test "Alt keys leave a name as it was typed, and don't edit the layout" {
 }
 
 test "Alt-D leaves each dialog that's typed into as it was, and Esc by itself cancels it" {
-  var sitting = Sitting(24)
+  var editor = Editor(80, 24)
   (keys, typed) = each(("\r by region", "Charts by region"), ("g99x", "99x"), ("SaWall", "Wall"))
-  before = sitting.shown_after("jj" + keys)
-  expect before.contains(typed) and sitting.shown_after(alt("d")) == before
-  after = sitting.shown_after(escape)
+  before = editor.press("jj" + keys)
+  expect before.contains(typed) and editor.press(alt("d")) == before
+  after = editor.press(escape)
   expect not after.contains("Esc cancels") and not after.contains(typed)
-  expect not sitting.state.app.has_unsaved_edits()
+  expect not editor.app.has_unsaved_edits()
 }
 
 test "a scaled preview of a long column shows the selected pane, and says if it leaves any out" {
@@ -707,10 +650,10 @@ test "a scaled preview of a long column shows the selected pane, and says if it 
   names = List.filled_by(count, at => if at % 2 == 0 { "Pane {at + 1}" } else { "P{at + 1}" })
   root = column("All", names.map(name => pane(name, 20, 2)))
   Fs.files["layout.json"] = layout_file.encode(Document.new(root)).into_bytes()
-  var sitting = Sitting(24)
-  sitting.press(if count == 90 { "g320x300\r" } else { "4" })
+  var editor = Editor(80, 24)
+  _ = editor.press(if count == 90 { "g320x300\r" } else { "4" })
   for name in names {
-    shown = sitting.shown_after("n")
+    shown = editor.press("n")
     titles = titles_in(shown)
     expect titles.has(name) and titles.all(title => names.has(title))
     expect shown.contains("Not all panes are shown") == (titles != names)
@@ -719,13 +662,13 @@ test "a scaled preview of a long column shows the selected pane, and says if it 
 }
 
 test "where Hosts folds though it's kept open, the layout is as if it weren't" {
-  var sitting = with_kept("Hosts")
-  for width in [110, 81, 70] { expect sitting.shown_after("[").contains("{width}×36 · ") }
-  for width in [71, 82, 111] { expect sitting.shown_after("]").contains("{width}×36 · ") }
-  expect sitting.folded_at("82x36") == "Dashboard" and sitting.folded_at("81x36") == "Charts Hosts"
-  expect sitting.previewed() == "Traffic 47×14, CPU 47×9, Logs 47×9, Alerts 31×22, On call 31×11"
-  expect sitting.marked_after("") == "Hosts ◆ folded 1"
-  expect sitting.saved_report() == """
+  var editor = with_kept("Hosts")
+  for width in [110, 81, 70] { expect editor.press("[").contains("{width}×36 · ") }
+  for width in [71, 82, 111] { expect editor.press("]").contains("{width}×36 · ") }
+  expect editor.folded_at("82x36") == "Dashboard" and editor.folded_at("81x36") == "Charts Hosts"
+  expect editor.previewed() == "Traffic 47×14, CPU 47×9, Logs 47×9, Alerts 31×22, On call 31×11"
+  expect editor.marked_after("") == "Hosts ◆ folded 1"
+  expect editor.saved_report() == """
     Breakpoints of "Dashboard" at a height of 36
 
     111 and up    Nothing is folded.
@@ -740,18 +683,18 @@ test "where Hosts folds though it's kept open, the layout is as if it weren't" {
 }
 
 test "so a screen of that size has Alerts in view, and a narrower one is told the least that does" {
-  var sitting = with_kept("Hosts")
-  sitting.press(add_screen("Small", "81x36") + add_screen("Smaller", "60x36"))
-  sitting.press_on("Alerts", "m1m")
-  expect sitting.verdicts() == "1✓ Small  2✗ Smaller"
-  expect sitting.saved_report().ends_with("  It would pass at a width of 71.\n")
+  var editor = with_kept("Hosts")
+  _ = editor.press(add_screen("Small", "81x36") + add_screen("Smaller", "60x36"))
+  _ = editor.press_on("Alerts", "m1m")
+  expect editor.verdicts() == "1✓ Small  2✗ Smaller"
+  expect editor.saved_report().ends_with("  It would pass at a width of 71.\n")
 }
 
 test "a kept split that can stay open does, beside one that can't, and both keep their marks" {
-  var sitting = with_kept("Hosts")
-  sitting.press_on("Charts", "o")
-  expect sitting.folded_at("81x36") == "Dashboard Hosts"
-  expect sitting.previewed() == "Traffic 44×14, Latency 34×14, CPU 79×8, Logs 79×9"
-  sitting.press("s")
+  var editor = with_kept("Hosts")
+  _ = editor.press_on("Charts", "o")
+  expect editor.folded_at("81x36") == "Dashboard Hosts"
+  expect editor.previewed() == "Traffic 44×14, Latency 34×14, CPU 79×8, Logs 79×9"
+  _ = editor.press("s")
   expect file("layout.json").count(`"kept_open": true`) == 2
 }

@@ -1,5 +1,7 @@
 import ./typing { Editor, add_screen, escape, left }
 
+with typing
+
 // Returns each mark in the outline, with the first word of the name beside it.
 fn outline_marks(shown: Str) -> Text {
   marked = shown.lines().filter(line => ["✓", "✗", "·"].any(mark => line.starts_with(mark)))
@@ -10,7 +12,7 @@ test "the outline marks what the current screen requires, and what isn't in view
   var editor = Editor()
   _ = editor.press(add_screen("Wall", "240x67") + add_screen("Laptop", "94x36"))
   laptop = "✓Traffic ✗Latency ·Memory ·Disk ·Deploys"
-  expect outline_marks(editor.toggle(["Charts"])) == laptop
+  expect outline_marks(editor.press_on("Charts", "m")) == laptop
 
   // Selecting Latency brings its tab forward in the preview, and nowhere else.
   shown = editor.press("jj")
@@ -25,7 +27,7 @@ test "the outline marks what the current screen requires, and what isn't in view
 test "on a screen that's too small, nothing is in view" {
   var editor = Editor()
   expect editor.press(add_screen("Phone", "40x36")).contains("Phone fails")
-  expect outline_marks(editor.toggle(["Alerts"]))
+  expect outline_marks(editor.press_on("Alerts", "m"))
     == "·Traffic ·Latency ·CPU ·Memory ·Disk ·Logs ·Deploys ✗Alerts ·On"
 }
 

@@ -1,10 +1,9 @@
-// Runs the view with no terminal, for the other tests.
+// Runs the program a key at a time, for the other tests. Their files have to say `with typing`.
 import extra/term_ui as ui
 import extra/tui
 import ./app { App }
-import ./document { Document }
-import ./sample
-import ./view
+import ./main
+import ./storage { Files }
 
 pub const clear = "\x15"
 pub const escape = "\x1b"
@@ -19,14 +18,12 @@ pub fn click(line: Int, column: Int = 5) -> Text {
   "\x1b[<0;{column + 1};{line + 2}M\x1b[<0;{column + 1};{line + 2}m"
 }
 
-pub data Editor { app: App, session: ui.Session }
+pub data Editor { app: App, files: Files, session: ui.Session }
 
+// Opens layout.json on the fake disk, or the sample if there's no such file.
 pub fn Editor.new(columns: Int = 100, rows: Int = 30) -> Editor {
-  var editor = Editor {
-    app: App.new(Document.new(sample.dashboard())),
-    session: ui.Session.new((columns, rows)),
-  }
-
+  main.State { app, files } = main.load("layout.json", "report.txt")
+  var editor = Editor { app, files, session: ui.Session.new((columns, rows)) }
   _ = editor.press("")
   editor
 }
@@ -40,7 +37,9 @@ pub fn Editor.press(edit self, keys: Str) -> Text {
 }
 
 pub fn Editor.frame(edit self) -> tui.Frame {
-  @session.render((edit provider) => with ui.View = edit provider { view.show(edit @app) })
+  @session.render((edit provider) => with ui.View = edit provider {
+    main.handle_event(edit @app, edit @files)
+  })
 }
 
 pub fn screen_after(keys: Str) -> Text {
@@ -59,14 +58,9 @@ pub fn Editor.select(edit self, name: Str) {
   _ = @press("")
 }
 
-// Presses m on each of these lines, and returns what the screen then shows.
-pub fn Editor.toggle(edit self, names: [Str]) -> Text {
-  for name in names {
-    @select(name)
-    _ = @press("m")
-  }
-
-  @press("")
+pub fn Editor.press_on(edit self, name: Str, keys: Str) -> Text {
+  @select(name)
+  @press(keys)
 }
 
 // Lists the words in the preview's picture, apart from sizes. Borders divide them, so each is a

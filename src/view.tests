@@ -3,6 +3,8 @@ import ./tiling { Tile }
 import ./outlines { Recipe, all_nodes }
 import ./typing { Editor, add_screen, click, down, left, right, screen_after, titles_in, up }
 
+with typing
+
 test "the outline is beside the preview" {
   lines = screen_after("").lines()
   expect lines[0].starts_with("Name") and lines[0].contains("120×36 · 0 folded · scaled to 48%")
