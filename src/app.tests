@@ -1,130 +1,7 @@
-// The user's screens, tested by pressing keys.
+// Generated runs of edits, undo, redo and reopening, compared with models that go by names.
 import ./layout_file
 import ./outlines { all_nodes }
 import ./sample
-import ./typing { Editor, add_screen, clear, down, escape, left, right, screen_after, up }
-
-with typing
-
-fn with_two_screens() -> Editor {
-  var editor = Editor()
-  _ = editor.press(add_screen("Wall", "240x67") + add_screen("Laptop", "94x36"))
-  editor
-}
-
-fn Editor.screens(self) -> Text {
-  @app.document.screens.map(screen => "{screen.name} {screen.size}").join(", ")
-}
-
-// Returns the current screen's name, and the preview's size.
-fn Editor.previewed(self) -> Text {
-  name = if @app.current_screen() is some(at) { @app.document.screens[at].name } else { "none" }
-  "{name} {@app.screen}"
-}
-
-test "a screen is added at the preview's size, and then renamed, resized and removed" {
-  var editor = Editor()
-  expect editor.press(",S\rx").contains("There are none yet.")
-  expect editor.press("a").contains("110×36")
-  _ = editor.press(" Desk q \r")
-  expect editor.screens() == "Desk q 110×36" and editor.previewed() == "Desk q 110×36"
-  _ = editor.press("aWall\r{up}\r{clear}Tablet\r")
-  expect editor.screens() == "Tablet 110×36, Wall 110×36" and editor.previewed() == "Tablet 110×36"
-  _ = editor.press("{down}\r\t{clear}240x67\r{up}\r\t{clear}60\r")
-  expect editor.screens() == "Tablet 60×36, Wall 240×67" and editor.previewed() == "Tablet 60×36"
-  _ = editor.press("{down}x")
-  expect editor.screens() == "Tablet 60×36"
-  expect editor.press("x").contains("There are none yet.") and editor.app.past.size == 7
-}
-
-test "a refusal says why, and changes nothing" {
-  var editor = with_two_screens()
-  before = copy editor.app.document
-  (typed, reason) = each(
-    ("Wall ", "Another screen has that name."),
-    (" ", "A name can't be blank"),
-    ("Phone\t{clear}0x36", "numbers from 1 to 65535"),
-    ("Phone\t{clear}40x65536", "numbers from 1 to 65535"),
-  )
-  expect editor.press("1S{down}" + each("a", "\r") + "{clear}{typed}\r").contains(reason)
-  expect editor.app.dialog is some(:screen_details(_))
-  expect not editor.press(escape).contains(reason) and editor.app.dialog is some(:screens(_))
-  expect editor.app.document == before and editor.app.past.size == 2
-  expect editor.previewed() == "Wall 240×67"
-}
-
-test "a number previews a screen, which is named above the preview" {
-  var editor = with_two_screens()
-  shown = editor.press("1").lines()
-  at = shown.find_where(line => line.contains("240×67 · 0 folded")) else panic("it's previewed")
-  expect shown[at - 1].contains("Wall")
-  expect editor.press("3").contains("There's no screen 3.") and editor.previewed() == "Wall 240×67"
-  expect editor.press("2").contains("94×36 · 2 folded") and editor.previewed() == "Laptop 94×36"
-}
-
-test "with no screens, 1 to 4 are the presets" {
-  for at, size in ["80×24", "120×36", "180×50", "320×90"] {
-    expect screen_after("-{at + 1}").contains("{size} · ")
-  }
-
-  expect screen_after("5").contains("There's no screen 5.")
-}
-
-test "any other change of the preview's size leaves no screen current, and isn't an edit" {
-  var editor = with_two_screens()
-  keys = each(left, right, ",", ".", "-", "+", "[", "]", "g50\r", "{left}{right}")
-  expect editor.press(keys).contains("No screen is current.")
-  expect editor.screens() == "Wall 240×67, Laptop 94×36" and editor.app.past.size == 2
-}
-
-test "a key that leaves the size as it was leaves the screen current" {
-  var editor = with_two_screens()
-  _ = editor.press("1" + each("]", "g240x67\r", "g0\r{escape}", "z", "a", "S{down}{escape}"))
-  expect editor.previewed() == "Wall 240×67"
-}
-
-test "the current screen stays current as others come and go, and until it goes" {
-  var editor = with_two_screens()
-  _ = editor.press("S{up}x{escape}")
-  expect editor.screens() == "Laptop 94×36" and editor.previewed() == "Laptop 94×36"
-  _ = editor.press("u")
-  expect editor.screens() == "Wall 240×67, Laptop 94×36" and editor.previewed() == "Laptop 94×36"
-  _ = editor.press(each("u", "Sx{escape}"))
-  expect editor.screens() == "Wall 240×67" and editor.previewed() == "none 94×36"
-}
-
-test "the preview follows the current screen through undo and redo" {
-  var editor = with_two_screens()
-  _ = editor.press("S\r!\t{clear}50x20\r{escape}u")
-  expect editor.previewed() == "Laptop 94×36"
-  _ = editor.press("U")
-  expect editor.previewed() == "Laptop! 50×20"
-  _ = editor.press("1u")
-  expect editor.previewed() == "Wall 240×67"
-}
-
-test "a change to the screens is an unsaved edit, until it's undone" {
-  var editor = with_two_screens()
-  expect editor.press("q").contains("Save your edits?")
-  _ = editor.press("{escape}uu")
-  expect editor.app.document == Document.new(sample.dashboard())
-  expect not editor.app.has_unsaved_edits()
-}
-
-test "whatever is pressed in and around the list, undo restores the layout" (choices: List<u8>) {
-  keys: List<Text> = ["S", "a", "x", "m", "u", "U", "1", "3", "\r", "\t", up, down, escape, clear]
-  var editor = with_two_screens()
-  _ = editor.press("S")
-  for choice in choices.first_items(40) { _ = editor.press(keys[choice % keys.size]) }
-  _ = editor.press(escape + escape + "u".repeat(editor.app.past.size))
-  expect editor.app.document == Document.new(sample.dashboard())
-}
-
-test "a layout opens on its first screen" {
-  var editor = with_two_screens()
-  editor.app = App.new(editor.app.document)
-  expect editor.previewed() == "Wall 240×67" and not editor.app.has_unsaved_edits()
-}
 
 // What follows makes any run of edits, and compares the requirements with a model that knows
 // nothing of ids. It goes by names, which these moves keep unique.

@@ -88,3 +88,11 @@ pub fn titles_in(shown: Str, columns: Int = 80) -> List<Text> {
 
   titles
 }
+
+// Returns the line of verdicts.
+pub fn Editor.verdicts(edit self) -> Text { @press("").lines()[0] }
+
+pub fn Editor.saved_report(edit self) -> Text {
+  _ = @press("s")
+  file("report.txt")
+}
