@@ -1,6 +1,6 @@
 // Generated runs of edits, undo, redo and reopening, compared with models that go by names.
 import ./layout_file
-import ./outlines { all_nodes }
+import ./outlines { all_nodes, names_where }
 import ./sample
 
 // What follows makes any run of edits, and compares the requirements with a model that knows
@@ -136,10 +136,6 @@ type OutlineMove = edit_outline(Edit) | keep_open | rename | undo | redo | reope
 // Before its move, a step chooses a line of the outline.
 type OutlineSteps = List<(u8, OutlineMove)> where it.size <= 30
 
-fn names_where(root: Node, is_wanted: fn(Node) -> Bool) -> Set<Text> {
-  Set.of(all_nodes(root).filter(node => is_wanted(node)).map(node => node.name))
-}
-
 // Makes a move that's at most one edit. `name` hasn't been used yet.
 fn edit_with_marks(edit app: App, edit kept: Set<Text>, move: OutlineMove, name: Str) {
   form = Form(app.selection())
@@ -156,7 +152,8 @@ fn edit_with_marks(edit app: App, edit kept: Set<Text>, move: OutlineMove, name:
     :undo | :redo | :reopen => panic("that isn't an edit")
   }
 
-  kept.retain_all(names_where(app.document.root, node => node.content is :group(:row | :column, _)))
+  splits = names_where(app.document.root, node => node.content is :group(:row | :column, _))
+  kept.retain_all(Set.of(splits))
 }
 
 test "no run of edits drops a split's mark, or moves it to another group" (steps: OutlineSteps) {
@@ -190,6 +187,6 @@ test "no run of edits drops a split's mark, or moves it to another group" (steps
       }
     }
 
-    expect names_where(app.document.root, node => node.is_kept_open) == kept
+    expect Set.of(names_where(app.document.root, node => node.is_kept_open)) == kept
   }
 }

@@ -36,6 +36,10 @@ pub fn all_nodes(node: Node) -> List<Node> {
   nodes
 }
 
+pub fn names_where(root: Node, is_wanted: fn(Node) -> Bool) -> List<Text> {
+  all_nodes(root).filter(node => is_wanted(node)).map(node => node.name)
+}
+
 // The numbers are small, so that ties are common.
 pub type Small = Int where 1 <= it <= 4
 
