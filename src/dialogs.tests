@@ -1,6 +1,7 @@
+import ./layout_file
 import ./outlines { pane }
 import ./tree { Node }
-import ./typing { Editor, clear, down, escape, left, screen_after, up }
+import ./typing { Editor, clear, down, escape, left, run, screen_after, up }
 
 with typing
 
@@ -49,6 +50,24 @@ test "a group's name and share are typed, and it keeps what it holds" {
   before = editor.app.document.root.content
   _ = editor.press("\r{clear}Wall{down}{clear}7\r")
   expect editor.app.document.root == Node { id: 0, name: "Wall", share: 7, content: before }
+}
+
+fn alt(key: Str) -> Text { escape + key }
+
+test "Alt keys leave a name as it was typed, and don't edit the layout" {
+  expect run(["n\r by region", alt("f"), alt("b"), alt("d"), "\r", "sq", "\x03"]) == 0
+  traffic = layout_file.decode(Fs.files["layout.json"]).root.rows()[3].node
+  expect traffic.name == "Traffic by region" and traffic.share == 2
+}
+
+test "Alt-D leaves each dialog that's typed into as it was, and Esc by itself cancels it" {
+  var editor = Editor(80, 24)
+  (keys, typed) = each(("\r by region", "Charts by region"), ("g99x", "99x"), ("SaWall", "Wall"))
+  before = editor.press("jj" + keys)
+  expect before.contains(typed) and editor.press(alt("d")) == before
+  after = editor.press(escape)
+  expect not after.contains("Esc cancels") and not after.contains(typed)
+  expect not editor.app.has_unsaved_edits()
 }
 
 // A terminal sends Alt as Esc before the key, or for some keys as a number in their sequence.

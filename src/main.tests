@@ -1,5 +1,4 @@
 // These tests run the real main on a fake terminal. Time is simulated, so waiting takes no time.
-import ./outlines { column, names_where, pane }
 import ./tree
 import ./typing {
   Editor, add_screen, clear, click, down, escape, file, left, run, saved_names, titles_in, up,
@@ -253,27 +252,6 @@ fn play(moves: [Move]) {
   }
 }
 
-// What follows are the cases of the ticket that reported five faults.
-
-test "at actual size, an arrow or a click brings a hidden pane to the front" {
-  var editor = Editor(80, 24)
-  shown = editor.press("z" + each(down.repeat(11), click(11), "j".repeat(12) + up))
-  expect shown.contains(" Logs [Deploys]") and shown.contains("86×9")
-  _ = editor.press("x")
-  expect names_where(editor.app.document.root, node => node.name is "Logs" | "Deploys") == ["Logs"]
-}
-
-test "and one in a split that has folded" {
-  var editor = Editor(80, 24)
-  expect editor.press("[z" + down.repeat(7)).contains(" CPU [Memory] Disk")
-  expect editor.app.selection().name == "Memory"
-}
-
-test "no bug is reported on the way there, or on quitting" {
-  expect run(["z", down.repeat(11), "q"]) == 0 and Stdout.out.contains("[Deploys]")
-  expect not Stdout.out.contains("A bug") and Log.lines.is_empty()
-}
-
 const by_hand = "Breakpoints of the old site, measured by hand: 600, 900\n"
 
 test "a file that only begins like a report is refused, at the start and on saving" {
@@ -326,38 +304,4 @@ test "an empty file is replaced, and a blank one or one with a height that can't
   expect is_replaced("") and not is_replaced("\n")
   height = each("0", "65536", "036", "+36", "-36", "36 ", "3.6", "99999999999999999999")
   expect not is_replaced("Breakpoints of \"Old\" at a height of {height}\n")
-}
-
-fn alt(key: Str) -> Text { escape + key }
-
-test "Alt keys leave a name as it was typed, and don't edit the layout" {
-  expect run(["n\r by region", alt("f"), alt("b"), alt("d"), "\r", "sq", "\x03"]) == 0
-  traffic = layout_file.decode(Fs.files["layout.json"]).root.rows()[3].node
-  expect traffic.name == "Traffic by region" and traffic.share == 2
-}
-
-test "Alt-D leaves each dialog that's typed into as it was, and Esc by itself cancels it" {
-  var editor = Editor(80, 24)
-  (keys, typed) = each(("\r by region", "Charts by region"), ("g99x", "99x"), ("SaWall", "Wall"))
-  before = editor.press("jj" + keys)
-  expect before.contains(typed) and editor.press(alt("d")) == before
-  after = editor.press(escape)
-  expect not after.contains("Esc cancels") and not after.contains(typed)
-  expect not editor.app.has_unsaved_edits()
-}
-
-test "a scaled preview of a long column shows the selected pane, and says if it leaves any out" {
-  count = each(21, 22, 90)
-  names = List.filled_by(count, at => if at % 2 == 0 { "Pane {at + 1}" } else { "P{at + 1}" })
-  root = column("All", names.map(name => pane(name, 20, 2)))
-  Fs.files["layout.json"] = layout_file.encode(Document.new(root)).into_bytes()
-  var editor = Editor(80, 24)
-  _ = editor.press(if count == 90 { "g320x300\r" } else { "4" })
-  for name in names {
-    shown = editor.press("n")
-    titles = titles_in(shown)
-    expect titles.has(name) and titles.all(title => names.has(title))
-    expect shown.contains("Not all panes are shown") == (titles != names)
-    if count == 21 { expect titles == names }
-  }
 }

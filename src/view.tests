@@ -1,7 +1,8 @@
 import ./document { Document }
+import ./layout_file
 import ./tiling { Tile }
-import ./outlines { Recipe, all_nodes }
-import ./typing { Editor, add_screen, click, down, left, right, screen_after, titles_in, up }
+import ./outlines { Recipe, all_nodes, column, names_where, pane }
+import ./typing { Editor, add_screen, click, down, left, right, run, screen_after, titles_in, up }
 
 with typing
 
@@ -62,6 +63,25 @@ test "at actual size, the preview can be panned, and follows the selection" {
   expect editor.press("\x1b[1;2C\x1b[1;2B").contains("actual size from 10,5")
   expect editor.press("p").contains("actual size from 61,8")
   expect editor.press("z").contains("scaled")
+}
+
+test "at actual size, an arrow or a click brings a hidden pane to the front" {
+  var editor = Editor(80, 24)
+  shown = editor.press("z" + each(down.repeat(11), click(11), "j".repeat(12) + up))
+  expect shown.contains(" Logs [Deploys]") and shown.contains("86×9")
+  _ = editor.press("x")
+  expect names_where(editor.app.document.root, node => node.name is "Logs" | "Deploys") == ["Logs"]
+}
+
+test "at actual size, an arrow brings forward a pane in a split that has folded" {
+  var editor = Editor(80, 24)
+  expect editor.press("[z" + down.repeat(7)).contains(" CPU [Memory] Disk")
+  expect editor.app.selection().name == "Memory"
+}
+
+test "selecting a hidden pane at actual size reports no bug, then or on quitting" {
+  expect run(["z", down.repeat(11), "q"]) == 0 and Stdout.out.contains("[Deploys]")
+  expect not Stdout.out.contains("A bug") and Log.lines.is_empty()
 }
 
 test "a click anywhere on the selected line brings its pane back after panning" {
@@ -173,6 +193,22 @@ test "however a pane is selected, the preview shows it, scaled or not" (
     if (selection.id != before or gesture is :click(_, _)) and selection.content is :pane(_) {
       expect shows_as_selected(editor.frame(), selection.name)
     }
+  }
+}
+
+test "a scaled preview of a long column shows the selected pane, and says if it leaves any out" {
+  count = each(21, 22, 90)
+  names = List.filled_by(count, at => if at % 2 == 0 { "Pane {at + 1}" } else { "P{at + 1}" })
+  root = column("All", names.map(name => pane(name, 20, 2)))
+  Fs.files["layout.json"] = layout_file.encode(Document.new(root)).into_bytes()
+  var editor = Editor(80, 24)
+  _ = editor.press(if count == 90 { "g320x300\r" } else { "4" })
+  for name in names {
+    shown = editor.press("n")
+    titles = titles_in(shown)
+    expect titles.has(name) and titles.all(title => names.has(title))
+    expect shown.contains("Not all panes are shown") == (titles != names)
+    if count == 21 { expect titles == names }
   }
 }
 
