@@ -49,7 +49,7 @@ test "a less important split stays folded though the next would be enough alone"
   expect folded(row("R", [row("A", pair("a", 1)), wide]), 85, 6) == "A B"
 }
 
-test "so does a row that folded to save a line of tabs" {
+test "a row that folded to save a line of tabs stays folded though the next would be enough alone" {
   root = column("R", [tabs("T", [row("A", pair("a", 1))]), column("B", pair("b", 9))])
   expect folded(root, 40, 17) == "" and folded(root, 40, 16) == "A"
   expect folded(root, 40, 15) == "A B"
@@ -124,7 +124,7 @@ test "a split that's kept open is passed over, even for a more important one or 
   expect folded(tall, 11, 20) == "B" and folded(tall, 11, 15) == "R"
 }
 
-test "so is a row that would save a line of tabs" {
+test "a row that's kept open is passed over though it would save a line of tabs" {
   upper = tabs("S", [kept(row("A", pair("a", 1)))])
   expect folded(column("R", [upper, tabs("T", [row("B", pair("b", 2))])]), 30, 12) == "B"
 }
@@ -141,7 +141,7 @@ test "a split that's kept open folds when nothing else is left, the least import
   expect folded(kept(column("C", pair("c", 1))), 11, 10) == "C"
 }
 
-test "one that can't fit doesn't take another with it" {
+test "a kept split that can't fit doesn't take another kept split with it" {
   wide = kept(row("B", [pane("b1", 19, 4, 9), pane("b2", 19, 4, 9)]))
   expect folded(row("R", [kept(row("A", pair("a", 1))), wide]), 30, 9) == "R B"
 }

@@ -94,7 +94,7 @@ test "[ and ] step through the widths where the layout changes" {
   expect editor.press("]").contains("Nothing changes on a wider screen.")
 }
 
-test "they follow the height that's chosen" {
+test "[ and ] follow the height that's chosen" {
   expect screen_after("g120x13\r[").contains("Nothing changes on a narrower screen.")
   expect screen_after("g50x13\r]").contains("Nothing changes on a wider screen.")
 }

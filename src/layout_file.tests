@@ -21,7 +21,7 @@ test "what's saved opens as it was" (recipe: Recipe, name: Name) {
   expect decode(encode(edited)) == edited
 }
 
-test "so does an outline with any names and numbers" (root: Node) {
+test "an outline with any names and numbers opens as it was saved" (root: Node) {
   edited = renumbered(root)
   expect decode(encode(edited)) == edited
 }

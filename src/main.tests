@@ -1,7 +1,5 @@
 // Starting, saving and quitting, with the real main on a fake terminal and disk.
-import ./typing {
-  Editor, add_screen, clear, click, down, escape, file, left, run, saved_names, titles_in, up,
-}
+import ./typing { Editor, add_screen, file, run, saved_names, up }
 
 with typing
 

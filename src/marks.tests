@@ -1,4 +1,4 @@
-import ./typing { Editor, add_screen, escape, left }
+import ./typing { Editor, add_screen, left }
 
 with typing
 

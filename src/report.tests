@@ -15,14 +15,14 @@ test "the report names each change, from wide to narrow" {
     """
 }
 
-test "it includes what folds for height, and says if no width will do" {
+test "the report includes what folds for height, and says if no width will do" {
   root = column("C", [pane("a", 3, 3), pane("b", 3, 3)])
   expect breakpoints(root, 5).contains("5 and up      Column \"C\" folds: a, b\n1 to 4 ")
   expect breakpoints(root, 4)
     .ends_with("\n\nAny width     Too small. The panes need at least 5×5.\n")
 }
 
-test "it says when a split opens again" {
+test "the report says when a split opens again" {
   root = row("R", [row("A", [pane("a", 1, 1), pane("b", 1, 1)]), pane("c", 9, 1, 5)])
   expect breakpoints(root, 9)
     .contains("11 to 12      Row \"R\" folds: A, c\n              Row \"A\" opens again.")

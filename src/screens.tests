@@ -37,7 +37,7 @@ test "a screen is added at the preview's size, and then renamed, resized and rem
   expect editor.press("x").contains("There are none yet.") and editor.app.past.size == 7
 }
 
-test "a refusal says why, and changes nothing" {
+test "a screen's bad name or size is refused with a reason, and changes nothing" {
   var editor = with_two_screens()
   before = copy editor.app.document
   (typed, reason) = each(

@@ -24,7 +24,7 @@ test "the outline says which splits are folded" {
   expect marked.map(line => line.words().first()) == ["Hosts"]
 }
 
-test "it marks the splits that are kept open, whatever their names and depth, on a small terminal" {
+test "the outline shows which splits are kept open, at any depth and with any name, on 80×24" {
   var editor = Editor(80, 24)
   screens = each("", add_screen("Wall", "240x67"))
   expect not editor.press(screens).contains("◆")
