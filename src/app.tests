@@ -1,6 +1,6 @@
 // Generated runs of edits, undo, redo and reopening, compared with models that go by names.
 import ./layout_file
-import ./outlines { all_nodes, names_where }
+import ./outlines { all_nodes, all_panes, names_where }
 import ./sample
 
 // What follows makes any run of edits, and compares the requirements with a model that knows
@@ -25,9 +25,7 @@ type Steps = List<Step> where it.size <= 30
 // The names of the panes that each screen requires.
 type Model = List<Set<Text>>
 
-fn pane_names(node: Node) -> Set<Text> {
-  Set.of(all_nodes(node).filter(each => each.content is :pane(_)).map(each => each.name))
-}
+fn pane_names(node: Node) -> Set<Text> { Set.of(all_panes(node).map(each => each.name)) }
 
 fn requirements(app: App) -> Model {
   app.document.screens.map(screen => {

@@ -1,12 +1,10 @@
-import ./outlines { all_nodes }
+import ./outlines { all_nodes, node_named }
 import ./sample
 
 const wall = Screen { width: 240, height: 67 }
 const laptop = Screen { width: 94, height: 36 }
 
-fn Document.node(self, name: Str) -> Node {
-  all_nodes(@root).first_where(node => node.name == name) else panic("there's no {name}")
-}
+fn Document.node(self, name: Str) -> Node { node_named(@root, name) }
 
 fn Document.toggle(edit self, at: Size, name: Str) { @toggle_required(at, @node(name)) }
 

@@ -1,4 +1,4 @@
-import ./outlines { Recipe, all_nodes, column, id, pane, row }
+import ./outlines { Recipe, all_nodes, all_panes, column, id, pane, row }
 
 fn shape(node: Node, selected: Id) -> Text {
   mark = if node.id == selected { "*" } else { "" }
@@ -74,8 +74,6 @@ test "nesting stops where a file couldn't hold it" {
   expect after("a", wraps + [Edit.wrap(:row)], pane("a", 1, 1)) fails Refusal.too_deep
 }
 
-fn panes(root: Node) -> List<Node> { all_nodes(root).filter(node => node.content is :pane(_)) }
-
 test "an edit loses only the panes that it's told to remove" (
   recipe: Recipe,
   steps: List<(u8, Edit)>,
@@ -85,9 +83,9 @@ test "an edit loses only the panes that it's told to remove" (
     nodes = all_nodes(root)
     chosen = nodes[choice % nodes.size]
     (edited, selected) = apply(root, chosen.id, change) catch _ { continue }
-    kept = panes(root).filter(node => change is not :remove or not chosen.holds(node.id))
-    expect kept.all(node => panes(edited).has(node))
-    expect panes(edited).size == kept.size + if change is :add_pane { 1 } else { 0 }
+    kept = all_panes(root).filter(node => change is not :remove or not chosen.holds(node.id))
+    expect kept.all(node => all_panes(edited).has(node))
+    expect all_panes(edited).size == kept.size + if change is :add_pane { 1 } else { 0 }
 
     ids = all_nodes(edited).map(node => node.id)
     expect ids.has(selected) and Set.of(ids).size == ids.size

@@ -1,11 +1,13 @@
-import ./outlines { Recipe, all_nodes, column, kept, pane, row, tabs }
+import ./outlines {
+  Recipe, all_nodes, all_panes, column, kept, names_where, pane, row, tabs, top_importance,
+}
 import ./tiling
 import ./tree { Weight }
 
 // Returns the names of the folded splits, in the outline's order.
 fn folded(root: Node, width: Int, height: Int) -> Text {
   folds = folds_for(root, Screen { width, height }) else return "too small"
-  all_nodes(root).filter(node => folds.has(node.id)).map(node => node.name).join(" ")
+  names_where(root, node => folds.has(node.id)).join(" ")
 }
 
 // Two panes that each take 10 by 5 with their borders.
@@ -213,10 +215,6 @@ fn fits(root: Node, folds: Folds, screen: Screen) -> Bool {
   width + 2 <= screen.width and height + 2 <= screen.height
 }
 
-fn top_importance(node: Node) -> Int {
-  all_nodes(node).map(each => if each.content is :pane(p) { p.importance } else { 0 }).max() else 0
-}
-
 // A split with a lower turn folds sooner. Those that are kept open wait for all the others.
 fn turn(node: Node) -> (Bool, Int) { (node.is_kept_open, top_importance(node)) }
 
@@ -240,10 +238,9 @@ fn is_too_wide_at_its_turn(root: Node, split: Node, width: Int) -> Bool {
 }
 
 fn check_folds(root: Node, screen: Screen) {
-  nodes = all_nodes(root)
-  splits = nodes.filter(node => is_open_split(node, Set()))
+  splits = all_nodes(root).filter(node => is_open_split(node, Set()))
   folds = by_rank(root, screen) else {
-    expect nodes.any(node => node.content is :pane(_) and not fits(node, Set(), screen))
+    expect all_panes(root).any(node => not fits(node, Set(), screen))
     return
   }
 

@@ -20,7 +20,7 @@ fn Editor.folded_at(edit self, size: Str) -> Text {
 }
 
 // Lists the panes in the preview, each with its inside size.
-fn Editor.previewed(self) -> Text {
+fn Editor.panes_shown(self) -> Text {
   layout = @app.layout() else panic("it fits")
   panes = layout.tiles.filter(tile => tile.pane is not none)
   panes.map(tile => "{tile.name} {tile.rect.width - 1}×{tile.rect.height - 1}").join(", ")
@@ -29,9 +29,9 @@ fn Editor.previewed(self) -> Text {
 test "with Charts kept open, a laptop loses the side column instead" {
   var editor = with_kept("Charts")
   expect editor.folded_at("94x36") == "Dashboard Hosts"
-  expect editor.previewed() == "Traffic 52×14, Latency 39×14, CPU 92×8, Logs 92×9"
+  expect editor.panes_shown() == "Traffic 52×14, Latency 39×14, CPU 92×8, Logs 92×9"
   editor.select("Alerts")
-  expect editor.press("").contains("[Side]") and editor.previewed().starts_with("Alerts ")
+  expect editor.press("").contains("[Side]") and editor.panes_shown().starts_with("Alerts ")
   expect editor.folded_at("98x36") == "Hosts"
 }
 
@@ -63,7 +63,7 @@ test "keeping a split open changes a screen's verdict at once, and its block in 
 test "with Hosts kept open, only Dashboard folds" {
   var editor = with_kept("Hosts")
   expect editor.press("[").contains("110×36 · 1 folded")
-  expect editor.previewed().contains("CPU 35×8, Memory 35×8, Disk 36×8")
+  expect editor.panes_shown().contains("CPU 35×8, Memory 35×8, Disk 36×8")
   expect editor.folded_at(each("110x36", "90x36")) == "Dashboard"
 }
 
@@ -78,9 +78,9 @@ test "a column that's kept open is passed over for a more important one" {
   Fs.files["layout.json"] =
     layout_file.encode(Document.new(column("All", [top, bottom]))).into_bytes()
   var editor = Editor(80, 24)
-  expect editor.folded_at("40x19") == "Top" and editor.previewed() == "A 38×5, C 38×5, D 38×5"
+  expect editor.folded_at("40x19") == "Top" and editor.panes_shown() == "A 38×5, C 38×5, D 38×5"
   _ = editor.press_on("Top", "o")
-  expect editor.folded_at("40x19") == "Bottom" and editor.previewed() == "A 38×5, B 38×5, C 38×5"
+  expect editor.folded_at("40x19") == "Bottom" and editor.panes_shown() == "A 38×5, B 38×5, C 38×5"
 }
 
 // Returns the outline's lines that have the mark, each up to its share.
@@ -138,7 +138,7 @@ test "where Hosts folds though it's kept open, the layout is as if it weren't" {
   for width in [110, 81, 70] { expect editor.press("[").contains("{width}×36 · ") }
   for width in [71, 82, 111] { expect editor.press("]").contains("{width}×36 · ") }
   expect editor.folded_at("82x36") == "Dashboard" and editor.folded_at("81x36") == "Charts Hosts"
-  expect editor.previewed() == "Traffic 47×14, CPU 47×9, Logs 47×9, Alerts 31×22, On call 31×11"
+  expect editor.panes_shown() == "Traffic 47×14, CPU 47×9, Logs 47×9, Alerts 31×22, On call 31×11"
   expect editor.marked_after("") == "Hosts ◆ folded 1"
   expect editor.saved_report() == """
     Breakpoints of "Dashboard" at a height of 36
@@ -166,7 +166,7 @@ test "a kept split that can stay open does, beside one that can't, and both keep
   var editor = with_kept("Hosts")
   _ = editor.press_on("Charts", "o")
   expect editor.folded_at("81x36") == "Dashboard Hosts"
-  expect editor.previewed() == "Traffic 44×14, Latency 34×14, CPU 79×8, Logs 79×9"
+  expect editor.panes_shown() == "Traffic 44×14, Latency 34×14, CPU 79×8, Logs 79×9"
   _ = editor.press("s")
   expect file("layout.json").count(`"kept_open": true`) == 2
 }

@@ -36,8 +36,22 @@ pub fn all_nodes(node: Node) -> List<Node> {
   nodes
 }
 
+pub fn all_panes(node: Node) -> List<Node> {
+  all_nodes(node).filter(each => each.content is :pane(_))
+}
+
+// Returns the first node that has this name.
+pub fn node_named(root: Node, name: Str) -> Node {
+  all_nodes(root).first_where(node => node.name == name) else panic("there's no {name}")
+}
+
 pub fn names_where(root: Node, is_wanted: fn(Node) -> Bool) -> List<Text> {
   all_nodes(root).filter(node => is_wanted(node)).map(node => node.name)
+}
+
+// A node's importance for the slow models, which mustn't ask the code that they check.
+pub fn top_importance(node: Node) -> Int {
+  all_nodes(node).map(each => if each.content is :pane(p) { p.importance } else { 0 }).max() else 0
 }
 
 // The numbers are small, so that ties are common.

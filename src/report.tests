@@ -1,4 +1,4 @@
-import ./outlines { Recipe, all_nodes, column, pane, row }
+import ./outlines { Recipe, all_panes, column, names_where, node_named, pane, row }
 import ./sample
 import ./tiling
 
@@ -68,9 +68,10 @@ fn read_widths(widths: Str) -> (Int, Int) {
   }
 }
 
-fn previewed(root: Node, width: Int, height: Int) -> Set<Text>? {
+// Returns the names of the splits that the preview folds, or none if the screen is too small.
+fn folded_in_preview(root: Node, width: Int, height: Int) -> Set<Text>? {
   layout = try tiling.arrange(root, Screen { width, height }, root.id)
-  Set.of(all_nodes(root).filter(node => layout.folds.has(node.id)).map(node => node.name))
+  Set.of(names_where(root, node => layout.folds.has(node.id)))
 }
 
 // Returns what's folded after one line of the report, and checks its names against the outline.
@@ -78,13 +79,14 @@ fn after_change(root: Node, change: Str, take folded: Set<Text>) -> Set<Text>? {
   if change == "Nothing is folded." { return Set() }
   if change.strip_prefix("Too small. The panes need at least ") is some(size) {
     [width, height] = size.trim_suffix(".").split_text("×").map(number) else panic("it's a size")
-    expect previewed(root, width, height) is not none
-    expect previewed(root, width - 1, ample) is none and previewed(root, ample, height - 1) is none
+    expect folded_in_preview(root, width, height) is not none
+    expect folded_in_preview(root, width - 1, ample) is none
+      and folded_in_preview(root, ample, height - 1) is none
     return none
   }
 
   [title, name, rest] = change.split('"').list() else panic("{change} names no split")
-  split = all_nodes(root).first_where(node => node.name == name) else panic("there's no {name}")
+  split = node_named(root, name)
   :group(kind, parts) = split.content else panic("{name} is a pane")
   expect title == if kind is :row { "Row " } else { "Column " }
   if folded.swap_remove(name) {
@@ -122,7 +124,7 @@ test "the text gives exactly the widths where the preview changes, and what fold
   height = 4 + rows % 16
   var seen = List<Stretch>()
   for width in reverse 1..=ample {
-    folded = previewed(root, width, height)
+    folded = folded_in_preview(root, width, height)
     if seen.size > 0 and seen[seen.size - 1].folded == folded {
       seen[seen.size - 1].from = width
     } else {
@@ -148,7 +150,7 @@ test "each screen is told the least width that passes at its own height" (
   choice: u8,
 ) {
   root = recipe.build(has_marks: each(false, true))
-  panes = all_nodes(root).filter(node => node.content is :pane(_))
+  panes = all_panes(root)
   var edited = Document.new(root)
   for at in 0..4 {
     edited.add_screen("S{at}", Screen { width: 1, height: 6 + 2 * at })

@@ -17,7 +17,7 @@ fn Editor.screens(self) -> Text {
 }
 
 // Returns the current screen's name, and the preview's size.
-fn Editor.previewed(self) -> Text {
+fn Editor.current(self) -> Text {
   name = if @app.current_screen() is some(at) { @app.document.screens[at].name } else { "none" }
   "{name} {@app.screen}"
 }
@@ -27,11 +27,11 @@ test "a screen is added at the preview's size, and then renamed, resized and rem
   expect editor.press(",S\rx").contains("There are none yet.")
   expect editor.press("a").contains("110×36")
   _ = editor.press(" Desk q \r")
-  expect editor.screens() == "Desk q 110×36" and editor.previewed() == "Desk q 110×36"
+  expect editor.screens() == "Desk q 110×36" and editor.current() == "Desk q 110×36"
   _ = editor.press("aWall\r{up}\r{clear}Tablet\r")
-  expect editor.screens() == "Tablet 110×36, Wall 110×36" and editor.previewed() == "Tablet 110×36"
+  expect editor.screens() == "Tablet 110×36, Wall 110×36" and editor.current() == "Tablet 110×36"
   _ = editor.press("{down}\r\t{clear}240x67\r{up}\r\t{clear}60\r")
-  expect editor.screens() == "Tablet 60×36, Wall 240×67" and editor.previewed() == "Tablet 60×36"
+  expect editor.screens() == "Tablet 60×36, Wall 240×67" and editor.current() == "Tablet 60×36"
   _ = editor.press("{down}x")
   expect editor.screens() == "Tablet 60×36"
   expect editor.press("x").contains("There are none yet.") and editor.app.past.size == 7
@@ -50,7 +50,7 @@ test "a screen's bad name or size is refused with a reason, and changes nothing"
   expect editor.app.dialog is some(:screen_details(_))
   expect not editor.press(escape).contains(reason) and editor.app.dialog is some(:screens(_))
   expect editor.app.document == before and editor.app.past.size == 2
-  expect editor.previewed() == "Wall 240×67"
+  expect editor.current() == "Wall 240×67"
 }
 
 test "a number previews a screen, which is named above the preview" {
@@ -58,8 +58,8 @@ test "a number previews a screen, which is named above the preview" {
   shown = editor.press("1").lines()
   at = shown.find_where(line => line.contains("240×67 · 0 folded")) else panic("it's previewed")
   expect shown[at - 1].contains("Wall")
-  expect editor.press("3").contains("There's no screen 3.") and editor.previewed() == "Wall 240×67"
-  expect editor.press("2").contains("94×36 · 2 folded") and editor.previewed() == "Laptop 94×36"
+  expect editor.press("3").contains("There's no screen 3.") and editor.current() == "Wall 240×67"
+  expect editor.press("2").contains("94×36 · 2 folded") and editor.current() == "Laptop 94×36"
 }
 
 test "with no screens, 1 to 4 are the presets" {
@@ -80,27 +80,27 @@ test "any other change of the preview's size leaves no screen current, and isn't
 test "a key that leaves the size as it was leaves the screen current" {
   var editor = with_two_screens()
   _ = editor.press("1" + each("]", "g240x67\r", "g0\r{escape}", "z", "a", "S{down}{escape}"))
-  expect editor.previewed() == "Wall 240×67"
+  expect editor.current() == "Wall 240×67"
 }
 
 test "the current screen stays current as others come and go, and until it goes" {
   var editor = with_two_screens()
   _ = editor.press("S{up}x{escape}")
-  expect editor.screens() == "Laptop 94×36" and editor.previewed() == "Laptop 94×36"
+  expect editor.screens() == "Laptop 94×36" and editor.current() == "Laptop 94×36"
   _ = editor.press("u")
-  expect editor.screens() == "Wall 240×67, Laptop 94×36" and editor.previewed() == "Laptop 94×36"
+  expect editor.screens() == "Wall 240×67, Laptop 94×36" and editor.current() == "Laptop 94×36"
   _ = editor.press(each("u", "Sx{escape}"))
-  expect editor.screens() == "Wall 240×67" and editor.previewed() == "none 94×36"
+  expect editor.screens() == "Wall 240×67" and editor.current() == "none 94×36"
 }
 
 test "the preview follows the current screen through undo and redo" {
   var editor = with_two_screens()
   _ = editor.press("S\r!\t{clear}50x20\r{escape}u")
-  expect editor.previewed() == "Laptop 94×36"
+  expect editor.current() == "Laptop 94×36"
   _ = editor.press("U")
-  expect editor.previewed() == "Laptop! 50×20"
+  expect editor.current() == "Laptop! 50×20"
   _ = editor.press("1u")
-  expect editor.previewed() == "Wall 240×67"
+  expect editor.current() == "Wall 240×67"
 }
 
 test "a change to the screens is an unsaved edit, until it's undone" {
@@ -123,7 +123,7 @@ test "whatever is pressed in and around the list, undo restores the layout" (cho
 test "a layout opens on its first screen" {
   var editor = with_two_screens()
   editor.app = App.new(editor.app.document)
-  expect editor.previewed() == "Wall 240×67" and not editor.app.has_unsaved_edits()
+  expect editor.current() == "Wall 240×67" and not editor.app.has_unsaved_edits()
 }
 
 // Lists the panes that a screen requires, each with the group that it's in.

@@ -1,4 +1,4 @@
-import ./outlines { Recipe, all_nodes, column, id, pane, row, tabs }
+import ./outlines { Recipe, all_nodes, all_panes, column, id, pane, row, tabs }
 
 // Describes each tile by its name, corner and size, and then its tabs.
 fn tiles(root: Node, width: Int, height: Int, selected: Str = "") -> List<Text> {
@@ -48,7 +48,7 @@ test "each pane can be reached, and the tiles cover the screen once" (
 ) {
   root = recipe.build()
   screen = Screen { width: 10 + width % 40, height: 6 + height % 14 }
-  for node in all_nodes(root).filter(each => each.content is :pane(_)) {
+  for node in all_panes(root) {
     layout = arrange(root, screen, node.id) else panic("every pane fits")
     expect layout.tiles.count(tile => tile.id == node.id) == 1
 
@@ -82,7 +82,7 @@ test "the tabs on show lead to every pane that isn't" (recipe: Recipe, width: u8
     at += 1
   }
 
-  expect all_nodes(root).all(node => node.content is :group(_, _) or reached.has(node.id))
+  expect all_panes(root).all(node => reached.has(node.id))
 }
 
 // Returns the rectangle that a node's tiles fill, along an axis, as its start and its size.

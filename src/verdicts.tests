@@ -1,5 +1,5 @@
 import ./measure { Folds }
-import ./outlines { Recipe, all_nodes, column, id, pane, row, tabs }
+import ./outlines { Recipe, all_nodes, all_panes, column, id, pane, row, tabs, top_importance }
 
 fn ids(names: [Str]) -> Set<Id> { Set.of(names.map(name => id(name))) }
 
@@ -18,11 +18,8 @@ test "a line of tabs isn't a pane in view" {
     == Map.of_pairs([(id("a"), Screen { width: 7, height: 4 })])
 }
 
-// What follows is a slow model of the ticket's words, which doesn't work out any tiles.
-
-fn top_importance(node: Node) -> Int {
-  all_nodes(node).map(each => if each.content is :pane(p) { p.importance } else { 0 }).max() else 0
-}
+// What follows is a slow model of NOTES.md's rules for the tab in front and for a screen's verdict.
+// It doesn't work out any tiles.
 
 // A pane is drawn unless it's in a tab that isn't the first of the most important ones.
 fn is_drawn(root: Node, folds: Folds, pane_id: Id) -> Bool {
@@ -38,7 +35,7 @@ test "the panes in view and the verdict are the model's, on every screen" (
   choices: List<u8>,
 ) {
   root = recipe.build()
-  panes = all_nodes(root).filter(node => node.content is :pane(_)).map(node => node.id)
+  panes = all_panes(root).map(node => node.id)
   required = Set.of(choices.first_items(3).map(choice => panes[choice % panes.size]))
   for width in 3..50 by 3 {
     for height in 2..20 by 2 {
@@ -83,7 +80,7 @@ test "the width to pass at is the one that trying every width finds" (
   rows: u8,
 ) {
   root = recipe.build()
-  panes = all_nodes(root).filter(node => node.content is :pane(_)).map(node => node.id)
+  panes = all_panes(root).map(node => node.id)
   required = Set.of(choices.first_items(3).map(choice => panes[choice % panes.size]))
   height = 4 + rows % 16
 
