@@ -1,8 +1,6 @@
 // Keeping a split open, tested by pressing keys. folding.tests has the finer rules.
-import ./document { Document }
-import ./layout_file
-import ./outlines { column, names_where, pane }
-import ./typing { Editor, add_screen, clear, escape, file }
+import ./outlines { column, kept, names_where, pane, row }
+import ./typing { Editor, add_screen, clear, editor_of, escape, file }
 
 with typing
 
@@ -75,9 +73,7 @@ test "with Dashboard kept open, the splits inside it fold as usual" {
 test "a column that's kept open is passed over for a more important one" {
   top = column("Top", [pane("A", 20, 5, 1), pane("B", 20, 5, 1)])
   bottom = column("Bottom", [pane("C", 20, 5, 5), pane("D", 20, 5, 5)])
-  Fs.files["layout.json"] =
-    layout_file.encode(Document.new(column("All", [top, bottom]))).into_bytes()
-  var editor = Editor(80, 24)
+  var editor = editor_of(column("All", [top, bottom]))
   expect editor.folded_at("40x19") == "Top" and editor.panes_shown() == "A 38×5, C 38×5, D 38×5"
   _ = editor.press_on("Top", "o")
   expect editor.folded_at("40x19") == "Bottom" and editor.panes_shown() == "A 38×5, B 38×5, C 38×5"
@@ -169,4 +165,15 @@ test "a kept split that can stay open does, beside one that can't, and both keep
   expect editor.panes_shown() == "Traffic 44×14, Latency 34×14, CPU 79×8, Logs 79×9"
   _ = editor.press("s")
   expect file("layout.json").count(`"kept_open": true`) == 2
+}
+
+test "with a split kept open, screens that differ only in height are told different widths" {
+  pair = kept(row("Pair", [pane("A", 20, 5, 1), pane("B", 20, 5, 5)]))
+  var editor = editor_of(row("All", [pair, pane("C", 30, 5, 1)]))
+  _ = editor.press(add_screen("Short", "50x7") + add_screen("Tall", "50x8"))
+  _ = editor.press_on("C", "m1m")
+  expect editor.verdicts() == "1✗ Short  2✗ Tall"
+  [_, short, tall] = editor.saved_report().split_text("\n\nScreen ") else panic("there are two")
+  expect short.ends_with("  It would pass at a width of 53.")
+  expect tall.ends_with("  It would pass at a width of 74.\n")
 }

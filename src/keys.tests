@@ -1,7 +1,8 @@
 import ./document { Document }
 import ./editing { Edit }
+import ./outlines { pane, row }
 import ./sample
-import ./typing { Editor, add_screen, screen_after }
+import ./typing { Editor, add_screen, editor_of, screen_after }
 
 with typing
 
@@ -97,6 +98,20 @@ test "[ and ] step through the widths where the layout changes" {
 test "[ and ] follow the height that's chosen" {
   expect screen_after("g120x13\r[").contains("Nothing changes on a narrower screen.")
   expect screen_after("g50x13\r]").contains("Nothing changes on a wider screen.")
+}
+
+test "] stops at the widest screen, though the report goes on beyond it" {
+  var editor = editor_of(row("R", [pane("A", 65_000, 1), pane("B", 533, 1)]))
+  expect editor.press("]").contains("65002×36 · ")
+  expect editor.press("]").contains("Nothing changes on a wider screen.")
+  expect editor.saved_report() == """
+    Breakpoints of "R" at a height of 36
+
+    65536 and up  Nothing is folded.
+    65002 to 65535  Row "R" folds: A, B
+    1 to 65001    Too small. The panes need at least 65002×3.
+
+    """
 }
 
 test "b shows the report for the outline as it is now" {

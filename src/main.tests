@@ -53,17 +53,28 @@ test "after a save that fails, q still asks" {
   expect Stdout.out.contains(`"name": "Pane 1"`)
 }
 
+// Returns the names in the layout that was printed on the way out.
+fn printed_names() -> List<Text> {
+  printed = Stdout.out[Stdout.out.find_bytes("\{\n") else panic("nothing was printed")..]
+  layout_file.decode(printed).root.rows().map(row => row.node.name)
+}
+
 test "a signal prints unsaved edits, as a layout that opens" {
   Signals.after(2s, each(:term, :hup))
   _ = run(["a"])
-  printed = Stdout.out[Stdout.out.find_bytes("\{\n") else panic("nothing was printed")..]
-  expect layout_file.decode(printed).root.rows().any(row => row.node.name == "Pane 1")
+  expect printed_names().has("Pane 1")
   expect Fs.files.is_empty()
 }
 
 test "Ctrl-C prints unsaved edits, and leaves the file alone" {
   expect run(["s", "a", "\x03"]) == 130
   expect Stdout.out.contains(`"name": "Pane 1"`) and not saved_names().has("Pane 1")
+}
+
+test "Ctrl-C in a dialog prints the edits, without what was being typed" {
+  expect run(["a\r!!", "\x03"]) == 130 and Fs.files.is_empty()
+  expect Stdout.out.contains("!!") and printed_names().has("Pane 1")
+  expect not printed_names().any(name => name.contains("!!"))
 }
 
 test "Ctrl-C prints a change to the screens or their requirements too" {

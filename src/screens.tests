@@ -1,8 +1,13 @@
 // The user's screens, their requirements and their verdicts, tested by pressing keys.
+import json
 import ./app { App }
 import ./document { Document }
+import ./layout_file
+import ./outlines { pane }
 import ./sample
-import ./typing { Editor, add_screen, clear, down, escape, file, left, right, screen_after, up }
+import ./typing {
+  Editor, add_screen, clear, down, editor_of, escape, file, left, right, screen_after, up,
+}
 
 with typing
 
@@ -51,6 +56,16 @@ test "a screen's bad name or size is refused with a reason, and changes nothing"
   expect not editor.press(escape).contains(reason) and editor.app.dialog is some(:screens(_))
   expect editor.app.document == before and editor.app.past.size == 2
   expect editor.current() == "Wall 240×67"
+}
+
+test "Esc in a screen's dialog goes back to that screen in the list, and changes nothing" {
+  var editor = Editor(80, 24)
+  _ = editor.press(add_screen("A", "120x36") + add_screen("B", "120x36"))
+  expect editor.press("S{up}\r!").contains("A!")
+  expect not editor.press(escape).contains("A!") and editor.app.dialog is some(:screens(0))
+  expect editor.screens() == "A 120×36, B 120×36" and editor.current() == "B 120×36"
+  _ = editor.press("\r")
+  expect editor.app.dialog is some(:screen_details(form)) and form.name == "A"
 }
 
 test "a number previews a screen, which is named above the preview" {
@@ -280,4 +295,15 @@ test "once the last screen has gone, both files are as if there had been none" {
   expect editor.press("1").contains("80×24 · ")
   _ = editor.press("2s")
   expect Fs.files == files
+}
+
+test "when a lone pane gains a neighbor, the screens move to the new top and it stays required" {
+  var editor = editor_of(pane("Solo", 20, 5))
+  _ = editor.press(add_screen("Desk", "120x36") + "ma")
+  expect editor.saved_report().ends_with("  In view: Solo 58×34, Pane 1 59×34\n")
+  :row(top) = json.decode<layout_file.Entry>(file("layout.json")) else panic("the top is a row")
+  [:pane(solo), :pane(added)] = top.children else panic("it has two panes")
+  expect top.name == "Row 1" and top.screens.map(screen => screen.name) == ["Desk"]
+  expect file("layout.json").count(`"screens"`) == 1
+  expect solo.name == "Solo" and solo.required_on == ["Desk"] and added.required_on.is_empty()
 }

@@ -51,6 +51,15 @@ test "another program's change is replaced only by a second save" {
   expect saved_names().has("Traffic")
 }
 
+test "a layout's file that's removed while it's open is written only by a second save" {
+  var editor = Editor(80, 24)
+  _ = editor.press("s")
+  _ = Fs.files.swap_remove("layout.json")
+  expect editor.press("as").contains("something else has changed layout.json")
+  expect not Fs.files.has("layout.json")
+  expect editor.press("s").contains("Saved the layout") and saved_names().has("Pane 1")
+}
+
 const by_hand = "Breakpoints of the old site, measured by hand: 600, 900\n"
 
 test "a file that only begins like a report is refused, at the start and on saving" {

@@ -1,9 +1,13 @@
 // Runs the program a key at a time, for the other tests. Their files have to say `with typing`.
+import io
 import extra/term_ui as ui
 import extra/tui
 import ./app { App }
+import ./document { Document }
+import ./layout_file
 import ./main
 import ./storage { Files }
+import ./tree { Node }
 
 pub const clear = "\x15"
 pub const escape = "\x1b"
@@ -26,6 +30,14 @@ pub fn Editor.new(columns: Int = 100, rows: Int = 30) -> Editor {
   var editor = Editor { app, files, session: ui.Session.new((columns, rows)) }
   _ = editor.press("")
   editor
+}
+
+// Saves a layout with this outline, and opens it on a terminal of 80×24.
+pub fn editor_of(take root: Node) -> Editor {
+  var next = 0
+  root.renumber(edit next)
+  io.save("layout.json", layout_file.encode(Document.new(root)))
+  Editor(80, 24)
 }
 
 // Types the keys all at once, and returns what the screen shows after a pause.

@@ -1,8 +1,9 @@
 import ./document { Document }
-import ./layout_file
 import ./tiling { Tile }
-import ./outlines { Recipe, all_nodes, column, names_where, pane }
-import ./typing { Editor, add_screen, click, down, left, right, run, screen_after, titles_in, up }
+import ./outlines { Recipe, all_nodes, column, names_where, pane, row }
+import ./typing {
+  Editor, add_screen, click, down, editor_of, left, right, run, screen_after, titles_in, up,
+}
 
 with typing
 
@@ -199,9 +200,7 @@ test "however a pane is selected, the preview shows it, scaled or not" (
 test "a scaled preview of a long column shows the selected pane, and says if it leaves any out" {
   count = each(21, 22, 90)
   names = List.filled_by(count, at => if at % 2 == 0 { "Pane {at + 1}" } else { "P{at + 1}" })
-  root = column("All", names.map(name => pane(name, 20, 2)))
-  Fs.files["layout.json"] = layout_file.encode(Document.new(root)).into_bytes()
-  var editor = Editor(80, 24)
+  var editor = editor_of(column("All", names.map(name => pane(name, 20, 2))))
   _ = editor.press(if count == 90 { "g320x300\r" } else { "4" })
   for name in names {
     shown = editor.press("n")
@@ -210,6 +209,21 @@ test "a scaled preview of a long column shows the selected pane, and says if it 
     expect shown.contains("Not all panes are shown") == (titles != names)
     if count == 21 { expect titles == names }
   }
+}
+
+// Scales a row of Apane, Bpane and so on, with the last selected.
+fn long_row(count: Int) -> Text {
+  panes = List.filled_by(count, at => pane("{Char(u8(0x41 + at))}pane", 10, 5))
+  var editor = editor_of(row("All", panes))
+  editor.press("4p")
+}
+
+test "a scaled row of 15 panes names them all, and one of 16 says that it doesn't" {
+  (whole, part) = (long_row(15), long_row(16))
+  expect not whole.contains("Not all panes are shown.")
+  expect titles_in(whole).join(" ") == "A… B… C… D… E… F… G… H… I… J… K… L… M… N… Op…"
+  expect part.contains("Not all panes are shown.")
+  expect titles_in(part).join(" ") == "C… D… E… F… G… H… I… J… K… L… M… N… O… Ppane"
 }
 
 // Gives each node a first letter of its own, which may be wide, and a name that may be long.
