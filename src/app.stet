@@ -1,19 +1,19 @@
 // The state of the editor, and what the user can do to it. Nothing here uses a file or the screen.
 import cores
 import ./details { Form, Number, ScreenForm }
-import ./document { Document, NamedScreen, ScreenId }
+import ./document { Document, Screen, ScreenId }
 import ./editing { Edit }
-import ./measure { Screen }
+import ./measure { Extent }
 import ./report { Band }
 import ./tiling { Layout, has_pane, shows_pane }
 import ./tree { Id, Node, Pane, max_number }
 import ./verdicts { Verdict }
 
-pub table Preset | screen: Screen {
-  small          | Screen { width: 80, height: 24 }
-  laptop         | Screen { width: 120, height: 36 }
-  desktop        | Screen { width: 180, height: 50 }
-  wall           | Screen { width: 320, height: 90 }
+pub table Preset | size: Extent {
+  small          | Extent { width: 80, height: 24 }
+  laptop         | Extent { width: 120, height: 36 }
+  desktop        | Extent { width: 180, height: 50 }
+  wall           | Extent { width: 320, height: 90 }
 }
 
 // At actual size, the preview follows the selection until it's panned.
@@ -43,8 +43,8 @@ pub type App {
   // One for each screen. They're kept, since the view runs several times for each key.
   pub readonly verdicts: List<Verdict>,
   pub readonly selected: Id,
-  // The preview's size, which is the current screen's if there is one.
-  pub readonly screen: Screen = Preset.laptop.screen,
+  // This is the current screen's size, if there is one.
+  pub readonly preview_size: Extent = Preset.laptop.size,
   current: ScreenId? = none,
   pub zoom: Zoom = :scaled,
   pub notice: Notice? = none,
@@ -58,7 +58,7 @@ pub type App {
   // No verdict is ever stale, or depends on the selection or the preview.
   claim @verdicts == verdicts.judge_all(@document)
   claim every screen in @document.screens {
-    if screen.id == @current { screen.size == @screen }
+    if screen.id == @current { screen.size == @preview_size }
   }
 
 pub fn App.new(take opened: Document) -> App {
@@ -95,7 +95,7 @@ pub fn App.layout(self) -> Layout? {
     tiling.pane_is_counted(@document.root, @selected, pane)
   }
 
-  tiling.arrange(@document.root, @screen, @selected)
+  tiling.arrange(@document.root, @preview_size, @selected)
 }
 
 pub fn App.selected_row(self) -> Size {
@@ -139,7 +139,7 @@ pub fn App.current_screen(self) -> Size? {
 }
 
 fn App.choose_screen(edit self, at: Size) {
-  (@current, @screen) = (@document.screens[at].id, @document.screens[at].size)
+  (@current, @preview_size) = (@document.screens[at].id, @document.screens[at].size)
 }
 
 // Previews the screen with this number, or the preset if the layout has no screens.
@@ -147,48 +147,48 @@ pub fn App.choose_number(edit self, number: Int) {
   at = number - 1
   if @document.screens.get(at) is not none { return @choose_screen(at) }
   if @document.screens.is_empty() and Preset.all.get(at) is some(preset) {
-    return @resize_to(preset.screen)
+    return @resize_to(preset.size)
   }
 
   @refuse("There's no screen {number}. S lists the screens.")
 }
 
 // Changes the preview's size, and not any screen's.
-pub fn App.resize_to(edit self, size: Screen) {
-  if size != @screen { (@current, @screen) = (none, size) }
+pub fn App.resize_to(edit self, size: Extent) {
+  if size != @preview_size { (@current, @preview_size) = (none, size) }
 }
 
 // The size stops at the ends of its range, as a slider does.
 pub fn App.resize_by(edit self, columns: Int, rows: Int) {
-  @resize_to(Screen {
-    width: (@screen.width + columns).clamp(1, max_number),
-    height: (@screen.height + rows).clamp(1, max_number),
+  @resize_to(Extent {
+    width: (@preview_size.width + columns).clamp(1, max_number),
+    height: (@preview_size.height + rows).clamp(1, max_number),
   })
 }
 
 // Narrows the screen just enough to change the layout.
 pub fn App.narrow_to_change(edit self) {
   bands = @bands() else return
-  band = bands.first_where(each => each.from <= @screen.width)
+  band = bands.first_where(each => each.from <= @preview_size.width)
     else return @refuse("Nothing changes on a narrower screen.")
-  @resize_to(Screen { ..@screen, width: band.from - 1 })
+  @resize_to(Extent { ..@preview_size, width: band.from - 1 })
 }
 
 // Widens the screen just enough to change the layout.
 pub fn App.widen_to_change(edit self) {
   bands = @bands() else return
-  band = bands.last_where(each => @screen.width < each.from <= max_number)
+  band = bands.last_where(each => @preview_size.width < each.from <= max_number)
     else return @refuse("Nothing changes on a wider screen.")
-  @resize_to(Screen { ..@screen, width: band.from })
+  @resize_to(Extent { ..@preview_size, width: band.from })
 }
 
 // These two are slow for a large outline, so they run where a signal can stop them. Then they
 // return none, and the program is about to end.
 fn App.bands(self) -> List<Band>? {
-  cores.compute(() => report.bands(@document.root, @screen.height))
+  cores.compute(() => report.bands(@document.root, @preview_size.height))
 }
 
-pub fn App.report(self) -> Text? { report.text(@document, @screen.height) }
+pub fn App.report(self) -> Text? { report.text(@document, @preview_size.height) }
 
 pub fn App.toggle_zoom(edit self) {
   @zoom = if @zoom is :scaled { :following } else { :scaled }
@@ -213,7 +213,7 @@ pub fn App.submit_details(edit self, form: Form) {
 }
 
 pub fn App.submit_size(edit self, typed: Str) {
-  size = details.parse_screen(typed, @screen) catch e { return @refuse(e.message) }
+  size = details.parse_size(typed, @preview_size) catch e { return @refuse(e.message) }
   @resize_to(size)
   @close_dialog()
 }
@@ -224,7 +224,8 @@ pub fn App.list_screens(edit self, selected: Size) {
 
 pub fn App.ask_for_new_screen(edit self) {
   @document.check_room_for_screen() catch e { return @refuse(e.message) }
-  (@dialog, @notice) = (:screen_details(ScreenForm { at: none, name: "", size: "{@screen}" }), none)
+  (@dialog, @notice) =
+    (:screen_details(ScreenForm { at: none, name: "", size: "{@preview_size}" }), none)
 }
 
 pub fn App.ask_to_change_screen(edit self, at: Size) {
@@ -236,9 +237,9 @@ pub fn App.ask_to_change_screen(edit self, at: Size) {
 // Goes back to the list, unless what was typed is refused.
 pub fn App.submit_screen(edit self, form: ScreenForm) {
   var draft = copy @document
-  offered = if form.at is some(at) { draft.screens[at].size } else { @screen }
+  offered = if form.at is some(at) { draft.screens[at].size } else { @preview_size }
   name = details.parse_name(form.name) catch e { return @refuse(e.message) }
-  size = details.parse_screen(form.size, offered) catch e { return @refuse(e.message) }
+  size = details.parse_size(form.size, offered) catch e { return @refuse(e.message) }
   place = form.at else draft.screens.size
   {
     if form.at is none {
@@ -304,8 +305,8 @@ fn App.switch_to(edit self, take next: Version) -> Frozen<Version> {
   @select(next.selected)
 
   // The current screen may have been resized, or have gone. A new one could then be given its id.
-  current: read NamedScreen? = next.document.screens.first_where(screen => screen.id == @current)
-  (@current, @screen) = (current?.id, current?.size else @screen)
+  current: read Screen? = next.document.screens.first_where(screen => screen.id == @current)
+  (@current, @preview_size) = (current?.id, current?.size else @preview_size)
   @verdicts = verdicts.judge_all(next.document)
   Frozen.of(Version { document: replace(edit @document, take next.document), selected })
 }

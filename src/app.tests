@@ -129,7 +129,7 @@ fn play(start: Document, steps: [Step], check: fn(App)) {
 fn with_requirements() -> Document {
   var start = Document.new(sample.dashboard())
   for at, name in ["Wall", "Laptop"] {
-    start.add_screen(name, Screen { width: 240 - at * 146, height: 36 })
+    start.add_screen(name, Extent { width: 240 - at * 146, height: 36 })
     start.toggle_required(at, all_nodes(start.root)[1 - at])
   }
 

@@ -1,6 +1,6 @@
 // Fits a layout to a frame that may be smaller, by scaling it down or by showing a part.
 import ./borders { Edges }
-import ./measure { Screen }
+import ./measure { Extent }
 import ./tiling { Layout, Tile }
 import ./titles
 import ./tree { Node }
@@ -9,7 +9,7 @@ import ./tree { Node }
 pub type Camera = scaled | actual(left: Int, top: Int)
 
 // Returns where each tile's borders go in the frame.
-pub fn Camera.boxes(self, layout: Layout, frame: Screen, selected: Node) -> List<Edges> {
+pub fn Camera.boxes(self, layout: Layout, frame: Extent, selected: Node) -> List<Edges> {
   boxes = layout.tiles.map(tile => {
     rect = tile.rect
     Edges {
@@ -21,7 +21,7 @@ pub fn Camera.boxes(self, layout: Layout, frame: Screen, selected: Node) -> List
   })
 
   match self {
-    :scaled => if @shrinks(layout.screen, frame) {
+    :scaled => if @shrinks(layout.size, frame) {
       scale(boxes, layout, frame, selected)
     } else {
       boxes
@@ -32,7 +32,7 @@ pub fn Camera.boxes(self, layout: Layout, frame: Screen, selected: Node) -> List
   }
 }
 
-pub fn Camera.shrinks(self, screen: Screen, frame: Screen) -> Bool {
+pub fn Camera.shrinks(self, screen: Extent, frame: Extent) -> Bool {
   self is :scaled and percent(screen, frame) < 100
 }
 
@@ -42,8 +42,8 @@ pub fn has_room(tile: Tile, box: Edges) -> Bool {
 }
 
 // Returns whether scaling leaves out a pane or a line of tabs.
-pub fn Camera.leaves_out(self, layout: Layout, frame: Screen, selected: Node) -> Bool {
-  if not @shrinks(layout.screen, frame) { return false }
+pub fn Camera.leaves_out(self, layout: Layout, frame: Extent, selected: Node) -> Bool {
+  if not @shrinks(layout.size, frame) { return false }
   for at, box in @boxes(layout, frame, selected) {
     if not has_room(layout.tiles[at], box) { return true }
   }
@@ -57,14 +57,14 @@ pub fn focus(layout: Layout, selected: Node) -> Size {
 }
 
 // Returns the scale, as a percentage, at which the whole screen fits in the frame.
-pub fn percent(screen: Screen, frame: Screen) -> Int { ratio(screen, frame).of(100) }
+pub fn percent(screen: Extent, frame: Extent) -> Int { ratio(screen, frame).of(100) }
 
 data Ratio { shown: Int, actual: Int }
 
 fn Ratio.of(self, cells: Int) -> Int { cells * @shown / @actual }
 
 // Both axes have the same scale, so that the preview keeps the screen's shape.
-fn ratio(screen: Screen, frame: Screen) -> Ratio {
+fn ratio(screen: Extent, frame: Extent) -> Ratio {
   var smallest = Ratio { shown: 1, actual: 1 }
   for (room, size) in [(frame.width, screen.width), (frame.height, screen.height)] {
     next = Ratio { shown: max(room - 1, 0), actual: size - 1 }
@@ -77,8 +77,8 @@ fn ratio(screen: Screen, frame: Screen) -> Ratio {
 // Two borders along an axis, and how far apart they have to be once they're scaled.
 data Span { from: Int, to: Int, least: Int }
 
-fn scale(boxes: [Edges], layout: Layout, frame: Screen, selected: Node) -> List<Edges> {
-  by = ratio(layout.screen, frame)
+fn scale(boxes: [Edges], layout: Layout, frame: Extent, selected: Node) -> List<Edges> {
+  by = ratio(layout.size, frame)
   across = List.filled_by(boxes.size, at => {
     least = titles.room_for_initial(layout.tiles[at]) + 1
     Span { from: boxes[at].left, to: boxes[at].right, least }
@@ -138,7 +138,7 @@ fn nudged(borders: [Int], spans: [Span], gap: Int, by: Ratio, last: Int) -> Map<
 }
 
 // Returns the nearest corner from which the frame shows nothing beyond the screen.
-pub fn corner_near(left: Int, top: Int, screen: Screen, frame: Screen) -> (Int, Int) {
+pub fn corner_near(left: Int, top: Int, screen: Extent, frame: Extent) -> (Int, Int) {
   (
     left.clamp(0, max(screen.width - frame.width, 0)),
     top.clamp(0, max(screen.height - frame.height, 0)),

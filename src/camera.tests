@@ -1,10 +1,10 @@
 import ./outlines { Recipe, all_nodes, pane, row, tabs }
 import ./tree
 
-fn sized(width: Int, height: Int) -> Screen { Screen { width, height } }
+fn sized(width: Int, height: Int) -> Extent { Extent { width, height } }
 
 // `choice` picks the selection, counting down the outline.
-fn scaled_boxes(root: tree.Node, screen: Screen, frame: Screen, choice: u8 = 0) -> List<Edges> {
+fn scaled_boxes(root: tree.Node, screen: Extent, frame: Extent, choice: u8 = 0) -> List<Edges> {
   nodes = all_nodes(root)
   selected = nodes[choice % nodes.size]
   layout = tiling.arrange(root, screen, selected.id) else panic("it fits")

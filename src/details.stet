@@ -1,6 +1,6 @@
 // The names and numbers of nodes and screens, and the checks on what the user types for them.
 import unicode
-import ./measure { Screen }
+import ./measure { Extent }
 import ./tree { Length, Name, Node, Pane, max_number }
 
 pub table Number | title: Str   | least: Int {
@@ -79,22 +79,22 @@ pub fn parse_name(text: Str) -> Name {
 }
 
 // Reads a size such as 120x36, or just a width, which keeps the height.
-pub fn parse_screen(text: Str, current: Screen) -> Screen {
+pub fn parse_size(text: Str, current: Extent) -> Extent {
   plain = text.lower_ascii().replace("×", "x")
   numbers = if plain.has('x') { plain.split('x').list() } else { plain.words().list() }
   (width, height) = match numbers {
     [columns] => (parse_length(columns), current.height)
     [columns, rows] => (parse_length(columns), parse_length(rows))
-    else => fail invalid_screen()
+    else => fail invalid_size()
   }
 
-  Screen { width, height }
+  Extent { width, height }
 }
 
 fn parse_length(text: Str) -> Int {
-  Length.of(text.trim().to_int() else fail invalid_screen()) else fail invalid_screen()
+  Length.of(text.trim().to_int() else fail invalid_size()) else fail invalid_size()
 }
 
-fn invalid_screen() -> Invalid {
+fn invalid_size() -> Invalid {
   Invalid { message: "Type a size such as 120x36, with numbers from 1 to {max_number}." }
 }

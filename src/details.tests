@@ -28,21 +28,21 @@ test "a form refuses a bad name or number" {
 }
 
 test "a size is a width, and perhaps a height" {
-  current = Screen { width: 1, height: 2 }
-  expect parse_screen(each("30x40", " 30 X 40", "30×40", "30 40"), current)
-    == Screen { width: 30, height: 40 }
-  expect parse_screen("30", current) == Screen { width: 30, height: 2 }
-  expect parse_screen(each("", "0x5", "5x65536", "1x2x3", "wide"), current) fails Invalid { .. }
+  current = Extent { width: 1, height: 2 }
+  expect parse_size(each("30x40", " 30 X 40", "30×40", "30 40"), current)
+    == Extent { width: 30, height: 40 }
+  expect parse_size("30", current) == Extent { width: 30, height: 2 }
+  expect parse_size(each("", "0x5", "5x65536", "1x2x3", "wide"), current) fails Invalid { .. }
 }
 
 test "a height with no width isn't taken for a width" {
-  expect parse_screen("x40", Screen { width: 1, height: 2 }) fails Invalid { .. }
+  expect parse_size("x40", Extent { width: 1, height: 2 }) fails Invalid { .. }
 }
 
 test "of all short texts, only a width, or a width and then a height, is a size" {
   pieces: List<Text> = ["", "3", "x", "×", " "]
   typed = List.filled_by(5, _ => pieces[each(0..5)]).join("")
-  size = parse_screen(typed, Screen { width: 1, height: 2 }) catch _ { return }
+  size = parse_size(typed, Extent { width: 1, height: 2 }) catch _ { return }
   (width, height) = (size.width, size.height)
   expect if height == 2 {
     typed.trim() == "{width}"

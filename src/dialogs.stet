@@ -42,7 +42,7 @@ fn ask_details(edit app: App, take form: Form) {
 
 fn ask_size(edit app: App, take typed: Text) {
   ui.dialog("size", "Screen size (Enter accepts, Esc cancels)", () => {
-    is_submitted = ui.text_input("size", edit typed, placeholder: "{app.screen}")
+    is_submitted = ui.text_input("size", edit typed, placeholder: "{app.preview_size}")
     app.dialog = :size(typed)
     if is_submitted { app.submit_size(typed) }
     if is_typing_canceled(edit app) { app.close_dialog() }

@@ -35,7 +35,7 @@ test "Esc closes any dialog, and changes nothing" {
   _ = editor.press(each("g30", "S", "b", "?", "\rname"))
   expect editor.app.dialog is not none
   _ = editor.press("\x1b")
-  expect editor.app.dialog is none and editor.app.screen.width == 120
+  expect editor.app.dialog is none and editor.app.preview_size.width == 120
   expect not editor.app.has_unsaved_edits()
 }
 

@@ -1,6 +1,6 @@
 // All that a layout's file holds: an outline, and the screens that it has to serve.
 import ./editing { Edit }
-import ./measure { Screen }
+import ./measure { Extent }
 import ./tree { Id, Name, Node, has_pane_id, has_unique_ids }
 
 // There's a digit to choose each by.
@@ -10,14 +10,14 @@ pub const max_screens = 9
 pub type ScreenId = Int
 
 // `required` has the ids of the panes that have to be in view on it.
-pub data NamedScreen { id: ScreenId, name: Name, size: Screen, required: Set<Id> = Set() }
+pub data Screen { id: ScreenId, name: Name, size: Extent, required: Set<Id> = Set() }
 
 pub table Refusal  | message: Str {
   too_many_screens | "A layout can't have more than nine screens."
   name_taken       | "Another screen has that name."
 }
 
-pub type Document { pub readonly root: Node, pub readonly screens: List<NamedScreen> = [] }
+pub type Document { pub readonly root: Node, pub readonly screens: List<Screen> = [] }
   claim has_unique_ids(@root)
   claim @screens.size <= 9
   claim every later in 0..@screens.size {
@@ -26,7 +26,7 @@ pub type Document { pub readonly root: Node, pub readonly screens: List<NamedScr
     }
   }
 
-spec fn is_same_screen(one: NamedScreen, other: NamedScreen) -> Bool {
+spec fn is_same_screen(one: Screen, other: Screen) -> Bool {
   one.id == other.id and one.name == other.name and one.size == other.size
 }
 
@@ -79,7 +79,7 @@ pub fn Document.check_room_for_screen(self) {
   if @screens.size >= max_screens { fail Refusal.too_many_screens }
 }
 
-pub fn Document.add_screen(edit self, name: Name, size: Screen) {
+pub fn Document.add_screen(edit self, name: Name, size: Extent) {
   claim fails == ((old @screens).size == 9 or (old @screens).any(screen => screen.name == name))
   claim if fails { identical(self, old self) }
   claim if succeeds {
@@ -94,14 +94,14 @@ pub fn Document.add_screen(edit self, name: Name, size: Screen) {
   @check_room_for_screen()
   if @screens.any(screen => screen.name == name) { fail Refusal.name_taken }
   id = (@screens.last()?.id else 0) + 1
-  @screens.push(NamedScreen { id, name, size })
+  @screens.push(Screen { id, name, size })
 }
 
-pub fn Document.change_screen(edit self, at: Size, name: Name, size: Screen) {
+pub fn Document.change_screen(edit self, at: Size, name: Name, size: Extent) {
   claim if fails { identical(self, old self) }
   claim if succeeds {
     changes_only(at, self, old self)
-      and identical(@screens[at], NamedScreen { ..(old @screens)[at], name, size })
+      and identical(@screens[at], Screen { ..(old @screens)[at], name, size })
   }
 
   if name != @screens[at].name and @screens.any(screen => screen.name == name) {

@@ -1,8 +1,8 @@
 import ./outlines { all_nodes, node_named }
 import ./sample
 
-const wall = Screen { width: 240, height: 67 }
-const laptop = Screen { width: 94, height: 36 }
+const wall = Extent { width: 240, height: 67 }
+const laptop = Extent { width: 94, height: 36 }
 
 fn Document.node(self, name: Str) -> Node { node_named(@root, name) }
 

@@ -2,7 +2,7 @@
 part proofs/folding
 
 import ./measure {
-  Folds, Screen, each_pane_fits, least, needed, open_axis, screen_needed, smallest_screen,
+  Extent, Folds, each_pane_fits, least, needed, open_axis, screen_needed, smallest_screen,
 }
 import ./tree { Axis, Id, Node, is_below, max_number }
 
@@ -71,7 +71,7 @@ spec fn is_subset(part: Folds, whole: Folds) -> Bool {
   every id in part { whole.has(id) }
 }
 
-spec fn fits(root: Node, folds: Folds, screen: Screen) -> Bool {
+spec fn fits(root: Node, folds: Folds, screen: Extent) -> Bool {
   least(root, :width, folds, false) < screen.width
     and least(root, :height, folds, false) < screen.height
 }
@@ -105,7 +105,7 @@ spec fn folds_every_kept(node: Node, folds: Folds) -> Bool {
 }
 
 // If the splits that are kept open all fold anyway, then keeping them has changed nothing.
-pub proof fn keeping_costs_nothing(root: Node, plain: Node, screen: Screen) {
+pub proof fn keeping_costs_nothing(root: Node, plain: Node, screen: Extent) {
   claim if folds_for(root, screen) returns kept {
     if folds_for(plain, screen) returns not_kept {
       if kept is some(chosen)
@@ -131,10 +131,10 @@ pub proof fn keeping_costs_nothing(root: Node, plain: Node, screen: Screen) {
 pub data Choice { folds: Folds, same_down_to: Int }
 
 // Returns the folds with which the outline fits the screen, or none if a pane is too large for it.
-pub fn folds_for(root: Node, screen: Screen) -> Folds? { choose(root, screen)?.folds }
+pub fn folds_for(root: Node, screen: Extent) -> Folds? { choose(root, screen)?.folds }
 
 // A split that folds though it's kept open counts as released, so that no other folds in its place.
-pub fn choose(root: Node, screen: Screen) -> Choice? {
+pub fn choose(root: Node, screen: Extent) -> Choice? {
   claim (result is not none)
     == (each_pane_fits(root, :width, screen.width) and each_pane_fits(root, :height, screen.height))
   claim if result?.folds is some(chosen) { fits(root, chosen, screen) }
@@ -222,7 +222,7 @@ fn released(node: Node, folds: Folds) -> Node {
 }
 
 // Chooses the folds with every mark counting, so a kept split folds only after all the others.
-fn fold_by_rank(root: Node, screen: Screen) -> Choice? {
+fn fold_by_rank(root: Node, screen: Extent) -> Choice? {
   claim (result is not none)
     == (each_pane_fits(root, :width, screen.width) and each_pane_fits(root, :height, screen.height))
   claim if result?.folds is some(chosen) { fits(root, chosen, screen) }
@@ -253,7 +253,7 @@ fn fold_by_rank(root: Node, screen: Screen) -> Choice? {
   var folds = Set<Id>(), folded = List<Split>()
   same_down_to = fold_until_it_fits(root, :width, screen.width, edit folds, edit folded)
   width = screen_needed(root, :width, folds)
-  open_needless(root, folded, Screen { width, height: Int.max_value() }, edit folds)
+  open_needless(root, folded, Extent { width, height: Int.max_value() }, edit folds)
 
   // A row that has opened again may yet fold for height.
   spec tried = folded
@@ -272,7 +272,7 @@ fn fold_by_rank(root: Node, screen: Screen) -> Choice? {
 
   _ = fold_until_it_fits(root, :height, screen.height, edit folds, edit folded)
   height = screen_needed(root, :height, folds)
-  open_needless(root, folded, Screen { width, height }, edit folds)
+  open_needless(root, folded, Extent { width, height }, edit folds)
   Choice { folds, same_down_to }
 }
 
@@ -442,7 +442,7 @@ pub fn has_kept(node: Node) -> Bool {
 //
 // `limit` is the size that folding reached, and not the screen's. Otherwise a less important split
 // would open in the room that a more important one had made.
-fn open_needless(root: Node, folded: [Split], limit: Screen, edit folds: Folds) {
+fn open_needless(root: Node, folded: [Split], limit: Extent, edit folds: Folds) {
   claim is_subset(folds, old folds)
   claim if (old folds).size == 0 { identical(folds, old folds) }
   claim if least(root, :width, old folds, false) < limit.width {
@@ -479,7 +479,7 @@ fn open_needless(root: Node, folded: [Split], limit: Screen, edit folds: Folds) 
   }
 }
 
-fn try_to_open(root: Node, split: Split, limit: Screen, edit folds: Folds) {
+fn try_to_open(root: Node, split: Split, limit: Extent, edit folds: Folds) {
   if not folds.has(split.id) { return }
 
   // A fold for height can leave width to spare, which a row that folded for width mustn't take.

@@ -6,7 +6,7 @@ import ./tree { Weight }
 
 // Returns the names of the folded splits, in the outline's order.
 fn folded(root: Node, width: Int, height: Int) -> Text {
-  folds = folds_for(root, Screen { width, height }) else return "too small"
+  folds = folds_for(root, Extent { width, height }) else return "too small"
   names_where(root, node => folds.has(node.id)).join(" ")
 }
 
@@ -169,7 +169,7 @@ test "a kept split that folds only once another is released counts as released t
   ]))
   root = row("R", [left, row("P", pair("p", 5))])
   expect folded(root, 40, 22) == "Q P" and folded(root, 40, 21) == "M C A"
-  screen = Screen { width: 40, height: 21 }
+  screen = Extent { width: 40, height: 21 }
   expect folds_for(root, screen) == model_folds(root, screen)
 }
 
@@ -182,7 +182,7 @@ test "a column that only wraps a split that's kept open doesn't fold, which woul
 // What follows checks the rules on generated outlines, with a measure of its own. They're the rules
 // for whichever marks still count, and the model further down says which those are.
 
-fn by_rank(root: Node, screen: Screen) -> Folds? { fold_by_rank(root, screen)?.folds }
+fn by_rank(root: Node, screen: Extent) -> Folds? { fold_by_rank(root, screen)?.folds }
 
 fn is_open_split(node: Node, folds: Folds) -> Bool {
   node.content is :group(:row | :column, _) and not folds.has(node.id)
@@ -210,7 +210,7 @@ fn inside(node: Node, folds: Folds) -> (Int, Int) {
   )
 }
 
-fn fits(root: Node, folds: Folds, screen: Screen) -> Bool {
+fn fits(root: Node, folds: Folds, screen: Extent) -> Bool {
   (width, height) = inside(root, folds)
   width + 2 <= screen.width and height + 2 <= screen.height
 }
@@ -237,7 +237,7 @@ fn is_too_wide_at_its_turn(root: Node, split: Node, width: Int) -> Bool {
   inside(rivals_of(split.id, root, :width, folds), folds).0 + 2 > width
 }
 
-fn check_folds(root: Node, screen: Screen) {
+fn check_folds(root: Node, screen: Extent) {
   splits = all_nodes(root).filter(node => is_open_split(node, Set()))
   folds = by_rank(root, screen) else {
     expect all_panes(root).any(node => not fits(node, Set(), screen))
@@ -247,7 +247,7 @@ fn check_folds(root: Node, screen: Screen) {
   expect fits(root, folds, screen)
   expect folds.all(id => splits.any(split => split.id == id))
   (width, height) = inside(root, folds)
-  for_width = by_rank(root, Screen { ..screen, height: 999 }) else panic("it's only taller")
+  for_width = by_rank(root, Extent { ..screen, height: 999 }) else panic("it's only taller")
   for split in splits.filter(each => folds.has(each.id)) {
     // Folding all that's less important wouldn't have been enough.
     lesser = splits.filter(other => turn(other) < turn(split))
@@ -274,7 +274,7 @@ test "folds follow the rules on every screen" (recipe: Recipe) {
   root = recipe.build(has_marks: each(false, true))
   (width, height) = inside(root, Set())
   for columns in 3..=width + 3 by 2 {
-    for rows in 2..=height + 3 { check_folds(root, Screen { width: columns, height: rows }) }
+    for rows in 2..=height + 3 { check_folds(root, Extent { width: columns, height: rows }) }
   }
 }
 
@@ -295,13 +295,13 @@ test "as the screen shrinks, a split opens again only if its fold no longer help
   (width, height) = inside(root, Set())
   var wider = Set<Id>()
   for columns in reverse 10..=width + 2 {
-    for_width = by_rank(root, Screen { width: columns, height: 999 }) else panic("it fits")
+    for_width = by_rank(root, Extent { width: columns, height: 999 }) else panic("it fits")
     for id in wider { check_no_gain(root, id, :width, for_width) }
     wider = for_width
 
     var taller = for_width
     for rows in reverse 3..=height + 3 {
-      folds = by_rank(root, Screen { width: columns, height: rows }) else break
+      folds = by_rank(root, Extent { width: columns, height: rows }) else break
       for id in taller {
         check_no_gain(root, id, if for_width.has(id) { :width } else { :height }, folds)
       }
@@ -312,14 +312,14 @@ test "as the screen shrinks, a split opens again only if its fold no longer help
 }
 
 // Tries every way to fold more of these splits.
-fn can_fit(root: Node, folds: Folds, splits: [Node], screen: Screen) -> Bool {
+fn can_fit(root: Node, folds: Folds, splits: [Node], screen: Extent) -> Bool {
   [split, ..] = splits else return fits(root, folds, screen)
   can_fit(root, folds.union(Set.of([split.id])), splits[1..], screen)
     or can_fit(root, folds, splits[1..], screen)
 }
 
 // Checks that no split has folded, since `before`, where some of those ahead of it would have done.
-fn check_no_other_way(root: Node, before: Folds, screen: Screen) {
+fn check_no_other_way(root: Node, before: Folds, screen: Extent) {
   splits = all_nodes(root).filter(node => is_open_split(node, before))
   folds = by_rank(root, screen) else panic("it fits")
   last = splits.filter(split => folds.has(split.id)).map(turn).max() else return
@@ -331,13 +331,13 @@ test "no split folds, kept open or not, if any choice of those that go before it
   columns: u8,
 ) {
   root = recipe.build()
-  tall = Screen { width: 10 + columns % 30, height: 999 }
+  tall = Extent { width: 10 + columns % 30, height: 999 }
   check_no_other_way(root, Set(), tall)
 
   // Width is settled first.
   for_width = by_rank(root, tall) else panic("it fits")
   for rows in 6..=inside(root, for_width).1 + 2 {
-    check_no_other_way(root, for_width, Screen { ..tall, height: rows })
+    check_no_other_way(root, for_width, Extent { ..tall, height: rows })
   }
 }
 
@@ -378,7 +378,7 @@ fn fold_in_turn(root: Node, axis: Axis, size: Int, edit order: List<Node>) {
 }
 
 // A split opens again if it fits the limit, and costs no room along the axis that it folded for.
-fn open_for_free(root: Node, limit: Screen, for_width: Folds, edit order: List<Node>) {
+fn open_for_free(root: Node, limit: Extent, for_width: Folds, edit order: List<Node>) {
   loop {
     count = order.size
     for at in reverse 0..count {
@@ -392,12 +392,12 @@ fn open_for_free(root: Node, limit: Screen, for_width: Folds, edit order: List<N
   }
 }
 
-fn model_folds(root: Node, screen: Screen) -> Folds? {
+fn model_folds(root: Node, screen: Extent) -> Folds? {
   model_in_turn(as_it_counts(root, screen), screen)
 }
 
 // Returns the outline once each kept split that folds is released, and then any other that folds.
-fn as_it_counts(take root: Node, screen: Screen) -> Node {
+fn as_it_counts(take root: Node, screen: Extent) -> Node {
   loop {
     marked = all_nodes(root).filter(node => node.is_kept_open).map(node => node.id)
     if marked.is_empty() { return root }
@@ -418,15 +418,15 @@ fn keeping_only(ids: [Id], node: Node) -> Node {
   }
 }
 
-fn model_in_turn(root: Node, screen: Screen) -> Folds? {
+fn model_in_turn(root: Node, screen: Extent) -> Folds? {
   var order = List<Node>()
   fold_in_turn(root, :width, screen.width, edit order)
   width = room(root, :width, ids_of(order))
-  open_for_free(root, Screen { width, height: Int.max_value() }, ids_of(order), edit order)
+  open_for_free(root, Extent { width, height: Int.max_value() }, ids_of(order), edit order)
   for_width = ids_of(order)
   fold_in_turn(root, :height, screen.height, edit order)
   height = room(root, :height, ids_of(order))
-  open_for_free(root, Screen { width, height }, for_width, edit order)
+  open_for_free(root, Extent { width, height }, for_width, edit order)
   if fits(root, ids_of(order), screen) { ids_of(order) } else { none }
 }
 
@@ -435,7 +435,7 @@ test "the same splits fold as in the model, on every screen" (recipe: Recipe) {
   (width, height) = inside(root, Set())
   for columns in 10..=width + 3 by 2 {
     for rows in 6..=height + 3 {
-      screen = Screen { width: columns, height: rows }
+      screen = Extent { width: columns, height: rows }
       expect folds_for(root, screen) == model_folds(root, screen)
     }
   }
@@ -453,7 +453,7 @@ test "where the only split that's kept open folds, the layout is as if it weren'
   (width, height) = inside(root, Set())
   for columns in 10..=width + 2 by 2 {
     for rows in 6..=height + 2 {
-      screen = Screen { width: columns, height: rows }
+      screen = Extent { width: columns, height: rows }
       layout = tiling.arrange(root, screen, root.id) else panic("every pane fits")
       if layout.folds.has(id) { expect layout == tiling.arrange(plain, screen, root.id) }
     }

@@ -1,8 +1,8 @@
 // A document as JSON. It has no ids, so that it's easy to write by hand and to compare.
 import json { Json }
 import system
-import ./document { Document, NamedScreen }
-import ./measure { Screen }
+import ./document { Document, Screen }
+import ./measure { Extent }
 import ./tree { Length, Name, Node, Pane, Weight }
 
 // Only the top entry has `screens`.
@@ -64,7 +64,7 @@ pub fn decode(source: [u8]) -> Document {
 
   var opened = Document.new(root)
   for at, screen in screens_of(top) {
-    opened.add_screen(screen.name, Screen { width: screen.width, height: screen.height }) catch e {
+    opened.add_screen(screen.name, Extent { width: screen.width, height: screen.height }) catch e {
       fail json.Error { path: "screens[{at}]", reason: system.unquoted_line(e.message) }
     }
   }
@@ -101,7 +101,7 @@ fn add_requirements(edit opened: Document, entry: Entry, node: Node) {
   }
 }
 
-fn entry_of(node: Node, screens: [NamedScreen]) -> Entry {
+fn entry_of(node: Node, screens: [Screen]) -> Entry {
   Node { id, name, share, content, is_kept_open } = node
   match content {
     :pane(Pane { min_width, min_height, importance }) => {

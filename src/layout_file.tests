@@ -35,7 +35,7 @@ test "the deepest outline that edits allow can be saved, and a deeper file is re
     `{"type":"row","name":"R","share":1,"children":[` + encode(deepest) + "]}"
   ) fails json.Error { .. }
 
-  deepest.add_screen("Wall", Screen { width: 9, height: 9 })
+  deepest.add_screen("Wall", Extent { width: 9, height: 9 })
   deepest.toggle_required(0, deepest.root)
   expect decode(encode(deepest)) == deepest
 }
@@ -88,7 +88,7 @@ fn with_screens(screens: [Text], required_on: Str = `"Wall"`) -> Text {
 
 test "a file lists its screens at the top, and each pane names those that require it" {
   var edited = renumbered(pane("a", 2, 3, 4, 5))
-  edited.add_screen("Wall", Screen { width: 240, height: 67 })
+  edited.add_screen("Wall", Extent { width: 240, height: 67 })
   edited.toggle_required(0, edited.root)
   expect encode(edited) == json.pretty(with_screens([wall])) + "\n"
   expect decode(with_screens([wall], each(`"Wall"`, `"Wall","Wall"`))) == edited
@@ -130,7 +130,7 @@ test "screens open as they were saved, and require the panes in the same places"
   nodes = all_nodes(edited.root)
   for node in nodes { edited.put(Node { ..node, name: "same" }) }
   for (name, width, height, choices) in screens {
-    edited.add_screen(name, Screen { width, height }) catch _ { continue }
+    edited.add_screen(name, Extent { width, height }) catch _ { continue }
     for choice in choices {
       edited.toggle_required(edited.screens.size - 1, nodes[choice % nodes.size])
     }

@@ -59,7 +59,7 @@ fn save(edit app: App, edit files: Files) -> Bool {
     return false
   }
 
-  app.notice = :news("Saved the layout, and the report for a height of {app.screen.height}.")
+  app.notice = :news("Saved the layout, and the report for a height of {app.preview_size.height}.")
   true
 }
 

@@ -1,7 +1,7 @@
 // How verdicts are shown: in a line for all the screens, and beside each pane for the current one.
 // Also the mark of a split that's kept open.
 import extra/tui { Run, Style }
-import ./document { NamedScreen }
+import ./document { Screen }
 import ./tree { Node }
 import ./verdicts { Verdict }
 
@@ -17,7 +17,7 @@ pub const legend = "✓ required, in view   ✗ required, not in view   · not r
 pub const kept_open = "◆"
 pub const kept_open_legend = "{kept_open} kept open, and folded only as a last resort"
 
-pub fn of_node(node: Node, screen: NamedScreen, verdict: Verdict) -> Mark {
+pub fn of_node(node: Node, screen: Screen, verdict: Verdict) -> Mark {
   if node.content is :group(_, _) { return :blank }
   of_pane(screen.required.has(node.id), verdict.in_view.has(node.id))
 }
@@ -30,7 +30,7 @@ table of_pane(is_required: Bool, is_in_view: Bool) -> Mark {
 }
 
 // Gives each screen's number and verdict, and shortens the longest names until the line fits.
-pub fn verdict_line(screens: [NamedScreen], found: [Verdict], columns: Size) -> List<Run> {
+pub fn verdict_line(screens: [Screen], found: [Verdict], columns: Size) -> List<Run> {
   // Each has a digit, a mark and a space before its name, and two spaces after it.
   for_names = columns - 5 * screens.size
   widths = screens.map(screen => tui.display_width(screen.name))

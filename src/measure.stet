@@ -73,9 +73,10 @@ pub fn screen_needed(root: Node, axis: Axis, folds: Folds) -> Int {
   needed(root, axis, folds, false) + 1
 }
 
-pub data Screen { width: Int, height: Int }
+// A width and a height in cells, whether of a screen, a frame or the inside of a pane.
+pub data Extent { width: Int, height: Int }
 
-pub Screen is Shown {
+pub Extent is Shown {
   fn text(self) -> Text { "{@width}×{@height}" }
 }
 
@@ -88,8 +89,8 @@ pub spec fn each_pane_fits(node: Node, axis: Axis, size: Int) -> Bool {
 }
 
 // Returns the smallest screen on which each pane fits by itself.
-pub fn smallest_screen(root: Node) -> Screen {
-  Screen { width: largest_pane(root, :width) + 2, height: largest_pane(root, :height) + 2 }
+pub fn smallest_screen(root: Node) -> Extent {
+  Extent { width: largest_pane(root, :width) + 2, height: largest_pane(root, :height) + 2 }
 }
 
 fn largest_pane(node: Node, axis: Axis) -> Length {

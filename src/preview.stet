@@ -2,7 +2,7 @@
 import extra/tui { Frame, Run, Style }
 import ./borders { Borders, Edges }
 import ./camera { Camera }
-import ./measure { Screen }
+import ./measure { Extent }
 import ./tiling { Layout, Tile }
 import ./tree { Node, Pane }
 import ./titles
@@ -11,13 +11,13 @@ pub const selection_color: tui.Color = :cyan
 
 // Paints the layout, and lights the borders of what's selected.
 pub fn paint(edit frame: Frame, layout: Layout, lens: Camera, selected: Node) {
-  room = Screen { width: frame.columns, height: frame.rows }
+  room = Extent { width: frame.columns, height: frame.rows }
   boxes = lens.boxes(layout, room, selected)
   var lines = Borders(frame)
   for at, tile in layout.tiles { lines.add(boxes[at], selected.holds(tile.id)) }
   lines.draw(edit frame, Style { color: selection_color, bold: true })
   for at, tile in layout.tiles {
-    if lens.shrinks(layout.screen, room) and not camera.has_room(tile, boxes[at]) { continue }
+    if lens.shrinks(layout.size, room) and not camera.has_room(tile, boxes[at]) { continue }
     label(edit frame, tile, boxes[at], selected.holds(tile.id))
   }
 }

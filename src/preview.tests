@@ -2,7 +2,7 @@ import ./outlines { Recipe, all_nodes, column, id, pane, row, tabs }
 import ./titles
 
 fn picture(root: Node, width: Int, height: Int, selected: Str = "") -> Text {
-  layout = tiling.arrange(root, Screen { width, height }, id(selected)) else panic("it fits")
+  layout = tiling.arrange(root, Extent { width, height }, id(selected)) else panic("it fits")
   var frame = Frame.new((width, height))
   paint(edit frame, layout, :scaled, root)
   frame.text().trim_end()
@@ -37,7 +37,7 @@ test "a folded split shows its tabs" {
 
 test "a screen that's larger than the frame is scaled or cropped, and shows its true sizes" {
   root = small_dashboard()
-  layout = tiling.arrange(root, Screen { width: 41, height: 9 }, root.id) else panic("it fits")
+  layout = tiling.arrange(root, Extent { width: 41, height: 9 }, root.id) else panic("it fits")
   var scaled = Frame.new((21, 5)), cropped = Frame.new((21, 4))
   paint(edit scaled, layout, :scaled, root)
   expect scaled.text().trim_end() == """
@@ -66,7 +66,7 @@ test "a long or wide name stays inside its border" {
 
 test "each painted cell is a border or is inside one pane" (recipe: Recipe, width: u8, height: u8) {
   root = recipe.build()
-  screen = Screen { width: 10 + width % 40, height: 6 + height % 14 }
+  screen = Extent { width: 10 + width % 40, height: 6 + height % 14 }
   layout = tiling.arrange(root, screen, root.id) else panic("every pane fits")
 
   var frame = Frame.new((screen.width, screen.height))
@@ -92,7 +92,7 @@ test "each painted cell is a border or is inside one pane" (recipe: Recipe, widt
 
 test "the selection's borders are lit, and the tabs of a fold have their own color" {
   root = tabs("T", [row("R", [pane("a", 9, 1), pane("b", 9, 1)]), pane("c", 9, 1)])
-  layout = tiling.arrange(root, Screen { width: 11, height: 3 }, id("b")) else panic("it fits")
+  layout = tiling.arrange(root, Extent { width: 11, height: 3 }, id("b")) else panic("it fits")
   var frame = Frame.new((11, 3))
   paint(edit frame, layout, :scaled, pane("b", 9, 1))
   expect frame.runs()[0].map(run => (run.text, run.style.color, run.style.reverse)) == [
@@ -194,7 +194,7 @@ test "any part of the preview is painted as its tiles say, whatever is selected"
   root = recipe.build()
   nodes = all_nodes(root)
   selected = nodes[choice % nodes.size]
-  screen = Screen { width: 10 + size.0 % 50, height: 6 + size.1 % 14 }
+  screen = Extent { width: 10 + size.0 % 50, height: 6 + size.1 % 14 }
   layout = tiling.arrange(root, screen, selected.id) else panic("every pane fits")
 
   (left, top) = (Int(corner.0) % screen.width, Int(corner.1) % screen.height)

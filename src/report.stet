@@ -1,9 +1,9 @@
 // The widths at which a layout changes, and what's in view on each of its screens.
 import cores
 import tasks
-import ./document { Document, NamedScreen }
+import ./document { Document, Screen }
 import ./folding
-import ./measure { Folds, Screen }
+import ./measure { Extent, Folds }
 import ./tree { Length, Name, Node, max_number }
 import ./verdicts { Verdict }
 
@@ -43,7 +43,7 @@ pub data Band { from: Int, folds: Folds }
 pub fn bands(root: Node, height: Int) -> List<Band> {
   narrowest = measure.smallest_screen(root).width
   var found = List<Band>(), width = measure.screen_needed(root, :width, Set())
-  while folding.choose(root, Screen { width, height }) is some(choice) {
+  while folding.choose(root, Extent { width, height }) is some(choice) {
     (from, folds) = (max(choice.same_down_to, narrowest), choice.folds)
     if found.last()?.folds == folds { _ = found.pop() }
     found.push(Band { from, folds })
@@ -131,7 +131,7 @@ fn screen_blocks(edited: Document) -> Text? {
   joined
 }
 
-fn screen_block(root: Node, screen: NamedScreen, verdict: Verdict, for_all: List<Int>?) -> Text {
+fn screen_block(root: Node, screen: Screen, verdict: Verdict, for_all: List<Int>?) -> Text {
   var lines: List<Text> = ["Screen \"{screen.name}\" ({screen.size}) {verdict.word()}."]
   if verdict.in_view.is_empty() {
     lines.push(too_small(root))

@@ -24,7 +24,7 @@ fn Editor.screens(self) -> Text {
 // Returns the current screen's name, and the preview's size.
 fn Editor.current(self) -> Text {
   name = if @app.current_screen() is some(at) { @app.document.screens[at].name } else { "none" }
-  "{name} {@app.screen}"
+  "{name} {@app.preview_size}"
 }
 
 test "a screen is added at the preview's size, and then renamed, resized and removed" {

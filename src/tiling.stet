@@ -2,7 +2,7 @@
 part proofs/tiling
 
 import ./folding
-import ./measure { Folds, Screen, each_pane_fits, least, needed, open_axis }
+import ./measure { Extent, Folds, each_pane_fits, least, needed, open_axis }
 import ./tree { Axis, Id, Node, Pane, Weight, has_id, id_count }
 
 pub data Rect { left: Int, top: Int, width: Int, height: Int }
@@ -15,7 +15,7 @@ pub data Tab { id: Id, name: Text, is_from_fold: Bool }
 pub data Tile { rect: Rect, id: Id, name: Text, pane: Pane?, tabs: List<Tab> }
 
 // The tiles cover all but the screen's last row and column, which close the border.
-pub data Layout { screen: Screen, folds: Folds, tiles: List<Tile> }
+pub data Layout { size: Extent, folds: Folds, tiles: List<Tile> }
 
 // Each cell of `area` is in exactly one tile, and no other cell is in any.
 pub spec fn covers(tiles: [Tile], area: Rect) -> Bool {
@@ -96,7 +96,7 @@ pub spec fn is_within_reach(node: Node, tiles: [Tile]) -> Bool {
 
 // Lays the outline out with the selected node in front. It's none if a pane is too large for the
 // screen.
-pub fn arrange(root: Node, screen: Screen, selected: Id) -> Layout? {
+pub fn arrange(root: Node, screen: Extent, selected: Id) -> Layout? {
   claim (result is not none)
     == (each_pane_fits(root, :width, screen.width) and each_pane_fits(root, :height, screen.height))
   claim if result is some(layout) {
@@ -117,7 +117,7 @@ pub fn arrange(root: Node, screen: Screen, selected: Id) -> Layout? {
   }
 
   claim if result is some(layout) {
-    layout.screen == screen and layout.folds == folding.folds_for(root, screen)
+    layout.size == screen and layout.folds == folding.folds_for(root, screen)
   }
 
   claim if result is some(layout) { is_on_show(root, layout.folds, selected, layout.tiles) }
@@ -128,7 +128,7 @@ pub fn arrange(root: Node, screen: Screen, selected: Id) -> Layout? {
   rect = Rect { left: 0, top: 0, width: screen.width - 1, height: screen.height - 1 }
   tiles = place(root, rect, folds, selected, [])
   proof on_show_is_within_reach(root, folds, selected, tiles)
-  Layout { screen, folds, tiles }
+  Layout { size: screen, folds, tiles }
 }
 
 // `tabs` are those that go above this node, if it's the one in front.

@@ -2,7 +2,7 @@ import ./outlines { Recipe, all_nodes, all_panes, column, id, pane, row, tabs }
 
 // Describes each tile by its name, corner and size, and then its tabs.
 fn tiles(root: Node, width: Int, height: Int, selected: Str = "") -> List<Text> {
-  layout = arrange(root, Screen { width, height }, id(selected)) else return []
+  layout = arrange(root, Extent { width, height }, id(selected)) else return []
   layout.tiles.map(tile => {
     Rect { left, top, width: columns, height: rows } = tile.rect
     "{tile.name} {left},{top} {columns}x{rows}" + tile.tabs.map(tab => " {tab.name}").join("")
@@ -47,7 +47,7 @@ test "each pane can be reached, and the tiles cover the screen once" (
   height: u8,
 ) {
   root = recipe.build()
-  screen = Screen { width: 10 + width % 40, height: 6 + height % 14 }
+  screen = Extent { width: 10 + width % 40, height: 6 + height % 14 }
   for node in all_panes(root) {
     layout = arrange(root, screen, node.id) else panic("every pane fits")
     expect layout.tiles.count(tile => tile.id == node.id) == 1
@@ -70,7 +70,7 @@ test "each pane can be reached, and the tiles cover the screen once" (
 
 test "the tabs on show lead to every pane that isn't" (recipe: Recipe, width: u8, height: u8) {
   root = recipe.build()
-  screen = Screen { width: 10 + width % 40, height: 6 + height % 14 }
+  screen = Extent { width: 10 + width % 40, height: 6 + height % 14 }
   var reached: List<Id> = [root.id], at = 0
   while at < reached.size {
     layout = arrange(root, screen, reached[at]) else panic("every pane fits")
@@ -103,7 +103,7 @@ test "the parts of an open split are in order, and each has its minimum and its 
 ) {
   root = recipe.build()
   nodes = all_nodes(root)
-  screen = Screen { width: 10 + width % 80, height: 6 + height % 40 }
+  screen = Extent { width: 10 + width % 80, height: 6 + height % 40 }
   layout = arrange(root, screen, nodes[choice % nodes.size].id) else panic("every pane fits")
   for split in nodes.filter(node => layout.tiles.any(tile => node.holds(tile.id))) {
     :group(_, parts) = split.content else continue

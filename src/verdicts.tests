@@ -5,17 +5,17 @@ fn ids(names: [Str]) -> Set<Id> { Set.of(names.map(name => id(name))) }
 
 test "a screen passes if it fits, and what it requires is drawn" {
   root = row("R", [pane("a", 4, 1), tabs("T", [pane("b", 4, 1), pane("c", 4, 1, 2)])])
-  wide = Screen { width: 11, height: 3 }
+  wide = Extent { width: 11, height: 3 }
   expect judge(root, wide, ids(["a", "c"])).passes and not judge(root, wide, ids(["b"])).passes
-  narrow = Screen { ..wide, width: 10 }
+  narrow = Extent { ..wide, width: 10 }
   expect judge(root, narrow, ids(["c"])).passes and not judge(root, narrow, ids(["a", "c"])).passes
-  expect not judge(root, Screen { ..wide, width: 5 }, Set()).passes
+  expect not judge(root, Extent { ..wide, width: 5 }, Set()).passes
 }
 
 test "a line of tabs isn't a pane in view" {
   root = tabs("T", [column("C", [pane("a", 1, 1)]), pane("b", 1, 1)])
-  expect judge(root, Screen { width: 9, height: 7 }, Set()).in_view
-    == Map.of_pairs([(id("a"), Screen { width: 7, height: 4 })])
+  expect judge(root, Extent { width: 9, height: 7 }, Set()).in_view
+    == Map.of_pairs([(id("a"), Extent { width: 7, height: 4 })])
 }
 
 // What follows is a slow model of NOTES.md's rules for the tab in front and for a screen's verdict.
@@ -39,7 +39,7 @@ test "the panes in view and the verdict are the model's, on every screen" (
   required = Set.of(choices.first_items(3).map(choice => panes[choice % panes.size]))
   for width in 3..50 by 3 {
     for height in 2..20 by 2 {
-      size = Screen { width, height }
+      size = Extent { width, height }
       folds = folding.folds_for(root, size)
       drawn = panes.filter(each => folds is some(chosen) and is_drawn(root, chosen, each))
       verdict = judge(root, size, required)
@@ -49,11 +49,11 @@ test "the panes in view and the verdict are the model's, on every screen" (
   }
 }
 
-fn screen_of(width: Int, height: Int, take required: Set<Id>) -> NamedScreen {
-  NamedScreen { id: 1, name: "Screen", size: Screen { width, height }, required }
+fn screen_of(width: Int, height: Int, take required: Set<Id>) -> Screen {
+  Screen { id: 1, name: "Screen", size: Extent { width, height }, required }
 }
 
-fn advice(root: Node, screen: NamedScreen) -> Int? {
+fn advice(root: Node, screen: Screen) -> Int? {
   width_to_pass(root, screen, widths_to_try(root, screen.size.height))
 }
 
@@ -63,7 +63,7 @@ test "the width to pass at is found even if a still wider screen fails" {
   lower = column("B", [pane("b1", 5, 1, 0), pane("b2", 5, 1, 0)])
   root = column("R", [upper, lower])
   expect advice(root, screen_of(5, 7, ids(["b2"]))) == 11
-  expect not judge(root, Screen { width: 21, height: 7 }, ids(["b2"])).passes
+  expect not judge(root, Extent { width: 21, height: 7 }, ids(["b2"])).passes
 }
 
 test "the width to pass at is 65,535 at most" {
@@ -86,7 +86,7 @@ test "the width to pass at is the one that trying every width finds" (
 
   var least: Int? = none
   for width in reverse 1..120 {  // No generated outline needs this much room.
-    if judge(root, Screen { width, height }, required).passes {
+    if judge(root, Extent { width, height }, required).passes {
       least = width
     } else {
       expect advice(root, screen_of(width, height, required)) == least

@@ -6,7 +6,7 @@ import ./camera { Camera }
 import ./dialogs
 import ./keys
 import ./marks
-import ./measure { Folds, Screen }
+import ./measure { Extent, Folds }
 import ./preview
 import ./tiling { Layout }
 import ./tree { Node, Row }
@@ -132,7 +132,7 @@ fn screen_title(app: App) {
 
 fn preview_of(edit app: App, layout: Layout) {
   ui.with_size((columns, rows) => {
-    var room = Screen { width: columns, height: max(rows - 1, 0) }
+    var room = Extent { width: columns, height: max(rows - 1, 0) }
     lens = camera_for(app, layout, room)
     is_partial = lens.leaves_out(layout, room, app.selection())
     if is_partial { room.height = max(rows - 2, 0) }
@@ -143,7 +143,7 @@ fn preview_of(edit app: App, layout: Layout) {
   })
 }
 
-fn camera_for(app: App, layout: Layout, room: Screen) -> Camera {
+fn camera_for(app: App, layout: Layout, room: Extent) -> Camera {
   (left, top) = match app.zoom {
     :scaled => return :scaled
     :panned(x, y) => (x, y)
@@ -153,7 +153,7 @@ fn camera_for(app: App, layout: Layout, room: Screen) -> Camera {
     }
   }
 
-  (x, y) = camera.corner_near(left, top, layout.screen, room)
+  (x, y) = camera.corner_near(left, top, layout.size, room)
   :actual(x, y)
 }
 
@@ -164,19 +164,19 @@ fn handle_panning(edit app: App, left: Int, top: Int) {
   if ui.is_pressed(:down, mods: :shift) { app.zoom = :panned(left, top + 5) }
 }
 
-fn heading(layout: Layout, lens: Camera, room: Screen) -> Text {
-  percent = camera.percent(layout.screen, room)
+fn heading(layout: Layout, lens: Camera, room: Extent) -> Text {
+  percent = camera.percent(layout.size, room)
   scale = match lens {
     _ if percent == 100 => "actual size"
     :scaled => "scaled to {percent}%"
     :actual(left, top) => "actual size from {left},{top}"
   }
 
-  "{layout.screen} · {layout.folds.size} folded · {scale}"
+  "{layout.size} · {layout.folds.size} folded · {scale}"
 }
 
 fn too_small(app: App) {
-  ui.label("{app.screen} · too small", style: Style { bold: true, color: :red })
+  ui.label("{app.preview_size} · too small", style: Style { bold: true, color: :red })
   smallest = measure.smallest_screen(app.document.root)
   ui.text("\nEven one pane at a time, this layout needs a screen of {smallest}.")
 }

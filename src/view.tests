@@ -48,7 +48,7 @@ test "selecting a pane brings its tab to the front" {
 
 test "n and p go round all the panes on the smallest screen" {
   var editor = Editor(140, 30)
-  editor.app.resize_to(Screen { width: 42, height: 14 })
+  editor.app.resize_to(Extent { width: 42, height: 14 })
   for name in [
     "Traffic", "Latency", "CPU", "Memory", "Disk", "Logs", "Deploys", "Alerts", "On call",
   ] {
@@ -110,7 +110,7 @@ test "whatever is selected or panned to, that's the part of the preview on the s
 ) {
   root = recipe.build()
   nodes = all_nodes(root)
-  screen = Screen { width: 40 + width % 40, height: 9 + height % 20 }
+  screen = Extent { width: 40 + width % 40, height: 9 + height % 20 }
 
   // This terminal leaves the preview 35 columns from the 25th, and 8 rows from the first.
   var editor = Editor(60, 10), x = 0, y = 0
@@ -177,7 +177,7 @@ test "however a pane is selected, the preview shows it, scaled or not" (
   height: u8,
 ) {
   var editor = Editor(80, 24)
-  editor.app.resize_to(Screen { width: 42 + width % 80, height: 14 + height % 23 })
+  editor.app.resize_to(Extent { width: 42 + width % 80, height: 14 + height % 23 })
   _ = editor.press(each("", "z"))
   for gesture in gestures {
     before = editor.app.selected
@@ -257,7 +257,7 @@ test "a scaled preview names every pane and line of tabs, or says not, and shows
 ) {
   var root = recipe.build(), count = 0
   give_initials(edit root, edit count)
-  screen = Screen { width: 50 + Int(size.0), height: 6 + Int(size.1) }
+  screen = Extent { width: 50 + Int(size.0), height: 6 + Int(size.1) }
   columns = 22 + terminal.0 % 40
   var editor = Editor(columns, 5 + terminal.1 % 12)
   editor.app = App.new(Document.new(root))
