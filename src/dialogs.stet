@@ -5,6 +5,9 @@ import ./app { App }
 import ./details { Form, ScreenForm }
 import ./keys { Action }
 import ./marks
+import ./tree { kept_open_symbol }
+
+const kept_open_legend = "{kept_open_symbol} kept open, and folded only as a last resort"
 
 const screen_columns = [
   ui.TableColumn { title: "Key", width: :fit },
@@ -162,7 +165,7 @@ fn help(edit app: App) {
     })
 
     ui.label(marks.legend, style: Style { dim: true })
-    ui.label(marks.kept_open_legend, style: Style { dim: true })
+    ui.label(kept_open_legend, style: Style { dim: true })
     if is_dismissed() or ui.is_pressed(:char('?')) { app.close_dialog() }
   })
 }

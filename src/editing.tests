@@ -1,12 +1,12 @@
 import ./outlines { Recipe, all_nodes, all_panes, column, id, pane, row }
 
 fn shape(node: Node, selected: Id) -> Text {
-  mark = if node.id == selected { "*" } else { "" }
+  star = if node.id == selected { "*" } else { "" }
   kept = if node.is_kept_open { "kept " } else { "" }
   match node.content {
-    :pane(_) => mark + node.name
+    :pane(_) => star + node.name
     :group(kind, children) =>
-      "{mark}{kept}{kind}({children.map(child => shape(child, selected)).join(", ")})"
+      "{star}{kept}{kind}({children.map(child => shape(child, selected)).join(", ")})"
   }
 }
 
@@ -45,7 +45,7 @@ test "a split is kept open until it's released or becomes tabs" {
   expect after("C", [:next_kind, keep]) fails Refusal.kept_tabs
 }
 
-test "the mark doesn't pass to a group that takes the split's place" {
+test "a group that takes a kept split's place isn't kept open" {
   keep = Edit.toggle_kept_open
   expect after("C", [keep, :wrap(:row)]) == "row(a, *row(kept column(b, c)), d)"
   expect after("C", [:wrap(:row), keep, :dissolve]) == "row(a, *column(b, c), d)"

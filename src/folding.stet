@@ -83,7 +83,7 @@ spec fn saves_room(root: Node, id: Id, folds: Folds) -> Bool {
     or least(root, :height, opened, false) > least(root, :height, folds, false)
 }
 
-// `after` is `before`, but with no mark on any split that's in `folds`.
+// `after` is `before`, but with each split that's in `folds` no longer kept open.
 spec fn is_released(after: Node, before: Node, folds: Folds) -> Bool {
   after.id == before.id
     and after.name == before.name
@@ -169,7 +169,7 @@ pub fn choose(root: Node, screen: Extent) -> Choice? {
     only_kept_rank_higher(root, others)
   }
 
-  // If every kept split folds, the folds are those of the outline with no marks.
+  // If every kept split folds, the folds are those of the outline with nothing kept open.
   claim every plain: Node {
     if result?.folds is some(chosen)
         and folds_every_kept(root, chosen)
@@ -198,7 +198,7 @@ pub fn choose(root: Node, screen: Extent) -> Choice? {
 
   freer = released(root, choice.folds)
   proof fewer_are_kept(freer, root, choice.folds)
-  proof only_marks_differ(freer, root, choice.folds)
+  proof only_keeping_differs(freer, root, choice.folds)
   next = try choose(freer, screen)
   Choice { ..next, same_down_to: max(choice.same_down_to, next.same_down_to) }
 }
@@ -221,7 +221,7 @@ fn released(node: Node, folds: Folds) -> Node {
   }
 }
 
-// Chooses the folds with every mark counting, so a kept split folds only after all the others.
+// Chooses the folds with no split released, so a kept split folds only after all the others.
 fn fold_by_rank(root: Node, screen: Extent) -> Choice? {
   claim (result is not none)
     == (each_pane_fits(root, :width, screen.width) and each_pane_fits(root, :height, screen.height))

@@ -180,7 +180,7 @@ test "a column that only wraps a split that's kept open doesn't fold, which woul
 }
 
 // What follows checks the rules on generated outlines, with a measure of its own. They're the rules
-// for whichever marks still count, and the model further down says which those are.
+// for whichever splits still count as kept open, and the model further down says which those are.
 
 fn by_rank(root: Node, screen: Extent) -> Folds? { fold_by_rank(root, screen)?.folds }
 
@@ -271,7 +271,7 @@ fn check_folds(root: Node, screen: Extent) {
 }
 
 test "folds follow the rules on every screen" (recipe: Recipe) {
-  root = recipe.build(has_marks: each(false, true))
+  root = recipe.build(keeps_open: each(false, true))
   (width, height) = inside(root, Set())
   for columns in 3..=width + 3 by 2 {
     for rows in 2..=height + 3 { check_folds(root, Extent { width: columns, height: rows }) }
@@ -291,7 +291,7 @@ fn check_no_gain(root: Node, id: Id, axis: Axis, folds: Folds) {
 test "as the screen shrinks, a split opens again only if its fold no longer helps" (
   recipe: Recipe,
 ) {
-  root = recipe.build(has_marks: each(false, true))
+  root = recipe.build(keeps_open: each(false, true))
   (width, height) = inside(root, Set())
   var wider = Set<Id>()
   for columns in reverse 10..=width + 2 {
@@ -399,11 +399,11 @@ fn model_folds(root: Node, screen: Extent) -> Folds? {
 // Returns the outline once each kept split that folds is released, and then any other that folds.
 fn as_it_counts(take root: Node, screen: Extent) -> Node {
   loop {
-    marked = all_nodes(root).filter(node => node.is_kept_open).map(node => node.id)
-    if marked.is_empty() { return root }
+    kept_ids = all_nodes(root).filter(node => node.is_kept_open).map(node => node.id)
+    if kept_ids.is_empty() { return root }
     folds = model_in_turn(root, screen) else return root
-    staying = marked.filter(id => not folds.has(id))
-    if staying == marked { return root }
+    staying = kept_ids.filter(id => not folds.has(id))
+    if staying == kept_ids { return root }
     root = keeping_only(staying, root)
   }
 }
@@ -431,7 +431,7 @@ fn model_in_turn(root: Node, screen: Extent) -> Folds? {
 }
 
 test "the same splits fold as in the model, on every screen" (recipe: Recipe) {
-  root = recipe.build(has_marks: each(false, true))
+  root = recipe.build(keeps_open: each(false, true))
   (width, height) = inside(root, Set())
   for columns in 10..=width + 3 by 2 {
     for rows in 6..=height + 3 {
@@ -445,7 +445,7 @@ test "where the only split that's kept open folds, the layout is as if it weren'
   recipe: Recipe,
   choice: u8,
 ) {
-  plain = recipe.build(has_marks: false)
+  plain = recipe.build(keeps_open: false)
   splits = all_nodes(plain).filter(node => is_open_split(node, Set()))
   if splits.is_empty() { return }
   id = splits[choice % splits.size].id

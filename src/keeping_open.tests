@@ -79,24 +79,24 @@ test "a column that's kept open is passed over for a more important one" {
   expect editor.folded_at("40x19") == "Bottom" and editor.panes_shown() == "A 38×5, B 38×5, C 38×5"
 }
 
-// Returns the outline's lines that have the mark, each up to its share.
-fn Editor.marked_after(edit self, keys: Str) -> Text {
-  marked = @press(keys).lines().filter(line => line.contains("◆"))
-  marked.map(line => line.words().list()[..4].join(" ")).join("; ")
+// Returns the outline's lines that have a ◆, each up to its share.
+fn Editor.kept_lines_after(edit self, keys: Str) -> Text {
+  lines = @press(keys).lines().filter(line => line.contains("◆"))
+  lines.map(line => line.words().list()[..4].join(" ")).join("; ")
 }
 
-test "the mark follows its split and not its name, through saving, Space and undo" {
+test "keeping open follows a split and not its name, through saving, Space and undo" {
   var editor = with_kept("Charts")
   _ = editor.press("\r{clear}Hosts\rJrsq")
   expect editor.session.has_quit()
 
   // The other Hosts has a share of 1.
   editor = Editor(80, 24)
-  expect editor.marked_after("jjjjjjj") == "Hosts ◆ row 2"
-  expect editor.marked_after(" ") == "Hosts ◆ column 2"
-  expect editor.marked_after("  ") == ""
+  expect editor.kept_lines_after("jjjjjjj") == "Hosts ◆ row 2"
+  expect editor.kept_lines_after(" ") == "Hosts ◆ column 2"
+  expect editor.kept_lines_after("  ") == ""
   expect editor.app.selection().content is :group(:row, _)
-  expect editor.marked_after("uu") == "Hosts ◆ column 2"
+  expect editor.kept_lines_after("uu") == "Hosts ◆ column 2"
 }
 
 test "o on a pane or on tabs says why it can't, and leaves nothing to save" {
@@ -121,11 +121,11 @@ test "keeping a split open is an unsaved edit, and once it's released the files 
   expect Fs.files == files
 }
 
-test "a split that can't stay open folds and keeps its mark, so the preview doesn't give up" {
+test "a split that can't stay open folds and keeps its ◆, so the preview doesn't give up" {
   var editor = with_kept("Charts")
   expect editor.folded_at("69x36") == "Dashboard Hosts"
   expect editor.folded_at(each("68x36", "42x36")) == "Dashboard Charts Hosts"
-  expect editor.marked_after("") == "Charts ◆ folded 2"
+  expect editor.kept_lines_after("") == "Charts ◆ folded 2"
   expect editor.folded_at("41x36") == "too small"
 }
 
@@ -135,7 +135,7 @@ test "where Hosts folds though it's kept open, the layout is as if it weren't" {
   for width in [71, 82, 111] { expect editor.press("]").contains("{width}×36 · ") }
   expect editor.folded_at("82x36") == "Dashboard" and editor.folded_at("81x36") == "Charts Hosts"
   expect editor.panes_shown() == "Traffic 47×14, CPU 47×9, Logs 47×9, Alerts 31×22, On call 31×11"
-  expect editor.marked_after("") == "Hosts ◆ folded 1"
+  expect editor.kept_lines_after("") == "Hosts ◆ folded 1"
   expect editor.saved_report() == """
     Breakpoints of "Dashboard" at a height of 36
 
@@ -158,7 +158,7 @@ test "where Hosts counts as released, a screen's verdict and its advice count it
   expect editor.saved_report().ends_with("  It would pass at a width of 71.\n")
 }
 
-test "a kept split that can stay open does, beside one that can't, and both keep their marks" {
+test "a kept split that can stay open does, beside one that can't, and both are saved as kept" {
   var editor = with_kept("Hosts")
   _ = editor.press_on("Charts", "o")
   expect editor.folded_at("81x36") == "Dashboard Hosts"

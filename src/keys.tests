@@ -39,7 +39,7 @@ test "each key makes the edit that the help gives for it" {
   expect (editor.app.document.root, editor.app.selected) == edited
 }
 
-test "no key but s marks an edit as saved" {
+test "no key but s makes an edit count as saved" {
   var editor = Editor()
   _ = editor.press("a")
   editor.session.send_event(

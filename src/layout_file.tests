@@ -56,13 +56,13 @@ test "a file that breaks a rule is refused, with the place" {
   expect decode(each("", "[]", one_pane.replace("}", `,"color":1}`))) fails json.Error { .. }
 }
 
-fn group_text(kind: Str, mark: Str, child: Str = one_pane) -> Text {
-  "\{\"type\":\"{kind}\",\"name\":\"G\",\"share\":1,{mark}\"children\":[{child}]}"
+fn group_text(kind: Str, extra: Str, child: Str = one_pane) -> Text {
+  "\{\"type\":\"{kind}\",\"name\":\"G\",\"share\":1,{extra}\"children\":[{child}]}"
 }
 
 const kept_open = `"kept_open":true,`
 
-test "a file marks each split that's kept open, and no other" {
+test "a file has kept_open on each split that's kept open, and on no other" {
   source = group_text("column", kept_open, group_text("row", "", group_text("row", kept_open)))
   opened = renumbered(kept(column("G", [row("G", [kept(row("G", [pane("a", 2, 3, 4, 5)]))])])))
   expect decode(source) == opened
@@ -71,9 +71,9 @@ test "a file marks each split that's kept open, and no other" {
 }
 
 test "a file that keeps a pane or tabs open is refused" {
-  marked = each(group_text("tabs", kept_open), one_pane.replace(`"name"`, kept_open + `"name"`))
-  expect fault_in(marked) == "kept_open"
-  expect fault_in(group_text("row", "", marked))?.ends_with("kept_open") == true
+  refused = each(group_text("tabs", kept_open), one_pane.replace(`"name"`, kept_open + `"name"`))
+  expect fault_in(refused) == "kept_open"
+  expect fault_in(group_text("row", "", refused))?.ends_with("kept_open") == true
   expect fault_in(group_text("row", `"kept_open":1,`)) == "kept_open"
 }
 

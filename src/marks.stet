@@ -1,5 +1,4 @@
 // How verdicts are shown: in a line for all the screens, and beside each pane for the current one.
-// Also the mark of a split that's kept open.
 import extra/tui { Run, Style }
 import ./document { Screen }
 import ./tree { Node }
@@ -13,9 +12,6 @@ pub table Mark | symbol: Str | style: Style {
 }
 
 pub const legend = "✓ required, in view   ✗ required, not in view   · not required, not in view"
-
-pub const kept_open = "◆"
-pub const kept_open_legend = "{kept_open} kept open, and folded only as a last resort"
 
 pub fn of_node(node: Node, screen: Screen, verdict: Verdict) -> Mark {
   if node.content is :group(_, _) { return :blank }

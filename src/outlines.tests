@@ -70,18 +70,18 @@ pub data Step {
 pub data Recipe { first: Step, steps: Steps, root: Kind, is_root_kept_open: Bool }
 pub type Steps = List<Step> where it.size <= 10
 
-// With `has_marks` false, no split is kept open.
-pub fn Recipe.build(self, has_marks: Bool = true) -> Node {
+// With `keeps_open` false, no split is kept open.
+pub fn Recipe.build(self, keeps_open: Bool = true) -> Node {
   var stack = List<Node>()
   for at, step in [@first] + @steps {
     stack.push(pane("p{at}", step.width * 2, step.height, step.importance, step.share - 1))
     if step.group is some((kind, count)) {
       children = stack.split_off(max(stack.size - count, 0))
-      is_kept_open = has_marks and step.is_kept_open and kind is not :tabs
+      is_kept_open = keeps_open and step.is_kept_open and kind is not :tabs
       stack.push(Node { ..group(kind, "G{at}", children), share: step.share - 1, is_kept_open })
     }
   }
 
-  is_kept_open = has_marks and @is_root_kept_open and @root is not :tabs
+  is_kept_open = keeps_open and @is_root_kept_open and @root is not :tabs
   Node { ..group(@root, "root", stack), is_kept_open }
 }

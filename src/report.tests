@@ -149,7 +149,7 @@ test "each screen is told the least width that passes at its own height" (
   recipe: Recipe,
   choice: u8,
 ) {
-  root = recipe.build(has_marks: each(false, true))
+  root = recipe.build(keeps_open: each(false, true))
   panes = all_panes(root)
   var edited = Document.new(root)
   for at in 0..4 {

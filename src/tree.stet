@@ -23,6 +23,9 @@ pub data Node {
   is_kept_open: Bool = false,
 } where not is_kept_open or content is :group(:row | :column, _)
 
+// What the outline shows beside a split that's kept open.
+pub const kept_open_symbol = "◆"
+
 pub type Content = pane(Pane) | group(kind: Kind, children: Children)
 pub type Children = List<Node> where it.size > 0
 

@@ -9,7 +9,7 @@ import ./marks
 import ./measure { Extent, Folds }
 import ./preview
 import ./tiling { Layout }
-import ./tree { Node, Row }
+import ./tree { Node, Row, kept_open_symbol }
 import ./titles
 
 const outline_columns = [
@@ -115,9 +115,9 @@ fn outline_cell(row: Row, column: Size, is_folded: Bool, mark: Run) {
         :group(kind, _) => if is_folded { "folded" } else { "{kind}" }
       }
 
-      // The mark goes here, where a long or deeply indented name can't hide it.
-      marked = if node.is_kept_open { "{marks.kept_open} {text}" } else { text }
-      ui.label(marked, style: style, align: :right)
+      // The symbol goes here, where a long or deeply indented name can't hide it.
+      with_symbol = if node.is_kept_open { "{kept_open_symbol} {text}" } else { text }
+      ui.label(with_symbol, style: style, align: :right)
     }
     2 => ui.label("{node.share}", style: style, align: :right)
     // A group's importance comes from its panes.

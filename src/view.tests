@@ -21,8 +21,8 @@ test "the preview follows the chosen size" {
 }
 
 test "the outline says which splits are folded" {
-  marked = screen_after(",").lines()[1..].filter(line => line.contains("folded"))
-  expect marked.map(line => line.words().first()) == ["Hosts"]
+  lines = screen_after(",").lines()[1..].filter(line => line.contains("folded"))
+  expect lines.map(line => line.words().first()) == ["Hosts"]
 }
 
 test "the outline shows which splits are kept open, at any depth and with any name, on 80×24" {

@@ -276,7 +276,7 @@ proof fn releases_nothing(after: Node, before: Node, freed: Folds) {
 }
 
 // What carries the claims of `choose` from one round to the next.
-proof fn only_marks_differ(after: Node, before: Node, freed: Folds) {
+proof fn only_keeping_differs(after: Node, before: Node, freed: Folds) {
   require is_released(after, before, freed)
   claim every axis: Axis {
     every size: Int {
