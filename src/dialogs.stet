@@ -39,7 +39,7 @@ fn ask_details(edit app: App, take form: Form) {
 
     app.dialog = :details(form)
     if is_submitted { app.submit_details(form) }
-    if is_typing_canceled(edit app) { app.close_dialog() }
+    handle_escape_and_alt(edit app, (edit canceled) => canceled.close_dialog())
   })
 }
 
@@ -48,7 +48,7 @@ fn ask_size(edit app: App, take typed: Text) {
     is_submitted = ui.text_input("size", edit typed, placeholder: "{app.preview_size}")
     app.dialog = :size(typed)
     if is_submitted { app.submit_size(typed) }
-    if is_typing_canceled(edit app) { app.close_dialog() }
+    handle_escape_and_alt(edit app, (edit canceled) => canceled.close_dialog())
   })
 }
 
@@ -94,15 +94,18 @@ fn ask_screen_details(edit app: App, take form: ScreenForm) {
     if field("Size", edit form.size) { is_submitted = true }
     app.dialog = :screen_details(form)
     if is_submitted { app.submit_screen(form) }
-    if is_typing_canceled(edit app) { app.list_screens(form.at else app.current_screen() else 0) }
+    handle_escape_and_alt(edit app, (edit canceled) => {
+      canceled.list_screens(form.at else canceled.current_screen() else 0)
+    })
   })
 }
 
-// Returns true at Esc by itself, and keeps Alt keys from the dialog's fields.
+// For a dialog that's typed into. Calls `cancel` at Esc by itself, closes the dialog at Esc twice,
+// and swallows Alt keys.
 //
 // Most Alt keys arrive as Esc and then the key. Keys that arrive together are all handled before
 // any timer, so an Esc is by itself if the shortest timer beats the next key.
-fn is_typing_canceled(edit app: App) -> Bool {
+fn handle_escape_and_alt(edit app: App, cancel: fn(edit App)) {
   ui.intercept_keys(event => {
     :key(key, mods) = event else return false
     follows_escape = replace(edit app.is_escape_pending, false)
@@ -113,7 +116,10 @@ fn is_typing_canceled(edit app: App) -> Bool {
     true
   })
 
-  app.is_escape_pending and ui.after("escape", 1ms) and replace(edit app.is_escape_pending, false)
+  if app.is_escape_pending and ui.after("escape", 1ms) {
+    app.is_escape_pending = false
+    cancel(edit app)
+  }
 }
 
 // Returns true at Enter.

@@ -36,8 +36,7 @@ pub Entry is Json {
   is_saved = true
 }
 
-// Defaults are left out, so a layout with no screens and nothing kept open is written as it was
-// before there were either.
+// Defaults are left out, so a layout with no screens and nothing kept open mentions neither.
 pub PaneEntry is Json { omits_defaults = true }
 pub GroupEntry is Json { omits_defaults = true }
 
@@ -69,7 +68,7 @@ pub fn decode(source: [u8]) -> Document {
     }
   }
 
-  add_requirements(edit opened, top, root)
+  read_screen_fields(edit opened, top, root)
   opened
 }
 
@@ -80,24 +79,32 @@ fn screens_of(entry: Entry) -> [ScreenEntry] {
   }
 }
 
-// `node` is the one that was made from the entry.
-fn add_requirements(edit opened: Document, entry: Entry, node: Node) {
+// Goes through `required_on` and `screens` together, so that the fault that's reported is the first
+// in the outline. `node` is the one that was made from the entry.
+fn read_screen_fields(edit opened: Document, entry: Entry, node: Node) {
   match entry {
-    :pane(pane) => for name in Set.of(pane.required_on) {
-      at = opened.screens.find_where(screen => screen.name == name)
-        else fail json.Error { path: "required_on", reason: "there's no screen named {name}" }
-      opened.toggle_required(at, node)
-    }
+    :pane(pane) => add_requirements(edit opened, node, pane.required_on)
     :row(group) | :column(group) | :tabs(group) => {
       :group(_, children) = node.content else panic("a group's entry makes a group")
       for at, child in group.children {
-        if not screens_of(child).is_empty() {
-          fail json.Error { path: "screens", reason: "can only be in the top entry" }
-        }
-
-        add_requirements(edit opened, child, children[at])
+        refuse_screens_in(child)
+        read_screen_fields(edit opened, child, children[at])
       }
     }
+  }
+}
+
+fn add_requirements(edit opened: Document, pane: Node, required_on: [Name]) {
+  for name in Set.of(required_on) {
+    at = opened.screens.find_where(screen => screen.name == name)
+      else fail json.Error { path: "required_on", reason: "there's no screen named {name}" }
+    opened.toggle_required(at, pane)
+  }
+}
+
+fn refuse_screens_in(inner: Entry) {
+  if not screens_of(inner).is_empty() {
+    fail json.Error { path: "screens", reason: "can only be in the top entry" }
   }
 }
 

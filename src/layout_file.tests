@@ -121,6 +121,12 @@ test "only the top entry has screens, and only a pane can be required" {
   ) fails json.Error { .. }
 }
 
+test "of a misplaced screen and an unknown one, the first in the outline is reported" {
+  (misplaced, unknown) = (with_screens([wall], ""), with_screens([]))
+  expect fault_in(group_text("row", "", "{misplaced},{unknown}")) == "screens"
+  expect fault_in(group_text("row", "", "{unknown},{misplaced}")) == "required_on"
+}
+
 test "screens open as they were saved, and require the panes in the same places" (
   recipe: Recipe,
   screens: List<(Name, Length, Length, List<u8>)>,
