@@ -7,8 +7,8 @@ import ./measure {
 import ./tree { Axis, Id, Node, is_below, max_number }
 
 // Splits fold in order of rank, which is their importance, plus this for one that's kept open. So
-// that's passed over while any other is eligible, and folds only if the preview would otherwise
-// have to give up.
+// that's passed over while any other is eligible. It may still fold where another choice would have
+// spared it, since an earlier fold can cost it a line of tabs.
 const kept_rank = max_number + 1
 
 // `axis` is the one that the split would fold for. `span` is the screen that it needs along that,
@@ -61,10 +61,10 @@ spec fn adds_all_below(node: Node, level: Int, before: Folds, after: Folds) -> B
 }
 
 // Of the splits in the node, exactly those that aren't kept open are folded.
-spec fn folds_all_but_kept(node: Node, folds: Folds) -> Bool {
+spec fn only_kept_splits_are_open(node: Node, folds: Folds) -> Bool {
   :group(kind, children) = node.content else return true
   (kind is :tabs or folds.has(node.id) != node.is_kept_open)
-    and children.all(child => folds_all_but_kept(child, folds))
+    and children.all(child => only_kept_splits_are_open(child, folds))
 }
 
 spec fn is_subset(part: Folds, whole: Folds) -> Bool {
@@ -98,10 +98,10 @@ spec fn is_released(after: Node, before: Node, folds: Folds) -> Bool {
     }
 }
 
-spec fn folds_every_kept(node: Node, folds: Folds) -> Bool {
+spec fn all_kept_splits_fold(node: Node, folds: Folds) -> Bool {
   :group(_, children) = node.content else return true
   (not node.is_kept_open or folds.has(node.id))
-    and children.all(child => folds_every_kept(child, folds))
+    and children.all(child => all_kept_splits_fold(child, folds))
 }
 
 // If the splits that are kept open all fold anyway, then keeping them has changed nothing.
@@ -109,7 +109,7 @@ pub proof fn keeping_costs_nothing(root: Node, plain: Node, screen: Extent) {
   claim if folds_for(root, screen) returns kept {
     if folds_for(plain, screen) returns not_kept {
       if kept is some(chosen)
-          and folds_every_kept(root, chosen)
+          and all_kept_splits_fold(root, chosen)
           and is_released(plain, root, chosen) {
         not_kept == kept
       }
@@ -118,8 +118,8 @@ pub proof fn keeping_costs_nothing(root: Node, plain: Node, screen: Extent) {
 
   prove every freed: Folds {
     every folds: Folds {
-      if is_released(plain, root, freed) and folds_every_kept(root, freed) {
-        not folds_kept(plain, folds)
+      if is_released(plain, root, freed) and all_kept_splits_fold(root, freed) {
+        not some_kept_split_folds(plain, folds)
       }
     }
   } by {
@@ -131,10 +131,10 @@ pub proof fn keeping_costs_nothing(root: Node, plain: Node, screen: Extent) {
 pub data Choice { folds: Folds, same_down_to: Int }
 
 // Returns the folds with which the outline fits the screen, or none if a pane is too large for it.
-pub fn folds_for(root: Node, screen: Extent) -> Folds? { choose(root, screen)?.folds }
+pub fn folds_for(root: Node, screen: Extent) -> Folds? { fold_with_releases(root, screen)?.folds }
 
 // A split that folds though it's kept open counts as released, so that no other folds in its place.
-pub fn choose(root: Node, screen: Extent) -> Choice? {
+pub fn fold_with_releases(root: Node, screen: Extent) -> Choice? {
   claim (result is not none)
     == (each_pane_fits(root, :width, screen.width) and each_pane_fits(root, :height, screen.height))
   claim if result?.folds is some(chosen) { fits(root, chosen, screen) }
@@ -161,7 +161,7 @@ pub fn choose(root: Node, screen: Extent) -> Choice? {
   // No split that's kept open folds if it would be enough to fold all the others.
   claim every others: Folds {
     if result?.folds is some(chosen)
-        and folds_all_but_kept(root, others)
+        and only_kept_splits_are_open(root, others)
         and fits(root, others, screen) {
       is_subset(chosen, others)
     }
@@ -172,21 +172,22 @@ pub fn choose(root: Node, screen: Extent) -> Choice? {
   // If every kept split folds, the folds are those of the outline with nothing kept open.
   claim every plain: Node {
     if result?.folds is some(chosen)
-        and folds_every_kept(root, chosen)
+        and all_kept_splits_fold(root, chosen)
         and is_released(plain, root, chosen) {
-      fold_by_rank(plain, screen)?.folds == chosen
+      fold_without_releases(plain, screen)?.folds == chosen
     }
   }
 
   // Where no kept split folds, nothing is released.
-  claim if fold_by_rank(root, screen) is some(first) and not folds_kept(root, first.folds) {
+  claim if fold_without_releases(root, screen) is some(first)
+      and not some_kept_split_folds(root, first.folds) {
     result == first
   }
 
   decreases kept_count(root)
 
-  choice = try fold_by_rank(root, screen)
-  if not folds_any_kept(root, choice.folds) {
+  choice = try fold_without_releases(root, screen)
+  if not needs_release(root, choice.folds) {
     prove every plain: Node {
       if is_released(plain, root, choice.folds) { identical(plain, root) }
     } by {
@@ -199,15 +200,15 @@ pub fn choose(root: Node, screen: Extent) -> Choice? {
   freer = released(root, choice.folds)
   proof fewer_are_kept(freer, root, choice.folds)
   proof only_keeping_differs(freer, root, choice.folds)
-  next = try choose(freer, screen)
+  next = try fold_with_releases(freer, screen)
   Choice { ..next, same_down_to: max(choice.same_down_to, next.same_down_to) }
 }
 
-fn folds_any_kept(node: Node, folds: Folds) -> Bool {
-  claim result == folds_kept(node, folds)
+fn needs_release(node: Node, folds: Folds) -> Bool {
+  claim result == some_kept_split_folds(node, folds)
 
   :group(_, children) = node.content else return false
-  (node.is_kept_open and folds.has(node.id)) or children.any(child => folds_any_kept(child, folds))
+  (node.is_kept_open and folds.has(node.id)) or children.any(child => needs_release(child, folds))
 }
 
 fn released(node: Node, folds: Folds) -> Node {
@@ -222,7 +223,7 @@ fn released(node: Node, folds: Folds) -> Node {
 }
 
 // Chooses the folds with no split released, so a kept split folds only after all the others.
-fn fold_by_rank(root: Node, screen: Extent) -> Choice? {
+fn fold_without_releases(root: Node, screen: Extent) -> Choice? {
   claim (result is not none)
     == (each_pane_fits(root, :width, screen.width) and each_pane_fits(root, :height, screen.height))
   claim if result?.folds is some(chosen) { fits(root, chosen, screen) }

@@ -182,7 +182,9 @@ test "a column that only wraps a split that's kept open doesn't fold, which woul
 // What follows checks the rules on generated outlines, with a measure of its own. They're the rules
 // for whichever splits still count as kept open, and the model further down says which those are.
 
-fn by_rank(root: Node, screen: Extent) -> Folds? { fold_by_rank(root, screen)?.folds }
+fn unreleased_folds(root: Node, screen: Extent) -> Folds? {
+  fold_without_releases(root, screen)?.folds
+}
 
 fn is_open_split(node: Node, folds: Folds) -> Bool {
   node.content is :group(:row | :column, _) and not folds.has(node.id)
@@ -239,7 +241,7 @@ fn is_too_wide_at_its_turn(root: Node, split: Node, width: Int) -> Bool {
 
 fn check_folds(root: Node, screen: Extent) {
   splits = all_nodes(root).filter(node => is_open_split(node, Set()))
-  folds = by_rank(root, screen) else {
+  folds = unreleased_folds(root, screen) else {
     expect all_panes(root).any(node => not fits(node, Set(), screen))
     return
   }
@@ -247,7 +249,8 @@ fn check_folds(root: Node, screen: Extent) {
   expect fits(root, folds, screen)
   expect folds.all(id => splits.any(split => split.id == id))
   (width, height) = inside(root, folds)
-  for_width = by_rank(root, Extent { ..screen, height: 999 }) else panic("it's only taller")
+  for_width =
+    unreleased_folds(root, Extent { ..screen, height: 999 }) else panic("it's only taller")
   for split in splits.filter(each => folds.has(each.id)) {
     // Folding all that's less important wouldn't have been enough.
     lesser = splits.filter(other => turn(other) < turn(split))
@@ -295,13 +298,13 @@ test "as the screen shrinks, a split opens again only if its fold no longer help
   (width, height) = inside(root, Set())
   var wider = Set<Id>()
   for columns in reverse 10..=width + 2 {
-    for_width = by_rank(root, Extent { width: columns, height: 999 }) else panic("it fits")
+    for_width = unreleased_folds(root, Extent { width: columns, height: 999 }) else panic("it fits")
     for id in wider { check_no_gain(root, id, :width, for_width) }
     wider = for_width
 
     var taller = for_width
     for rows in reverse 3..=height + 3 {
-      folds = by_rank(root, Extent { width: columns, height: rows }) else break
+      folds = unreleased_folds(root, Extent { width: columns, height: rows }) else break
       for id in taller {
         check_no_gain(root, id, if for_width.has(id) { :width } else { :height }, folds)
       }
@@ -321,7 +324,7 @@ fn can_fit(root: Node, folds: Folds, splits: [Node], screen: Extent) -> Bool {
 // Checks that no split has folded, since `before`, where some of those ahead of it would have done.
 fn check_no_other_way(root: Node, before: Folds, screen: Extent) {
   splits = all_nodes(root).filter(node => is_open_split(node, before))
-  folds = by_rank(root, screen) else panic("it fits")
+  folds = unreleased_folds(root, screen) else panic("it fits")
   last = splits.filter(split => folds.has(split.id)).map(turn).max() else return
   expect not can_fit(root, before, splits.filter(split => turn(split) < last), screen)
 }
@@ -335,7 +338,7 @@ test "no split folds, kept open or not, if any choice of those that go before it
   check_no_other_way(root, Set(), tall)
 
   // Width is settled first.
-  for_width = by_rank(root, tall) else panic("it fits")
+  for_width = unreleased_folds(root, tall) else panic("it fits")
   for rows in 6..=inside(root, for_width).1 + 2 {
     check_no_other_way(root, for_width, Extent { ..tall, height: rows })
   }

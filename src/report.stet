@@ -43,7 +43,7 @@ pub data Band { from: Int, folds: Folds }
 pub fn bands(root: Node, height: Int) -> List<Band> {
   narrowest = measure.smallest_screen(root).width
   var found = List<Band>(), width = measure.screen_needed(root, :width, Set())
-  while folding.choose(root, Extent { width, height }) is some(choice) {
+  while folding.fold_with_releases(root, Extent { width, height }) is some(choice) {
     (from, folds) = (max(choice.same_down_to, narrowest), choice.folds)
     if found.last()?.folds == folds { _ = found.pop() }
     found.push(Band { from, folds })

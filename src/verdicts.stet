@@ -47,7 +47,7 @@ pub fn Verdict.word(self) -> Str {
 pub fn widths_to_try(root: Node, height: Int) -> List<Int> {
   narrowest = measure.smallest_screen(root).width
   var found = List<Int>(), width = min(measure.screen_needed(root, :width, Set()), max_number)
-  while folding.choose(root, Extent { width, height }) is some(choice) {
+  while folding.fold_with_releases(root, Extent { width, height }) is some(choice) {
     from = max(choice.same_down_to, narrowest)
     found.push(from)
     width = from - 1

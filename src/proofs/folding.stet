@@ -146,7 +146,7 @@ proof fn below_by_importance(node: Node, level: Int) {
 }
 
 proof fn only_kept_rank_higher(node: Node, others: Folds) {
-  require folds_all_but_kept(node, others)
+  require only_kept_splits_are_open(node, others)
   claim adds_all_below(node, kept_rank, Set(), others)
 
   prove ranks_below(node, kept_rank) == (rank_of(node) < kept_rank)
@@ -236,9 +236,10 @@ proof fn fewer_are_open(
   }
 }
 
-spec fn folds_kept(node: Node, folds: Folds) -> Bool {
+spec fn some_kept_split_folds(node: Node, folds: Folds) -> Bool {
   :group(_, children) = node.content else return false
-  (node.is_kept_open and folds.has(node.id)) or children.any(child => folds_kept(child, folds))
+  (node.is_kept_open and folds.has(node.id))
+    or children.any(child => some_kept_split_folds(child, folds))
 }
 
 spec fn kept_count(node: Node) -> Int {
@@ -252,12 +253,14 @@ spec fn kept_count(node: Node) -> Int {
 proof fn fewer_are_kept(after: Node, before: Node, freed: Folds) {
   require is_released(after, before, freed)
   claim kept_count(after) <= kept_count(before)
-  claim if folds_kept(before, freed) { kept_count(after) < kept_count(before) }
+  claim if some_kept_split_folds(before, freed) { kept_count(after) < kept_count(before) }
 
   if after.content is :group(_, parts) and before.content is :group(_, children) {
     prove every at in 0..parts.size {
       kept_count(parts[at]) <= kept_count(children[at])
-        and if folds_kept(children[at], freed) { kept_count(parts[at]) < kept_count(children[at]) }
+        and if some_kept_split_folds(children[at], freed) {
+          kept_count(parts[at]) < kept_count(children[at])
+        }
     } by {
       fewer_are_kept(parts[at], children[at], freed)
     }
@@ -265,7 +268,7 @@ proof fn fewer_are_kept(after: Node, before: Node, freed: Folds) {
 }
 
 proof fn releases_nothing(after: Node, before: Node, freed: Folds) {
-  require is_released(after, before, freed), not folds_kept(before, freed)
+  require is_released(after, before, freed), not some_kept_split_folds(before, freed)
   claim identical(after, before)
 
   if after.content is :group(_, parts) and before.content is :group(_, children) {
@@ -275,7 +278,7 @@ proof fn releases_nothing(after: Node, before: Node, freed: Folds) {
   }
 }
 
-// What carries the claims of `choose` from one round to the next.
+// What carries the claims of `fold_with_releases` from one round to the next.
 proof fn only_keeping_differs(after: Node, before: Node, freed: Folds) {
   require is_released(after, before, freed)
   claim every axis: Axis {
@@ -304,8 +307,8 @@ proof fn only_keeping_differs(after: Node, before: Node, freed: Folds) {
 
   claim every plain: Node {
     every folds: Folds {
-      if folds_every_kept(before, folds) and is_released(plain, before, folds) {
-        folds_every_kept(after, folds) and is_released(plain, after, folds)
+      if all_kept_splits_fold(before, folds) and is_released(plain, before, folds) {
+        all_kept_splits_fold(after, folds) and is_released(plain, after, folds)
       }
     }
   }
@@ -363,11 +366,11 @@ proof fn still_below(after: Node, before: Node, freed: Folds, level: Int, lesser
 }
 
 proof fn none_is_kept(after: Node, before: Node, freed: Folds, folds: Folds) {
-  require is_released(after, before, freed), folds_every_kept(before, freed)
-  claim not folds_kept(after, folds)
+  require is_released(after, before, freed), all_kept_splits_fold(before, freed)
+  claim not some_kept_split_folds(after, folds)
 
   if after.content is :group(_, parts) and before.content is :group(_, children) {
-    prove every at in 0..parts.size { not folds_kept(parts[at], folds) } by {
+    prove every at in 0..parts.size { not some_kept_split_folds(parts[at], folds) } by {
       none_is_kept(parts[at], children[at], freed, folds)
     }
   }
