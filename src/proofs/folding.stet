@@ -236,12 +236,6 @@ proof fn fewer_are_open(
   }
 }
 
-spec fn some_kept_split_folds(node: Node, folds: Folds) -> Bool {
-  :group(_, children) = node.content else return false
-  (node.is_kept_open and folds.has(node.id))
-    or children.any(child => some_kept_split_folds(child, folds))
-}
-
 spec fn kept_count(node: Node) -> Int {
   claim result >= 0
 
