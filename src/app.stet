@@ -4,10 +4,11 @@ import ./details { Form, Number, ScreenForm }
 import ./document { Document, Screen, ScreenId }
 import ./editing { Edit }
 import ./measure { Extent }
-import ./report { Band }
+import ./report
 import ./tiling { Layout, has_pane, shows_pane }
 import ./tree { Id, Node, Pane, max_number }
 import ./verdicts { Verdict }
+import ./widths { Band }
 
 pub table Preset | size: Extent {
   small          | Extent { width: 80, height: 24 }
@@ -185,7 +186,7 @@ pub fn App.widen_to_change(edit self) {
 // These two are slow for a large outline, so they run where a signal can stop them. Then they
 // return none, and the program is about to end.
 fn App.bands(self) -> List<Band>? {
-  cores.compute(() => report.bands(@document.root, @preview_size.height))
+  cores.compute(() => widths.bands(@document.root, @preview_size.height))
 }
 
 pub fn App.report(self) -> Text? { report.text(@document, @preview_size.height) }

@@ -1,11 +1,12 @@
-// The widths at which a layout changes, and what's in view on each of its screens.
+// The report's text: the widths at which a layout changes, and what's in view on each of its
+// screens.
 import cores
 import tasks
 import ./document { Document, Screen }
-import ./folding
-import ./measure { Extent, Folds }
+import ./measure { Folds }
 import ./tree { Length, Name, Node, max_number }
 import ./verdicts { Verdict }
+import ./widths
 
 fn first_line(name: Str, height: Int) -> Text {
   "Breakpoints of \"{name}\" at a height of {height}"
@@ -35,24 +36,6 @@ pub fn is_report(contents: [u8]) -> Bool {
   written == first_line(name, height)
 }
 
-// The folds at each width from `from` up to where the band before it starts.
-pub data Band { from: Int, folds: Folds }
-
-// Lists the bands at a height, the widest first. The screen is too small below the last, or at any
-// width if there are none.
-pub fn bands(root: Node, height: Int) -> List<Band> {
-  narrowest = measure.smallest_screen(root).width
-  var found = List<Band>(), width = measure.screen_needed(root, :width, Set())
-  while folding.fold_with_releases(root, Extent { width, height }) is some(choice) {
-    (from, folds) = (max(choice.same_down_to, narrowest), choice.folds)
-    if found.last()?.folds == folds { _ = found.pop() }
-    found.push(Band { from, folds })
-    width = from - 1
-  }
-
-  found
-}
-
 // `height` is the one to give the breakpoints for. This is slow for a large outline, so it runs
 // where a signal can stop it, and then returns none.
 pub fn text(edited: Document, height: Int) -> Text? {
@@ -65,22 +48,22 @@ pub fn text(edited: Document, height: Int) -> Text? {
 
 fn breakpoints(root: Node, height: Int) -> Text {
   var lines: List<Text> = [first_line(root.name, height), ""]
-  found = bands(root, height)
+  found = widths.bands(root, height)
   for at, band in found {
     wider = found.get(at - 1)
-    widths = if wider is some(above) {
+    label = if wider is some(above) {
       range(band.from, above.from - 1)
     } else {
       "{band.from} and up"
     }
 
     for index, change in changes(root, wider?.folds else Set(), band.folds) {
-      lines.push(line(if index == 0 { widths } else { "" }, change))
+      lines.push(line(if index == 0 { label } else { "" }, change))
     }
   }
 
-  widths = if found.last() is some(last) { range(1, last.from - 1) } else { "Any width" }
-  lines.push(line(widths, too_small(root)))
+  label = if found.last() is some(last) { range(1, last.from - 1) } else { "Any width" }
+  lines.push(line(label, too_small(root)))
   lines.join("\n") + "\n"
 }
 
@@ -92,7 +75,7 @@ fn range(low: Int, high: Int) -> Text {
   if low == high { "{low}" } else { "{low} to {high}" }
 }
 
-fn line(widths: Str, change: Str) -> Text { "{widths.pad_end(12)}  {change}" }
+fn line(label: Str, change: Str) -> Text { "{label.pad_end(12)}  {change}" }
 
 fn changes(root: Node, before: Folds, after: Folds) -> List<Text> {
   if before == after { return ["Nothing is folded."] }
@@ -116,10 +99,11 @@ fn changes(root: Node, before: Folds, after: Folds) -> List<Text> {
 // side by side, and share the widths to try unless those depend on the height.
 fn screen_blocks(edited: Document) -> Text? {
   found = try cores.compute(() => verdicts.judge_all(edited))
-  for_all: List<Int>? = if found.all(verdict => verdict.passes) or folding.has_kept(edited.root) {
+  for_all: List<Int>? = if found.all(verdict => verdict.passes)
+      or widths.depend_on_height(edited.root) {
     none
   } else {
-    try cores.compute(() => verdicts.widths_to_try(edited.root, max_number))
+    try cores.compute(() => widths.to_try(edited.root, max_number))
   }
 
   blocks = tasks.map_index(found.size, at => {
@@ -147,7 +131,7 @@ fn screen_block(root: Node, screen: Screen, verdict: Verdict, for_all: List<Int>
   }
 
   if not verdict.passes {
-    to_try = for_all else verdicts.widths_to_try(root, screen.size.height)
+    to_try = for_all else widths.to_try(root, screen.size.height)
     lines.push(match verdicts.width_to_pass(root, screen, to_try) {
       some(width) => "It would pass at a width of {width}."
       none => "No wider screen would pass."

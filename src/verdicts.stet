@@ -1,9 +1,8 @@
 // What's in view on a screen, and whether that's all that the screen requires.
 import ./document { Document, Screen }
-import ./folding
 import ./measure { Extent, each_pane_fits }
 import ./tiling { shows_pane }
-import ./tree { Id, Node, max_number }
+import ./tree { Id, Node }
 
 // `in_view` has the inside size of each pane that's in view. It's empty if the screen is too small.
 pub data Verdict { passes: Bool, in_view: Map<Id, Extent> }
@@ -40,20 +39,6 @@ pub fn judge_all(edited: Document) -> List<Verdict> {
 
 pub fn Verdict.word(self) -> Str {
   if @passes { "passes" } else { "fails" }
-}
-
-// Lists the widths at which the folds can change, from the narrowest that fits. They're the same at
-// any height that fits, unless a split is kept open, since that may be released for want of height.
-pub fn widths_to_try(root: Node, height: Int) -> List<Int> {
-  narrowest = measure.smallest_screen(root).width
-  var found = List<Int>(), width = min(measure.screen_needed(root, :width, Set()), max_number)
-  while folding.fold_with_releases(root, Extent { width, height }) is some(choice) {
-    from = max(choice.same_down_to, narrowest)
-    found.push(from)
-    width = from - 1
-  }
-
-  found.reversed()
 }
 
 // Returns the least greater width at which a screen that fails would pass. A pane that's in view at

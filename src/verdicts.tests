@@ -1,5 +1,7 @@
+import ./folding
 import ./measure { Folds }
 import ./outlines { Recipe, all_nodes, all_panes, column, id, pane, row, tabs, top_importance }
+import ./widths
 
 fn ids(names: [Str]) -> Set<Id> { Set.of(names.map(name => id(name))) }
 
@@ -54,7 +56,7 @@ fn screen_of(width: Int, height: Int, take required: Set<Id>) -> Screen {
 }
 
 fn advice(root: Node, screen: Screen) -> Int? {
-  width_to_pass(root, screen, widths_to_try(root, screen.size.height))
+  width_to_pass(root, screen, widths.to_try(root, screen.size.height))
 }
 
 test "the width to pass at is found even if a still wider screen fails" {
