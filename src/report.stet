@@ -1,8 +1,7 @@
-// The report's text: the widths at which a layout changes, and what's in view on each of its
-// screens.
+// The report's text: the widths at which a layout changes, and what's in view on each screen.
 import cores
 import tasks
-import ./document { Document, Screen }
+import ./document { Document, Screen, ScreenId }
 import ./measure { Folds }
 import ./tree { Length, Name, Node, max_number }
 import ./verdicts { Verdict }
@@ -95,27 +94,52 @@ fn changes(root: Node, before: Folds, after: Folds) -> List<Text> {
   found
 }
 
-// A screen that fails can take nearly as long as the breakpoints, so the screens are worked out
-// side by side, and share the widths to try unless those depend on the height.
 fn screen_blocks(edited: Document) -> Text? {
   found = try cores.compute(() => verdicts.judge_all(edited))
-  for_all: List<Int>? = if found.all(verdict => verdict.passes)
-      or widths.depend_on_height(edited.root) {
-    none
-  } else {
-    try cores.compute(() => widths.to_try(edited.root, max_number))
+  var failing = List<Screen>()
+  for at, screen in edited.screens {
+    if not found[at].passes { failing.push(screen) }
   }
 
-  blocks = tasks.map_index(found.size, at => {
-    cores.compute(() => screen_block(edited.root, edited.screens[at], found[at], for_all))
-  })
+  advice = try advise_all(edited.root, failing)
+  var blocks = ""
+  for at, screen in edited.screens {
+    blocks += "\n" + screen_block(edited.root, screen, found[at], advice.get(screen.id))
+  }
 
-  var joined = ""
-  for block in blocks { joined += "\n" + try block }
-  joined
+  blocks
 }
 
-fn screen_block(root: Node, screen: Screen, verdict: Verdict, for_all: List<Int>?) -> Text {
+// Tells each failing screen the width at which it would pass. Finding the widths to try can take
+// nearly as long as the breakpoints, so it's done once for all the screens where it can be.
+fn advise_all(root: Node, failing: [Screen]) -> Map<ScreenId, Text>? {
+  if failing.is_empty() { return Map() }
+  if widths.depend_on_height(root) {
+    return side_by_side(
+      failing,
+      screen => advise(root, screen, widths.to_try(root, screen.size.height)),
+    )
+  }
+
+  for_any_height = try cores.compute(() => widths.to_try(root, max_number))
+  side_by_side(failing, screen => advise(root, screen, for_any_height))
+}
+
+fn side_by_side(screens: [Screen], work: fn(Screen) -> Text) -> Map<ScreenId, Text>? {
+  answers = tasks.map(screens, screen => cores.compute(() => work(screen)))
+  var by_id = Map<ScreenId, Text>()
+  for at, answer in answers { by_id[screens[at].id] = try answer }
+  by_id
+}
+
+fn advise(root: Node, screen: Screen, to_try: [Int]) -> Text {
+  match verdicts.width_to_pass(root, screen, to_try) {
+    some(width) => "It would pass at a width of {width}."
+    none => "No wider screen would pass."
+  }
+}
+
+fn screen_block(root: Node, screen: Screen, verdict: Verdict, advice: Str?) -> Text {
   var lines: List<Text> = ["Screen \"{screen.name}\" ({screen.size}) {verdict.word()}."]
   if verdict.in_view.is_empty() {
     lines.push(too_small(root))
@@ -130,13 +154,6 @@ fn screen_block(root: Node, screen: Screen, verdict: Verdict, for_all: List<Int>
     if not behind.is_empty() { lines.push("Behind tabs: {behind.join(", ")}") }
   }
 
-  if not verdict.passes {
-    to_try = for_all else widths.to_try(root, screen.size.height)
-    lines.push(match verdicts.width_to_pass(root, screen, to_try) {
-      some(width) => "It would pass at a width of {width}."
-      none => "No wider screen would pass."
-    })
-  }
-
+  if advice is some(sentence) { lines.push(sentence) }
   lines.join("\n  ") + "\n"
 }

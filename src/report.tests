@@ -1,3 +1,4 @@
+import ./measure { Extent }
 import ./outlines { Recipe, all_panes, column, names_where, node_named, pane, row }
 import ./sample
 import ./tiling
@@ -56,7 +57,7 @@ fn read_widths(widths: Str) -> (Int, Int) {
 
 // Returns the names of the splits that the preview folds, or none if the screen is too small.
 fn folded_in_preview(root: Node, width: Int, height: Int) -> Set<Text>? {
-  layout = try tiling.arrange(root, measure.Extent { width, height }, root.id)
+  layout = try tiling.arrange(root, Extent { width, height }, root.id)
   Set.of(names_where(root, node => layout.folds.has(node.id)))
 }
 
@@ -126,7 +127,7 @@ test "the text gives exactly the widths where the preview changes, and what fold
 test "a screen's block follows the breakpoints, and lists no tabs if it has none" {
   var edited = Document.new(row("R", [pane("b", 3, 1), pane("a", 2, 1)]))
   expect text(edited, 9) == breakpoints(edited.root, 9)
-  edited.add_screen("Tiny", measure.Extent { width: 8, height: 4 })
+  edited.add_screen("Tiny", Extent { width: 8, height: 4 })
   expect text(edited, 9)
     == breakpoints(edited.root, 9) + "\nScreen \"Tiny\" (8×4) passes.\n  In view: b 3×2, a 2×2\n"
 }
@@ -139,7 +140,7 @@ test "each screen is told the least width that passes at its own height" (
   panes = all_panes(root)
   var edited = Document.new(root)
   for at in 0..4 {
-    edited.add_screen("S{at}", measure.Extent { width: 1, height: 6 + 2 * at })
+    edited.add_screen("S{at}", Extent { width: 1, height: 6 + 2 * at })
     edited.toggle_required(at, panes[choice % panes.size])
   }
 
@@ -147,7 +148,7 @@ test "each screen is told the least width that passes at its own height" (
   for at, screen in edited.screens {
     var advice = "No wider screen would pass."
     for width in 2..ample {
-      if verdicts.judge(root, measure.Extent { ..screen.size, width }, screen.required).passes {
+      if verdicts.judge(root, Extent { ..screen.size, width }, screen.required).passes {
         advice = "It would pass at a width of {width}."
         break
       }
