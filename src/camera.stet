@@ -1,8 +1,8 @@
 // Fits a layout to a frame that may be smaller, by scaling it down or by showing a part.
 import ./borders { Edges }
 import ./measure { Extent }
-import ./tiling { Layout, Tile }
-import ./titles
+import ./scaling
+import ./tiling { Layout }
 import ./tree { Node }
 
 // `actual` has the cell of the layout that's at the frame's top left corner.
@@ -22,7 +22,7 @@ pub fn Camera.boxes(self, layout: Layout, frame: Extent, selected: Node) -> List
 
   match self {
     :scaled => if @shrinks(layout.size, frame) {
-      scale(boxes, layout, frame, selected)
+      scaling.scale(boxes, layout, frame, focus(layout, selected))
     } else {
       boxes
     }
@@ -33,19 +33,14 @@ pub fn Camera.boxes(self, layout: Layout, frame: Extent, selected: Node) -> List
 }
 
 pub fn Camera.shrinks(self, screen: Extent, frame: Extent) -> Bool {
-  self is :scaled and percent(screen, frame) < 100
-}
-
-// Returns whether a tile that has been scaled to this box has room to be named.
-pub fn has_room(tile: Tile, box: Edges) -> Bool {
-  box.bottom > box.top and box.right - box.left > titles.room_for_initial(tile)
+  self is :scaled and scaling.percent(screen, frame) < 100
 }
 
 // Returns whether scaling leaves out a pane or a line of tabs.
 pub fn Camera.leaves_out(self, layout: Layout, frame: Extent, selected: Node) -> Bool {
   if not @shrinks(layout.size, frame) { return false }
   for at, box in @boxes(layout, frame, selected) {
-    if not has_room(layout.tiles[at], box) { return true }
+    if not scaling.has_room(layout.tiles[at], box) { return true }
   }
 
   false
@@ -54,87 +49,6 @@ pub fn Camera.leaves_out(self, layout: Layout, frame: Extent, selected: Node) ->
 // Returns the place of the first tile that shows the selection.
 pub fn focus(layout: Layout, selected: Node) -> Size {
   layout.tiles.find_where(tile => selected.holds(tile.id)) else panic("the selection is in front")
-}
-
-// Returns the scale, as a percentage, at which the whole screen fits in the frame.
-pub fn percent(screen: Extent, frame: Extent) -> Int { ratio(screen, frame).of(100) }
-
-data Ratio { shown: Int, actual: Int }
-
-fn Ratio.of(self, cells: Int) -> Int { cells * @shown / @actual }
-
-// Both axes have the same scale, so that the preview keeps the screen's shape.
-fn ratio(screen: Extent, frame: Extent) -> Ratio {
-  var smallest = Ratio { shown: 1, actual: 1 }
-  for (room, size) in [(frame.width, screen.width), (frame.height, screen.height)] {
-    next = Ratio { shown: max(room - 1, 0), actual: size - 1 }
-    if next.shown * smallest.actual < smallest.shown * next.actual { smallest = next }
-  }
-
-  smallest
-}
-
-// Two borders along an axis, and how far apart they have to be once they're scaled.
-data Span { from: Int, to: Int, least: Int }
-
-fn scale(boxes: [Edges], layout: Layout, frame: Extent, selected: Node) -> List<Edges> {
-  by = ratio(layout.size, frame)
-  across = List.filled_by(boxes.size, at => {
-    least = titles.room_for_initial(layout.tiles[at]) + 1
-    Span { from: boxes[at].left, to: boxes[at].right, least }
-  })
-
-  down = boxes.map(box => Span { from: box.top, to: box.bottom, least: 1 })
-  first = focus(layout, selected)
-  whole_name = Span { ..across[first], least: titles.room_for_name(layout.tiles[first]) + 1 }
-  xs = positions(across, whole_name, by, max(frame.width - 1, 0))
-  ys = positions(down, down[first], by, max(frame.height - 1, 0))
-  boxes.map(box => {
-    Edges { left: xs[box.left], top: ys[box.top], right: xs[box.right], bottom: ys[box.bottom] }
-  })
-}
-
-// Maps each border to a position from 0 to `last`: its scaled one, nudged so that each span has the
-// room it needs. If they can't all have it, those around `wanted` do, and the rest shrink to
-// nothing at the frame's edges.
-fn positions(spans: [Span], wanted: Span, by: Ratio, last: Int) -> Map<Int, Int> {
-  var borders = spans.flat_map(span => [span.from, span.to]).sorted()
-  borders.dedup()
-
-  // Borders that are in different tiles stay apart too, if there's room.
-  var placed = nudged(borders, spans, 1, by, last)
-  end = borders[borders.size - 1]
-  if placed[end] > last { placed = nudged(borders, spans, 0, by, last) }
-  if placed[end] <= last { return placed }
-
-  placed = nudged(borders, spans + [wanted], 0, by, last)
-  shift = ((placed[wanted.from] + placed[wanted.to] - last) / 2).clamp(0, placed[end] - last)
-  Map.of(borders, border => (border, (placed[border] - shift).clamp(0, last)))
-}
-
-// Keeps the borders in order and `gap` apart. They go beyond `last` only if they can't all fit.
-fn nudged(borders: [Int], spans: [Span], gap: Int, by: Ratio, last: Int) -> Map<Int, Int> {
-  gaps = List.filled_by(borders.size - 1, at => Span {
-    from: borders[at],
-    to: borders[at + 1],
-    least: gap,
-  })
-
-  in_order = (spans + gaps).sorted_by(span => span.from)
-
-  // Each border has to leave this much room for those after it.
-  var after = Map.of(borders, border => (border, 0))
-  for span in reverse in_order {
-    after[span.from] = max(after[span.from], span.least + after[span.to])
-  }
-
-  end = max(last, after[borders[0]])
-  var placed = Map.of(borders, border => (border, min(by.of(border), end - after[border])))
-  for span in in_order {
-    placed[span.to] = max(placed[span.to], placed[span.from] + span.least)
-  }
-
-  placed
 }
 
 // Returns the nearest corner from which the frame shows nothing beyond the screen.

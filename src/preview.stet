@@ -3,6 +3,7 @@ import extra/tui { Frame, Run, Style }
 import ./borders { Borders, Edges }
 import ./camera { Camera }
 import ./measure { Extent }
+import ./scaling
 import ./tiling { Layout, Tile }
 import ./tree { Node, Pane }
 import ./titles
@@ -17,7 +18,7 @@ pub fn paint(edit frame: Frame, layout: Layout, lens: Camera, selected: Node) {
   for at, tile in layout.tiles { lines.add(boxes[at], selected.holds(tile.id)) }
   lines.draw(edit frame, Style { color: selection_color, bold: true })
   for at, tile in layout.tiles {
-    if lens.shrinks(layout.size, room) and not camera.has_room(tile, boxes[at]) { continue }
+    if lens.shrinks(layout.size, room) and not scaling.has_room(tile, boxes[at]) { continue }
     label(edit frame, tile, boxes[at], selected.holds(tile.id))
   }
 }

@@ -8,6 +8,7 @@ import ./keys
 import ./marks
 import ./measure { Extent, Folds }
 import ./preview
+import ./scaling
 import ./tiling { Layout }
 import ./tree { Node, Row, kept_open_symbol }
 import ./titles
@@ -165,7 +166,7 @@ fn handle_panning(edit app: App, left: Int, top: Int) {
 }
 
 fn heading(layout: Layout, lens: Camera, room: Extent) -> Text {
-  percent = camera.percent(layout.size, room)
+  percent = scaling.percent(layout.size, room)
   scale = match lens {
     _ if percent == 100 => "actual size"
     :scaled => "scaled to {percent}%"

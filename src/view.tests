@@ -1,9 +1,7 @@
 import ./document { Document }
-import ./tiling { Tile }
+import ./tiling
 import ./outlines { Recipe, all_nodes, column, names_where, pane, row }
-import ./typing {
-  Editor, add_screen, click, down, editor_of, left, right, run, screen_after, titles_in, up,
-}
+import ./typing { Editor, add_screen, click, down, left, right, run, screen_after, up }
 
 with typing
 
@@ -194,83 +192,6 @@ test "however a pane is selected, the preview shows it, scaled or not" (
     if (selection.id != before or gesture is :click(_, _)) and selection.content is :pane(_) {
       expect shows_as_selected(editor.frame(), selection.name)
     }
-  }
-}
-
-test "a scaled preview of a long column shows the selected pane, and says if it leaves any out" {
-  count = each(21, 22, 90)
-  names = List.filled_by(count, at => if at % 2 == 0 { "Pane {at + 1}" } else { "P{at + 1}" })
-  var editor = editor_of(column("All", names.map(name => pane(name, 20, 2))))
-  _ = editor.press(if count == 90 { "g320x300\r" } else { "4" })
-  for name in names {
-    shown = editor.press("n")
-    titles = titles_in(shown)
-    expect titles.has(name) and titles.all(title => names.has(title))
-    expect shown.contains("Not all panes are shown") == (titles != names)
-    if count == 21 { expect titles == names }
-  }
-}
-
-// Scales a row of Apane, Bpane and so on, with the last selected.
-fn long_row(count: Int) -> Text {
-  panes = List.filled_by(count, at => pane("{Char(u8(0x41 + at))}pane", 10, 5))
-  var editor = editor_of(row("All", panes))
-  editor.press("4p")
-}
-
-test "a scaled row of 15 panes names them all, and one of 16 says that it doesn't" {
-  (whole, part) = (long_row(15), long_row(16))
-  expect not whole.contains("Not all panes are shown.")
-  expect titles_in(whole).join(" ") == "A… B… C… D… E… F… G… H… I… J… K… L… M… N… Op…"
-  expect part.contains("Not all panes are shown.")
-  expect titles_in(part).join(" ") == "C… D… E… F… G… H… I… J… K… L… M… N… O… Ppane"
-}
-
-// Gives each node a first letter of its own, which may be wide, and a name that may be long.
-fn give_initials(edit node: Node, edit count: Int) {
-  initial =
-    Char.of(u32(count + if count % 3 == 2 { 0x4e00 } else { 0x41 })) else panic("it's a letter")
-  node.name = "{initial}" + ["ab", "", "bcdefghijk", "a"][count % 4]
-  count += 1
-  if edit node.content is :group(_, children) {
-    for edit child in children { give_initials(edit child, edit count) }
-  }
-}
-
-// Returns whether these words are a tile's name, or its line of tabs, with at least the first
-// letter of the one in front.
-fn is_title_of(words: Str, tile: Tile) -> Bool {
-  whole = if tile.tabs.is_empty() { tile.name } else { "[{tile.name}]" }
-  parts = words.cut('+').0.words().list()
-  own = parts.filter(part => not tile.tabs.any(tab => tab.name == part))
-  [name] = own else return false
-  name == whole
-    or (name.strip_suffix("…") is some(start)
-      and whole.starts_with(start)
-      and start.trim_prefix("[") != "")
-}
-
-test "a scaled preview names every pane and line of tabs, or says not, and shows the selection" (
-  recipe: Recipe,
-  size: (u8, u8),
-  terminal: (u8, u8),
-) {
-  var root = recipe.build(), count = 0
-  give_initials(edit root, edit count)
-  screen = Extent { width: 50 + Int(size.0), height: 6 + Int(size.1) }
-  columns = 22 + terminal.0 % 40
-  var editor = Editor(columns, 5 + terminal.1 % 12)
-  editor.app = App.new(Document.new(root))
-  editor.app.resize_to(screen)
-  for node in all_nodes(root) {
-    editor.app.select(node.id)
-    shown = editor.press("")
-    titles = titles_in(shown, columns)
-    layout = tiling.arrange(root, screen, node.id) else panic("every pane fits")
-    named = layout.tiles.filter(tile => titles.any(words => is_title_of(words, tile)))
-    expect titles.size == named.size
-    expect named.any(tile => node.holds(tile.id))
-    expect shown.contains("Not all") == (named.size < layout.tiles.size)
   }
 }
 
