@@ -2,48 +2,42 @@
 import ./borders { Edges }
 import ./measure { Extent }
 import ./scaling
-import ./tiling { Layout }
+import ./tiling { Layout, Rect, Tile }
 import ./tree { Node }
 
 // `actual` has the cell of the layout that's at the frame's top left corner.
 pub type Camera = scaled | actual(left: Int, top: Int)
 
-// Returns where each tile's borders go in the frame.
-pub fn Camera.boxes(self, layout: Layout, frame: Extent, selected: Node) -> List<Edges> {
-  boxes = layout.tiles.map(tile => {
-    rect = tile.rect
-    Edges {
-      left: rect.left,
-      top: rect.top,
-      right: rect.left + rect.width,
-      bottom: rect.top + rect.height,
-    }
-  })
+// A layout as a camera shows it in a frame. The painting and the notice of missing panes both go by
+// this, so they agree.
+pub data Picture { camera: Camera, frame: Extent, tiles: List<Placed> }
 
-  match self {
-    :scaled => if @shrinks(layout.size, frame) {
-      scaling.scale(boxes, layout, frame, focus(layout, selected))
-    } else {
-      boxes
-    }
-    :actual(x, y) => boxes.map(box => {
-      Edges { left: box.left - x, top: box.top - y, right: box.right - x, bottom: box.bottom - y }
-    })
-  }
-}
+// `box` is where the tile's borders go. It's left out if scaling leaves no room to name it.
+pub data Placed { tile: read Tile, box: Edges, is_left_out: Bool }
 
-pub fn Camera.shrinks(self, screen: Extent, frame: Extent) -> Bool {
-  self is :scaled and scaling.percent(screen, frame) < 100
-}
+pub fn Picture.is_partial(self) -> Bool { @tiles.any(placed => placed.is_left_out) }
 
-// Returns whether scaling leaves out a pane or a line of tabs.
-pub fn Camera.leaves_out(self, layout: Layout, frame: Extent, selected: Node) -> Bool {
-  if not @shrinks(layout.size, frame) { return false }
-  for at, box in @boxes(layout, frame, selected) {
-    if not scaling.has_room(layout.tiles[at], box) { return true }
+pub fn Camera.picture(self, layout: Layout, frame: Extent, selected: Node) -> Picture {
+  (left, top) = if self is :actual(x, y) { (x, y) } else { (0, 0) }
+  var boxes = layout.tiles.map(tile => box_of(tile.rect, left, top))
+  shrinks = self is :scaled and scaling.percent(layout.size, frame) < 100
+  if shrinks {
+    boxes = scaling.scale(boxes, layout, frame, focus(layout, selected))
   }
 
-  false
+  var tiles = List<Placed>()
+  for at, tile in layout.tiles {
+    box = boxes[at]
+    tiles.push(Placed { tile, box, is_left_out: shrinks and not scaling.has_room(tile, box) })
+  }
+
+  Picture { camera: self, frame, tiles }
+}
+
+// Returns a tile's borders at actual size, in a frame whose corner is at `left` and `top`.
+fn box_of(rect: Rect, left: Int, top: Int) -> Edges {
+  (x, y) = (rect.left - left, rect.top - top)
+  Edges { left: x, top: y, right: x + rect.width, bottom: y + rect.height }
 }
 
 // Returns the place of the first tile that shows the selection.

@@ -1,25 +1,21 @@
 // Paints a layout: its borders, its titles and tabs, and each pane's size.
 import extra/tui { Frame, Run, Style }
 import ./borders { Borders, Edges }
-import ./camera { Camera }
-import ./measure { Extent }
-import ./scaling
-import ./tiling { Layout, Tile }
+import ./camera { Picture }
+import ./tiling { Tile }
 import ./tree { Node, Pane }
 import ./titles
 
 pub const selection_color: tui.Color = :cyan
 
-// Paints the layout, and lights the borders of what's selected.
-pub fn paint(edit frame: Frame, layout: Layout, lens: Camera, selected: Node) {
-  room = Extent { width: frame.columns, height: frame.rows }
-  boxes = lens.boxes(layout, room, selected)
+// Paints the picture, and lights the borders of what's selected.
+pub fn paint(edit frame: Frame, picture: Picture, selected: Node) {
   var lines = Borders(frame)
-  for at, tile in layout.tiles { lines.add(boxes[at], selected.holds(tile.id)) }
+  for placed in picture.tiles { lines.add(placed.box, selected.holds(placed.tile.id)) }
   lines.draw(edit frame, Style { color: selection_color, bold: true })
-  for at, tile in layout.tiles {
-    if lens.shrinks(layout.size, room) and not scaling.has_room(tile, boxes[at]) { continue }
-    label(edit frame, tile, boxes[at], selected.holds(tile.id))
+  for placed in picture.tiles {
+    if placed.is_left_out { continue }
+    label(edit frame, placed.tile, placed.box, selected.holds(placed.tile.id))
   }
 }
 

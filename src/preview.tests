@@ -1,10 +1,18 @@
+import ./camera { Camera }
+import ./measure { Extent }
 import ./outlines { Recipe, all_nodes, column, id, pane, row, tabs }
+import ./tiling { Layout }
 import ./titles
 
-fn picture(root: Node, width: Int, height: Int, selected: Str = "") -> Text {
+pub fn paint_layout(edit frame: Frame, layout: Layout, lens: Camera, selected: Node) {
+  picture = lens.picture(layout, Extent { width: frame.columns, height: frame.rows }, selected)
+  paint(edit frame, picture, selected)
+}
+
+fn drawing(root: Node, width: Int, height: Int, selected: Str = "") -> Text {
   layout = tiling.arrange(root, Extent { width, height }, id(selected)) else panic("it fits")
   var frame = Frame.new((width, height))
-  paint(edit frame, layout, :scaled, root)
+  paint_layout(edit frame, layout, :scaled, root)
   frame.text().trim_end()
 }
 
@@ -13,7 +21,7 @@ fn small_dashboard() -> Node {
 }
 
 test "neighbors share a border, and each pane shows its size" {
-  expect picture(small_dashboard(), 21, 6) == """
+  expect drawing(small_dashboard(), 21, 6) == """
     ┌ a ──────┬ c ──────┐
     │   9×2   │         │
     │ min 9×2 │   9×4   │
@@ -24,7 +32,7 @@ test "neighbors share a border, and each pane shows its size" {
 }
 
 test "a folded split shows its tabs" {
-  expect picture(small_dashboard(), 11, 7) == """
+  expect drawing(small_dashboard(), 11, 7) == """
     ┌[C] c ───┐
     ├ a ──────┤
     │   9×2   │
@@ -39,7 +47,7 @@ test "a screen that's larger than the frame is scaled or cropped, and shows its 
   root = small_dashboard()
   layout = tiling.arrange(root, Extent { width: 41, height: 9 }, root.id) else panic("it fits")
   var scaled = Frame.new((21, 5)), cropped = Frame.new((21, 4))
-  paint(edit scaled, layout, :scaled, root)
+  paint_layout(edit scaled, layout, :scaled, root)
   expect scaled.text().trim_end() == """
     ┌ a ──────┬ c ──────┐
     │  19×3   │  19×7   │
@@ -47,20 +55,20 @@ test "a screen that's larger than the frame is scaled or cropped, and shows its 
     │  19×3   │         │
     └─────────┴─────────┘
     """
-  paint(edit cropped, layout, :actual(10, 4), root)
+  paint_layout(edit cropped, layout, :actual(10, 4), root)
   expect cropped.text().lines()[0] == " b ───────┤"
 }
 
 test "tabs that don't fit are counted, and the one in front always shows" {
   root = tabs("T", [pane("one", 1, 1), pane("two", 1, 1), pane("six", 1, 1), pane("ten", 1, 1)])
-  expect picture(root, 22, 3).starts_with("┌[one] two  six  ten ┐")
-  expect picture(root, 14, 3).starts_with("┌[one] two +2┐")
-  expect picture(root, 14, 3, "ten").starts_with("┌ six [ten]+2┐")
-  expect picture(root, 8, 3, "six").starts_with("┌[si…+3┐")
+  expect drawing(root, 22, 3).starts_with("┌[one] two  six  ten ┐")
+  expect drawing(root, 14, 3).starts_with("┌[one] two +2┐")
+  expect drawing(root, 14, 3, "ten").starts_with("┌ six [ten]+2┐")
+  expect drawing(root, 8, 3, "six").starts_with("┌[si…+3┐")
 }
 
 test "a long or wide name stays inside its border" {
-  expect picture(row("R", [pane("日本語", 4, 1), pane("seventy", 4, 1)]), 11, 3)
+  expect drawing(row("R", [pane("日本語", 4, 1), pane("seventy", 4, 1)]), 11, 3)
     .starts_with("┌日…─┬sev…┐")
 }
 
@@ -70,7 +78,7 @@ test "each painted cell is a border or is inside one pane" (recipe: Recipe, widt
   layout = tiling.arrange(root, screen, root.id) else panic("every pane fits")
 
   var frame = Frame.new((screen.width, screen.height))
-  paint(edit frame, layout, :scaled, root)
+  paint_layout(edit frame, layout, :scaled, root)
   for y, line in frame.text().lines() {
     cells = line.char_list()
     expect cells.size == screen.width
@@ -94,7 +102,7 @@ test "the selection's borders are lit, and the tabs of a fold have their own col
   root = tabs("T", [row("R", [pane("a", 9, 1), pane("b", 9, 1)]), pane("c", 9, 1)])
   layout = tiling.arrange(root, Extent { width: 11, height: 3 }, id("b")) else panic("it fits")
   var frame = Frame.new((11, 3))
-  paint(edit frame, layout, :scaled, pane("b", 9, 1))
+  paint_layout(edit frame, layout, :scaled, pane("b", 9, 1))
   expect frame.runs()[0].map(run => (run.text, run.style.color, run.style.reverse)) == [
     ("┌", selection_color, false),
     (" a ", titles.fold_color, false),
@@ -199,7 +207,7 @@ test "any part of the preview is painted as its tiles say, whatever is selected"
 
   (left, top) = (Int(corner.0) % screen.width, Int(corner.1) % screen.height)
   var frame = Frame.new((60 - room.0 % 60, 20 - room.1 % 20))
-  paint(edit frame, layout, :actual(left, top), selected)
+  paint_layout(edit frame, layout, :actual(left, top), selected)
   cells = cells_of(frame)
   for y, line in cells {
     for x, cell in line { check_cell(cell, x + left, y + top, layout, selected) }

@@ -14,7 +14,7 @@ fn scaled_boxes(root: Node, screen: Extent, frame: Extent, choice: u8 = 0) -> Li
   nodes = all_nodes(root)
   selected = nodes[choice % nodes.size]
   layout = tiling.arrange(root, screen, selected.id) else panic("it fits")
-  Camera.scaled.boxes(layout, frame, selected)
+  Camera.scaled.picture(layout, frame, selected).tiles.map(placed => placed.box)
 }
 
 test "a screen is scaled down by its tighter axis, and never up" {

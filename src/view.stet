@@ -2,7 +2,7 @@
 import extra/term_ui as ui
 import extra/tui { Run, Style }
 import ./app { App }
-import ./camera { Camera }
+import ./camera { Camera, Picture }
 import ./dialogs
 import ./keys
 import ./marks
@@ -133,15 +133,22 @@ fn screen_title(app: App) {
 
 fn preview_of(edit app: App, layout: Layout) {
   ui.with_size((columns, rows) => {
-    var room = Extent { width: columns, height: max(rows - 1, 0) }
-    lens = camera_for(app, layout, room)
-    is_partial = lens.leaves_out(layout, room, app.selection())
-    if is_partial { room.height = max(rows - 2, 0) }
-    ui.label(heading(layout, lens, room), style: Style { bold: true })
-    if is_partial { ui.label(partial_notice, style: Style { color: :red }) }
-    ui.canvas((edit frame) => preview.paint(edit frame, layout, lens, app.selection()))
-    if lens is :actual(left, top) { handle_panning(edit app, left, top) }
+    picture = picture_for(app, layout, columns, rows)
+    ui.label(heading(layout, picture), style: Style { bold: true })
+    if picture.is_partial() { ui.label(partial_notice, style: Style { color: :red }) }
+    ui.canvas((edit frame) => preview.paint(edit frame, picture, app.selection()))
+    if picture.camera is :actual(left, top) { handle_panning(edit app, left, top) }
   })
+}
+
+// A picture that's partial is taken again, with a row left for the notice. With less room, it's
+// still partial.
+fn picture_for(app: App, layout: Layout, columns: Size, rows: Size) -> Picture {
+  below_heading = Extent { width: columns, height: max(rows - 1, 0) }
+  below_notice = Extent { width: columns, height: max(rows - 2, 0) }
+  lens = camera_for(app, layout, below_heading)
+  first = lens.picture(layout, below_heading, app.selection())
+  if first.is_partial() { lens.picture(layout, below_notice, app.selection()) } else { first }
 }
 
 fn camera_for(app: App, layout: Layout, room: Extent) -> Camera {
@@ -165,9 +172,9 @@ fn handle_panning(edit app: App, left: Int, top: Int) {
   if ui.is_pressed(:down, mods: :shift) { app.zoom = :panned(left, top + 5) }
 }
 
-fn heading(layout: Layout, lens: Camera, room: Extent) -> Text {
-  percent = scaling.percent(layout.size, room)
-  scale = match lens {
+fn heading(layout: Layout, picture: Picture) -> Text {
+  percent = scaling.percent(layout.size, picture.frame)
+  scale = match picture.camera {
     _ if percent == 100 => "actual size"
     :scaled => "scaled to {percent}%"
     :actual(left, top) => "actual size from {left},{top}"

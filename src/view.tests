@@ -132,7 +132,7 @@ test "whatever is selected or panned to, that's the part of the preview on the s
 
     (x, y) = (x.clamp(0, screen.width - 35), y.clamp(0, screen.height - 8))
     var frame = tui.Frame.new((35, 8))
-    preview.paint(edit frame, layout, :actual(x, y), selection)
+    preview.paint_layout(edit frame, layout, :actual(x, y), selection)
     for row, line in frame.text().lines() {
       expect shown[row + 1].pad_end(60).char_list()[25..] == line.pad_end(35).char_list()
     }
