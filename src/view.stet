@@ -147,8 +147,9 @@ fn picture_for(app: App, layout: Layout, columns: Size, rows: Size) -> Picture {
   below_heading = Extent { width: columns, height: max(rows - 1, 0) }
   below_notice = Extent { width: columns, height: max(rows - 2, 0) }
   lens = camera_for(app, layout, below_heading)
-  first = lens.picture(layout, below_heading, app.selection())
-  if first.is_partial() { lens.picture(layout, below_notice, app.selection()) } else { first }
+  selected = app.selection()
+  first = lens.picture(layout, below_heading, selected)
+  if first.is_partial() { lens.picture(layout, below_notice, selected) } else { first }
 }
 
 fn camera_for(app: App, layout: Layout, room: Extent) -> Camera {
