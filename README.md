@@ -1,87 +1,25 @@
 # Dashboard Pane Arranger
 
-Nest named panes in rows, columns and tabs, and watch the dashboard collapse on smaller screens. Each pane has a minimum size, a share of spare space and an importance. When space runs short, the least important cramped split folds into tabs.
+This is a terminal program for making one dashboard layout work on both a wall display and a small laptop. You nest named panes in rows, columns and tabs. Each pane has a minimum size inside its borders, a share of any spare space, and an importance.
+
+Rows and columns are called splits. When space runs short, the least important cramped split folds into tabs, and a preview shows the result at any size. The program saves the layout as JSON, along with a report of the widths where it changes.
+
+## An example
+Build the program, and give it the names of the layout's file and the report's:
 
     stet build
     tmp/main dashboard.json breakpoints.txt
 
-If dashboard.json doesn't exist yet, you start from a sample. Here it is after pressing `[`:
+Since dashboard.json doesn't exist yet, you start from a sample. To find out whether its two charts are in view on a laptop:
 
-    Name              Min Share Imp  110×36 · 1 folded · scaled to 42%
-    Dashboard         row     1   9  ┌ Traffic ────────┬ Latency ────┬ Alerts ─────┐
-     Main          column     3   9  │                 │             │             │
-      Charts          row     2   9  │      42×14      │    33×14    │             │
-       Traffic       36×9     2   9  │    min 36×9     │  min 30×9   │             │
-       Latency       30×9     1   7  │                 │             │    31×22    │
-      Hosts        folded     1   3  │                 │             │  min 28×12  │
-       CPU           26×6     1   3  ├[CPU] Memory  Disk ────────────┤             │
-       Memory        26×6     1   2  │             76×9              │             │
-       Disk          26×6     1   1  │           min 26×6            │             │
-      History        tabs     1   4  │                               ├ On call ────┤
-       Logs          40×6     1   4  ├[Logs] Deploys ────────────────┤             │
-       Deploys       30×5     1   2  │             76×9              │    31×11    │
-     Side          column     1   8  │           min 40×6            │  min 24×5   │
-      Alerts        28×12     2   8  │                               │             │
-      On call        24×5     1   3  └───────────────────────────────┴─────────────┘
+1. Press `S` to list your screens, and `a` to add one.
+2. Type `Laptop` and press Tab. Press Ctrl-U to clear the size, type `94x36` and press Enter.
+3. Press Esc to close the list.
+4. Press `j` twice to select Charts, and `m` to require its panes on this screen.
 
-`?` lists all the keys. These are the main ones:
+A terminal of 80×24 now shows this, above a line of hints:
 
-| Keys | What they do |
-|-|-|
-| `↑` `↓`, `n` `p` | Select a line, or the next or previous pane. Its tab comes to the front |
-| `←` `→`, `-` `+`, `g` | Change the preview's width or height, or type a size |
-| `1` to `9` | Preview one of your screens. If you have none, `1` to `4` pick common sizes |
-| `S` | List your screens. There `a` adds one, Enter renames or resizes it, `x` removes it and Esc closes the list |
-| `m` | Require the selected pane, or a group's panes, on the current screen, or release them |
-| `o` | Keep the selected row or column open, or release it |
-| `[` `]` | Go to the next width at which the layout changes |
-| `z` | Switch from a scaled preview to its actual size, where Shift and an arrow pans |
-| `a`, `r` `c` `t`, `x` | Add a pane, wrap the selection in a row, a column or tabs, or remove it |
-| `J` `K`, `<` `>` | Move it down or up, or out of or into a group |
-| Enter | Type its name and numbers |
-| `u` `U` | Undo and redo |
-| `b`, `s`, `q` | Show the report, save both files, and quit |
-
-In a dialog that you type into, Esc cancels and Alt keys do nothing. A terminal sends Alt and a letter as Esc and that letter, so there an Esc that's followed within about 50 ms by another key counts as an Alt key, and both are ignored. A script that types ahead has to pause after such an Esc. Everywhere else they're two keys.
-
-`s` saves the tree as JSON, and a report like this:
-
-    Breakpoints of "Dashboard" at a height of 36
-
-    111 and up    Nothing is folded.
-    98 to 110     Row "Hosts" folds: CPU, Memory, Disk
-    71 to 97      Row "Charts" folds: Traffic, Latency
-    42 to 70      Row "Dashboard" folds: Main, Side
-    1 to 41       Too small. The panes need at least 42×14.
-
-The report replaces only an empty file, or one whose whole first line has that form. Any other text is refused, at the start and on saving.
-
-Sizes are in cells, from 1 to 65,535. Shares and importances go from 0 to 65,535, and a higher importance folds later. Groups nest up to 127 deep. The report takes under a second for 300 panes in groups of three or four, several times that if they're nested more deeply, and about 45 seconds for 1,000. Kept splits that fold anyway can make it take two or three times as long. `s`, `b`, `[` and `]` each wait for it, and so does Ctrl-C.
-
-A preview that's larger than the terminal is scaled down. Each pane has its name, cut short if need be, and its true size, which is left out if it has no room. If there are too many panes and lines of tabs to name, the preview draws those around the selection, and says "Not all panes are shown."
-
-NOTES.md has the finer rules.
-
-## Keeping a split open
-`o` keeps a row or a column open. When space runs short it's passed over, and the others fold instead, even one that's more important or that holds it. The splits inside it fold as usual. The outline marks it with `◆`:
-
-    Name                Min Share Imp
-    Dashboard        folded     1   9
-     Main            column     3   9
-      Charts          ◆ row     2   9
-
-If it still doesn't fit when nothing else is left to fold, it folds too, so that you can reach every pane. At that size it counts as released, so the layout is the one that you'd get without its mark, and a split that had folded in its place may open again as the screen shrinks. If several fold anyway, all count as released, as does any other that then folds. They keep their marks, and the outline says `◆ folded`.
-
-In the layout's file, its entry has `"kept_open": true`:
-
-    {"type": "row", "name": "Charts", "share": 2, "kept_open": true, "children": […]}
-
-That's left out for other splits, and `false` means the same. A file is refused if it keeps tabs open, or has `kept_open` on a pane. A version of this program from before `o` refuses a file that has the mark.
-
-## Screens
-A layout can have up to nine named screens, and each can require panes. A screen passes if it isn't too small, and all that it requires is in view when no selection brings a tab forward. The top line gives each screen's number and verdict, and the current screen is named above the preview:
-
-    1✓ Wall  2✗ Laptop
+    1✗ Laptop
     Name              Min Share Imp  Laptop fails
       Dashboard       row     1   9  94×36 · 2 folded · scaled to 49%
        Main        column     3   9  ┌[Traffic] Latency ─────────┬ Alerts ─────────┐
@@ -91,83 +29,134 @@ A layout can have up to nine named screens, and each can require panes. A screen
         Hosts      folded     1   3  │         min 36×9          │                 │
          CPU         26×6     1   3  │                           │      34×22      │
     ·    Memory      26×6     1   2  │                           │    min 28×12    │
+    ·    Disk        26×6     1   1  ├[CPU] Memory  Disk ────────┤                 │
+        History      tabs     1   4  │                           │                 │
+         Logs        40×6     1   4  │           57×9            │                 │
+    ·    Deploys     30×5     1   2  │         min 26×6          │                 │
+       Side        column     1   8  │                           ├ On call ────────┤
+        Alerts      28×12     2   8  ├[Logs] Deploys ────────────┤                 │
+        On call      24×5     1   3  │                           │      34×11      │
+                                     │           57×9            │    min 24×5     │
+                                     │         min 40×6          │                 │
+                                     │                           │                 │
+                                     └───────────────────────────┴─────────────────┘
 
-In the outline, `✓` is a pane that the current screen requires and has in view, `✗` one that it requires and hasn't, and `·` any other that isn't in view. Changing the preview's size leaves no screen current, until you press a number.
+The laptop fails, because Charts has folded and Latency is behind a tab. Press `s` to save, and `q` to quit. Then breakpoints.txt holds this report:
 
-The report ends with a block for each screen:
+    Breakpoints of "Dashboard" at a height of 36
+
+    111 and up    Nothing is folded.
+    98 to 110     Row "Hosts" folds: CPU, Memory, Disk
+    71 to 97      Row "Charts" folds: Traffic, Latency
+    42 to 70      Row "Dashboard" folds: Main, Side
+    1 to 41       Too small. The panes need at least 42×14.
 
     Screen "Laptop" (94×36) fails.
       In view: Traffic 57×14, CPU 57×9, Logs 57×9, Alerts 34×22, On call 34×11
       Behind tabs: Latency (required), Memory, Disk, Deploys
       It would pass at a width of 98.
 
-With 300 panes and nine screens, an edit takes up to a tenth of a second. If all nine fail, the report for `s` or `b` takes up to 2 seconds on four cores, and about twice that on one. With splits kept open, each of those can take twice as long.
+## Using it
+`?` lists all the keys, and NOTES.md has the finer rules. These are the main keys:
 
-In the layout's file, the top entry lists the screens in order, and each pane names the screens that require it:
+| Keys | What they do |
+|-|-|
+| `↑` `↓`, `n` `p` | Select a line, or the next or previous pane. Its tab comes to the front |
+| `←` `→`, `-` `+`, `g` | Change the preview's width or height, or type a size |
+| `[` `]` | Go to the next width at which the layout changes |
+| `z` | Switch from a scaled preview to its actual size, where Shift and an arrow pans |
+| `a`, `r` `c` `t`, `x` | Add a pane, wrap the selection in a row, a column or tabs, or remove it |
+| `J` `K`, `<` `>` | Move it down or up, or out of or into a group |
+| Enter | Type its name and numbers. Esc cancels, and Alt keys do nothing there |
+| `o` | Keep the selected row or column open, or release it |
+| `S` | List your screens. There `a` adds one, Enter renames or resizes it, and `x` removes it |
+| `1` to `9` | Preview one of your screens. If you have none, `1` to `4` pick common sizes |
+| `m` | Require the selected pane, or a group's panes, on the current screen, or release them |
+| `u` `U` | Undo and redo |
+| `b`, `s`, `q` | Show the report, save both files, and quit |
+
+**The preview** is scaled down if it's larger than the terminal. Each pane has its name, cut short if need be, and its true size if there's room for that. If there are too many panes and lines of tabs to name, the preview draws those around the selection, and says "Not all panes are shown."
+
+**A screen** passes if it isn't too small, and every pane that it requires is in view. A pane is in view if it's drawn at that size when no selection brings a tab forward. The top line gives each screen's number and verdict, and the current screen is named above the preview. In the outline, `✓` marks a pane that this screen requires and has in view, `✗` one that it requires and hasn't, and `·` any other that isn't in view.
+
+**A split that's kept open** has a `◆` in the outline. The others fold in its place, even one that's more important or that holds it, and the splits inside it fold as usual. In the example, `o` on Charts makes the laptop pass, because Dashboard folds instead.
+
+If a kept split still doesn't fit when nothing else is left to fold, it folds too, and the outline says `◆ folded`. At that size you get the layout that releasing it would give, so a split that had folded in its place may open again as the screen shrinks.
+
+## The files
+The layout's file is JSON that you can also write by hand:
 
     {
       "type": "row",
-      "screens": [
-        {"name": "Wall", "width": 240, "height": 67},
-        {"name": "Laptop", "width": 94, "height": 36}
-      ],
-      "name": "Dashboard",
+      "screens": [{"name": "Laptop", "width": 94, "height": 36}],
+      "name": "Charts",
       "share": 1,
+      "kept_open": true,
       "children": [
         {"type": "pane", "name": "Traffic", "min_width": 36, "min_height": 9, "share": 2, "importance": 9,
-         "required_on": ["Wall", "Laptop"]}
+         "required_on": ["Laptop"]}
       ]
     }
 
-`screens` and `required_on` are left out when they're empty. A file is refused if it has more than nine screens, two with one name, a bad name or size, screens below the top entry, or a `required_on` that's on a group or names no screen. A version of this program from before screens refuses a file that has any.
+An entry's `type` is `pane`, `row`, `column` or `tabs`. Only the top entry can have `screens`, only a pane can have `required_on`, which names screens from that list, and only a row or a column can be `kept_open`. Those three fields are left out when they're empty or false. A file is refused if it breaks these rules or the limits below, or has a bad name, two screens with one name or a field that isn't known.
+
+The report replaces only an empty file, or one whose whole first line is a report's. Any other text is refused, both at the start and on saving.
+
+## Limits and times
+- Sizes are in cells, from 1 to 65,535. Shares and importances go from 0 to 65,535, and a higher importance folds later.
+- A layout can have up to nine screens.
+- Groups nest up to 127 deep, but on a terminal of 80 columns, names are indented out of sight beyond about 12 levels.
+- Some damaged files are refused with `*` in place of the field that's wrong, as in `"*": there's no screen named Z`. That also happens for an unknown field, most misplaced ones, and a repeated or tenth screen.
+- A terminal sends Alt and a letter as Esc and that letter. So in a dialog that you type into, an Esc that's followed within about 50 ms by another key counts as an Alt key, and both are ignored. A script that types ahead has to pause after such an Esc.
+- A file is checked before it's replaced, but another program could still write to it between the check and the save.
+
+The program is meant for up to a few hundred panes, a few groups deep. The report's time grows with the cube of the number of panes, and depends a great deal on their shape. These are the times for a save on four cores, with rows and columns by turns. A range covers different machines and runs.
+
+| Shape | No screens | Nine failing screens | Those, and about half the splits kept open |
+|-|-|-|-|
+| 300 panes in groups of up to four | 0.3 s | 0.7 s | 2.5 s |
+| 300 panes, halved again and again | 2 s | 6 to 15 s | 27 to 50 s |
+
+Other shapes are slower still. With no screens, 300 panes take 6 seconds if they're halved in rows alone, and 8 if they're in fours and each has a row of its own. A thousand take 9 seconds in fours, and about 90 if they're halved.
+
+`s` and `b` wait for the whole report, and `[` and `]` for its list of widths. Ctrl-C waits until they've finished, though a signal doesn't. With nine screens, an edit takes under a tenth of a second for the first shape in the table, and up to half a second for the second.
 
 ## What's proved
-**The layout,** as it's worked out for any outline, screen size and selection (`arrange` in src/tiling.stet). These proofs stop before anything is painted, and don't show that the preview paints the layout for the latest selection.
-- Panes and borders cover the screen exactly. Each cell belongs to one pane with its top and left borders, or to one line of tabs, apart from the last row and column, which are the outer border.
-- Each pane that's showing has at least its minimum size inside its borders.
-- When an open split is showing, so is every part of it. Tabs, or a folded split, show a tab for each part, and the part with the selection is in front.
-- Every pane is showing, or else it or a group that it's in has a tab in the layout. On a line that's too short, some tabs are painted as a count.
-- The selected pane is in the layout, however much has folded, and after any edit, undo or redo.
-- The screen is called too small exactly when some pane, with a border round it, wouldn't fit by itself.
-- Working it out always ends. That doesn't say how soon.
+The proofs cover what the program works out, and which calls it makes to save. They stop before anything is painted or turned into text.
 
-**Which splits fold** (src/folding.stet), for both width and height. Here a split that's kept open counts as more important than any that isn't, until it folds anyway and so counts as released.
-- Nothing folds if everything fits.
-- The split that's picked to fold next is a least important one of those that are eligible, as NOTES.md defines that. Its exception, for a one-part split around a kept one, is only tested.
-- No split folds if folding all the less important ones would be enough. That holds for height too when others have already had to fold for width.
-- No split that's kept open folds if the outline would fit by folding all those that aren't kept.
-- If all the splits that are kept open fold, be that one or several, the same splits fold as with no marks at all. If none would fold, no mark is set aside. What happens when only some fold is only tested, beyond the other points here.
-- Every fold saves room: with that one open, the outline would need more width or more height. That it's room in a direction that was short is only tested.
+**The layout,** for any outline, size and selection:
+- Panes and borders cover the screen exactly, with no gap or overlap.
+- Each pane that's showing has at least its minimum size.
+- Every pane is showing, or else it or a group that it's in has a tab. A selected pane is showing.
+- A screen is too small exactly when some pane, with its border, wouldn't fit by itself.
+- Working out the layout always ends.
 
-These don't promise that a split folds only when it must. A fold can cost a line of tabs, so folding all the others may not fit where folding some would. A split, even a kept one, can then fold though another choice would have spared it. A split can also stay folded after a later fold has left room for it.
+**Folding,** where a kept split counts as more important than any that isn't, until it's released:
+- Nothing folds if everything fits, and every fold saves width or height.
+- The next split to fold is a least important one of those that are eligible.
+- No split folds if folding all the less important ones would be enough.
+- If all the kept splits fold, the same splits fold as if none were kept.
 
-**Screens** (src/verdicts.stet, src/document.stet and src/app.stet). These proofs stop before anything is painted, or written as text.
-- A screen passes exactly when every pane would fit on it by itself, and each pane that it requires is showing in the layout at its size, with the top of the outline selected. That this selection brings no tab forward is only tested.
-- The verdicts that the editor holds are always those of the outline and screens as they are now, whatever is selected or previewed. The preview has the current screen's size.
-- A width that's advised is greater than the screen's, and passes. That it's the least, and that none is missed, are only tested.
-- An edit of the outline's shape leaves each screen requiring what it did, less the panes that have gone. Changing a name or a number changes no requirement. That an edit never takes one pane for another, and that a new pane is required nowhere, are only tested.
-- Adding, changing or removing a screen leaves the other screens as they were, and a screen that's changed keeps its requirements. Requiring or releasing changes only the given panes, on the given screen. That the keys pass the right panes and screen is only tested.
+This doesn't mean that a split folds only when it must. A fold can cost a line of tabs, so a split, even a kept one, can fold where another choice would have spared it.
+
+**Screens:**
+- A screen passes exactly when it isn't too small, and the panes that it requires are showing with the top of the outline selected.
+- The editor's verdicts are always those of the current outline and screens.
+- A width is advised only if it's greater than the screen's, and passes.
+- An edit of the outline leaves each screen requiring what it did, less the panes that have gone. A change to one screen leaves the others alone.
 - There are never more than nine screens, or two with one name.
 
-**Saving** (src/main.stet and src/storage.stet). These proofs are about the calls that the program makes, and not about what a disk does with them.
-- A save marks the edits as saved only if the layout's file was written from them. "Save and quit" quits only if both files were written. That the text in each file is right and complete, and that no other key marks the edits as saved, are only tested.
-- Asking to quit with unsaved edits asks whether to save them, and doesn't quit. That `q` and the answers do what they say is only tested. Ctrl-C, a signal and closing the terminal don't ask.
-- Only saving changes a file. That it happens only when you ask is only tested.
-- The layout's file is compared, before it's replaced, with what the program last saw there or last tried to save. The report's file is replaced only if it's empty, or its whole first line is one that a report could have. That every earlier report is recognized is only tested. Another program could still write to either between the check and the save.
+**Saving:**
+- Only saving changes a file. It first checks that the layout's file is as the program last saw it or tried to save it, and that the report's is empty or begins as a report does.
+- A save counts the edits as saved only if it wrote them, and "save and quit" quits only if both files were written.
+- Asking to quit with unsaved edits asks whether to save them. Ctrl-C, a signal and closing the terminal don't ask.
 
 ## What's only tested
-- Which of two equally important splits folds, that width is settled before height, which needless folds open again, and which kept splits count as released. Generated outlines are compared with a slow model, across screen sizes.
-- That no split folds, kept open or not, if some choice of those that go before it would do, with width settled first. Every choice is tried on generated outlines.
-- That a split stays folded as the screen shrinks, for as long as its fold helps and the same kept splits count as released.
-- That a split's parts are in order and get their shares, and which tab is in front when none has the selection.
-- That the report's text gives exactly the widths where the preview changes, and the right names. It's read back and compared with the preview at every width.
-- Painting, with any selection and panned to any place, and scaling.
-- That the preview shows the selected pane, whichever key or click selected it, scaled or not. That a scaled preview names every pane and line of tabs, or says that it doesn't.
-- That what's saved opens as it was, with its screens, requirements and marks, and that a damaged file is refused.
-- That no run of edits, undo, redo and reopening drops or moves a requirement, and that the report's verdicts are the editor's. Generated runs are compared with a model that goes by names.
-- That no run of edits, undo, redo and reopening drops a split's mark or moves it to another group, against a model of the same kind.
-- Which screen is current, the line of verdicts, the outline's marks, and the text of each screen's block.
-- That another program's change is replaced only by a second save, and that no run of edits, failed saves and quitting drops an edit unasked. That a failed save isn't later taken for another program's change. That Ctrl-C and signals print unsaved edits, and that a signal doesn't wait for a long report.
-- The keys and dialogs, that Alt keys do nothing where you type, what each edit does, that it loses no pane and leaves something selected, and undo.
+- **The finer rules of folding** are compared with a slow model, on generated outlines. They include ties, settling width before height, the exception for a one-part split, which folds open again, and which kept splits count as released.
+- **The rest of the layout** is tested on generated outlines too: the order of a split's parts, their shares, and which tab is in front when none has the selection.
+- **The report** is read back and compared with the preview at every width. That an advised width is the least, and that none is missed, is tested by trying them all.
+- **Painting, scaling and panning** are tested, including that the preview shows the selection, and says when it leaves panes out.
+- **The keys, dialogs, edits and undo** are tested, including that each key acts on the right panes and screen. Generated runs of edits are compared with a model, to check that no requirement or kept split is dropped or passed to another.
+- **The files** are tested to open as they were saved, and to be refused if they're damaged. So are failed saves, changes by other programs, Ctrl-C and signals, and that only a save that you ask for writes a file or counts edits as saved.
 
-The proofs don't rule out a panic. A panic while handling a key undoes that key and says so, and your earlier edits remain. Arithmetic and indexes that aren't proved safe are checked at run time, and so are the ranges of numbers, the rule for names, that no group is empty, and that only a row or a column is kept open.
+The proofs don't rule out a panic. Arithmetic, indexes and the rules for names, numbers and groups are checked as the program runs, where they aren't proved. A panic while handling a key undoes that key and says so, and your earlier edits remain.

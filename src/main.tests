@@ -1,5 +1,5 @@
 // Starting, saving and quitting, with the real main on a fake terminal and disk.
-import ./typing { Editor, add_screen, file, run, saved_names, up }
+import ./typing { Editor, add_screen, clear, escape, file, run, saved_names, up }
 
 with typing
 
@@ -34,6 +34,25 @@ test "s saves the tree and the report, and the next run carries on from them" {
   expect run(["a-s", "q"]) == 0 and saved_names().has("Pane 1")
   expect Fs.files["report.txt"].contains("at a height of 35\n\n132 and up")
   expect run(["asq"]) == 0 and saved_names().has("Pane 1") and saved_names().has("Pane 2")
+}
+
+test "README.md's example saves the report that it shows" {
+  expect run(["Sa", "Laptop\t{clear}94x36\r", escape, "jjm", "s", "q"]) == 0
+  expect file("report.txt") == """
+    Breakpoints of "Dashboard" at a height of 36
+
+    111 and up    Nothing is folded.
+    98 to 110     Row "Hosts" folds: CPU, Memory, Disk
+    71 to 97      Row "Charts" folds: Traffic, Latency
+    42 to 70      Row "Dashboard" folds: Main, Side
+    1 to 41       Too small. The panes need at least 42×14.
+
+    Screen "Laptop" (94×36) fails.
+      In view: Traffic 57×14, CPU 57×9, Logs 57×9, Alerts 34×22, On call 34×11
+      Behind tabs: Latency (required), Memory, Disk, Deploys
+      It would pass at a width of 98.
+
+    """
 }
 
 test "quitting with unsaved edits asks first" {
